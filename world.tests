@@ -1,0 +1,54 @@
+fn World.frozen_words(self) -> List<Int> {
+  var words = List.filled(@copies.size, -1)
+  for block in 0..@bits.size { @copy_frozen(block, edit words.chunk(block, block_words)) }
+  words.truncate(@size)
+  words
+}
+
+test "writes after a freeze don't reach the frozen copy" {
+  var world = World.new(3)
+  world.set(0, 7)
+  _ = world.freeze()
+  world.set(0, 8)
+  world.set(0, 9)
+  world.set(2, 5)
+  expect world.frozen_words() == [7, 0, 0]
+  expect world.get(0) == 9 and world.get(2) == 5
+}
+
+test "a float keeps every bit" (bits: u64) {
+  var world = World.new(1)
+  expect world.get_float(0) == 0.0
+  value = F64.from_bits(bits)
+  world.set_float(0, value)
+  expect world.get_float(0).bits() == value.bits()
+}
+
+// These are at the ends of blocks, and few enough that steps often meet at the same word.
+const edge_words = [0, 1, 63, 64, 127, 128, 129]
+
+type Edge = Int where 0 <= it < 7
+type Step = write(Edge, Int) | freeze
+
+test "a world agrees with a plain list that's copied whole at each freeze" (steps: List<Step>) {
+  var world = World.new(130), latest = List.filled(130, 0), frozen = List.filled(130, 0)
+  var is_written = List.filled(3, false)
+  for step in steps {
+    match step {
+      :write(edge, value) => {
+        word = edge_words[edge]
+        world.set(word, value)
+        latest[word] = value
+        is_written[word / 64] = true
+      }
+      :freeze => {
+        expect world.freeze() == is_written
+        frozen = latest
+        is_written.fill(false)
+      }
+    }
+
+    expect List.filled_by(130, word => world.get(word)) == latest
+    expect world.frozen_words() == frozen
+  }
+}
