@@ -1,0 +1,41 @@
+import ./simulated_disk { DiskControl, SimulatedDisk }
+
+with Storage, DiskControl = SimulatedDisk.new()
+
+fn SavedFile.pieces(self, piece_size: Size) -> List<List<u8>> {
+  var pieces = List<List<u8>>()
+  @read_pieces(piece_size, piece => pieces.push(piece))
+  pieces
+}
+
+test "a file reads back without the bytes of a failed addition" {
+  var file = SavedFile { number: 4 }
+  file.add([1, 2])
+  file.add([3])
+  DiskControl.fail_after(each(0, 1), each(:error, :power_cut))
+  expect file.add([4, 5, 6]) fails :broken
+  DiskControl.restart()
+  expect file.read_whole() == [1, 2, 3]
+  expect file.pieces(2) == [[1, 2], [3]]
+}
+
+test "a file that's missing, short or changed is damaged" {
+  var file = SavedFile { number: 4 }
+  file.add([1, 2])
+  remove(4)
+  expect file.read_whole() fails Damaged.file(4)
+  for byte in [u8(1), 9] {
+    expect Storage.append(4, [byte]) is :done
+    expect file.read_whole() fails Damaged.file(4)
+    expect file.pieces(1) fails Damaged.file(4)
+  }
+}
+
+test "a root reads back, unless it has changed" {
+  expect read_root() is none
+  write_root([7, 8])
+  expect read_root() is some([7, 8])
+  :found(root) = Storage.read_root() else panic("the root was just written")
+  expect Storage.write_root(root[..each(0..6)]) is :done
+  expect read_root() fails Damaged.root
+}
