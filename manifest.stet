@@ -1,0 +1,64 @@
+// The manifest, kept in the disk's root, lists everything that recovery reads. Writing it is the
+// one step that makes a tick durable or a checkpoint complete.
+
+import bytes { Bytes }
+import ./disk { Damaged, SavedFile }
+import ./storage { DiskError }
+
+// A `full` checkpoint has every block. One of `changes` has those written since the checkpoint
+// before it, and so depends on that one.
+pub type Kind = full | changes
+
+pub data Checkpoint { kind: Kind, tick: Size, file: SavedFile }
+
+// A file with the inputs of the ticks after `after_tick`, up to and including `last_tick`.
+pub data InputLog { after_tick: Size, last_tick: Size, file: SavedFile }
+
+pub type Manifest {
+  pub readonly word_count: Size,
+  // The last full checkpoint and those since, oldest first.
+  pub readonly chain: List<Checkpoint> = [],
+  // The logs that have ticks after the last checkpoint's, oldest first.
+  pub readonly logs: List<InputLog> = [],
+}
+
+Manifest is Bytes
+
+pub fn Manifest.new(word_count: Size) -> Manifest { Manifest { word_count } }
+
+// A new world needs no checkpoint, since it's all zeros at tick 0.
+pub fn Manifest.checkpoint_tick(self) -> Size { @chain.last()?.tick else 0 }
+
+// The tick that recovery reaches.
+pub fn Manifest.last_tick(self) -> Size { @logs.last()?.last_tick else @checkpoint_tick() }
+
+pub fn Manifest.needs(self, number: Size) -> Bool {
+  @chain.any(checkpoint => checkpoint.file.number == number)
+    or @logs.any(log => log.file.number == number)
+}
+
+// Lists a new log, or the last one again now that it has grown.
+pub fn Manifest.record_log(edit self, log: InputLog) {
+  if @logs.last()?.file.number == log.file.number { @logs.pop() }
+  @logs.push(log)
+}
+
+// Lists a checkpoint that's all on the disk, and drops what it makes unnecessary.
+pub fn Manifest.record_checkpoint(edit self, checkpoint: Checkpoint) {
+  if checkpoint.kind is :full { @chain.clear() }
+  @chain.push(checkpoint)
+  @logs.retain(log => log.last_tick > checkpoint.tick)
+}
+
+pub fn Manifest.save(self) fails DiskError { disk.write_root(bytes.encode(self)) }
+
+// Returns none if nothing was ever saved to the disk.
+pub fn load() -> Manifest? fails DiskError | Damaged {
+  root = disk.read_root() else {
+    // A root is written before any file. Taking this disk for a new one would erase its world.
+    if not disk.list().is_empty() { fail Damaged.root }
+    return none
+  }
+
+  bytes.try_decode<Manifest>(root) else fail Damaged.root
+}

@@ -1,0 +1,43 @@
+import ./simulated_disk { SimulatedDisk }
+import ./storage { Storage }
+
+with Storage = SimulatedDisk.new()
+
+fn Manifest.needed(self) -> List<Int> { List.filled_by(10, n => n).filter(n => @needs(n)) }
+
+test "a file is needed until nothing depends on it" {
+  var manifest = Manifest.new(1)
+  manifest.record_log(InputLog { after_tick: 0, last_tick: 3, file: SavedFile { number: 1 } })
+  manifest.record_log(InputLog { after_tick: 3, last_tick: 5, file: SavedFile { number: 2 } })
+  manifest.record_checkpoint(Checkpoint { kind: :full, tick: 4, file: SavedFile { number: 3 } })
+  expect manifest.needed() == [2, 3]
+  expect manifest.checkpoint_tick() == 4 and manifest.last_tick() == 5
+
+  manifest.record_checkpoint(Checkpoint { kind: :changes, tick: 5, file: SavedFile { number: 4 } })
+  expect manifest.needed() == [3, 4] and manifest.last_tick() == 5
+
+  manifest.record_log(InputLog { after_tick: 5, last_tick: 6, file: SavedFile { number: 5 } })
+  manifest.record_checkpoint(Checkpoint { kind: :full, tick: 6, file: SavedFile { number: 6 } })
+  expect manifest.needed() == [6]
+}
+
+test "a log that grows is listed once" {
+  var manifest = Manifest.new(1)
+  grown = InputLog { after_tick: 0, last_tick: 2, file: SavedFile { number: 1, size: 2 } }
+  manifest.record_log(InputLog { ..grown, last_tick: 1 })
+  manifest.record_log(grown)
+  expect manifest.logs == [grown]
+}
+
+test "a manifest reads back" (manifest: Manifest) {
+  expect load() is none
+  manifest.save()
+  expect load() == manifest
+}
+
+test "a disk that has files and no root, or some other root, isn't taken for a new one" {
+  expect Storage.append(1, [1]) is :done
+  expect load() fails Damaged.root
+  disk.write_root("not a manifest")
+  expect load() fails Damaged.root
+}
