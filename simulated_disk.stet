@@ -29,7 +29,7 @@ pub port DiskControl {
   call_count() -> Size
 }
 
-data File { bytes: List<u8> = [], synced_size: Size = 0 }
+data File { bytes: List<u8> = [], synced_size: Size = 0, was_synced: Bool = false }
 data PlannedFault { call: Size, fault: Fault }
 
 pub locked type SimulatedDisk {
@@ -113,6 +113,7 @@ pub SimulatedDisk is Storage {
     if outcome is :is_hit { stored.garble_unsynced(edit @rng) }
     if outcome is not :works { return :failed(:broken) }
     stored.synced_size = stored.bytes.size
+    stored.was_synced = true
     :done
   }
 
@@ -134,7 +135,7 @@ pub SimulatedDisk is DiskControl {
       if @rng.chance(0.5) { file.garble_unsynced(edit @rng) }
     }
 
-    @files.retain((_, file) => not file.bytes.is_empty())
+    @files.retain((_, file) => file.was_synced or @rng.chance(0.5))
     if @rng.chance(0.5) { @root = @synced_root } else { @synced_root = @root }
     @planned = none
     @has_power = true

@@ -62,3 +62,9 @@ test "a full disk takes what fits, and has room again after a removal" {
   expect Storage.remove(1) is :done and Storage.read(1, 0, 1) is :missing
   expect Storage.append(2, [4, 5]) is :done
 }
+
+test "an empty file that was synced survives a power cut" {
+  expect Storage.append(1, []) is :done and Storage.sync(1) is :done
+  for _ in 0..10 { DiskControl.restart() }
+  expect Storage.list() is :files([1])
+}

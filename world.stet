@@ -10,6 +10,8 @@ pub const block_words = 64
 
 data Bits { read_from: u64, write_to: u64 }
 
+const unchanged_in_first_copy = Bits { read_from: 0, write_to: u64.max_value() }
+
 // The state that a tick function reads and writes: `size` words, which all start at 0.
 pub type World {
   pub readonly size: Size,
@@ -35,7 +37,7 @@ internal fn World.new(size: Size, tick: Size = 0) -> World {
     size,
     tick,
     copies: List.filled(blocks * block_words, [0, 0]),
-    bits: List.filled(blocks, Bits { read_from: 0, write_to: u64.max_value() }),
+    bits: List.filled(blocks, unchanged_in_first_copy),
   }
 }
 
@@ -101,14 +103,29 @@ internal fn World.freeze(edit self) -> List<Bool> {
   is_changed
 }
 
-// Copies out a block as it stood at the last freeze.
-internal fn World.copy_frozen(self, block: Size, edit into: [Int]) {
+// Copies out blocks as they stood at the last freeze, one after another.
+internal fn World.copy_frozen(self, blocks: [Size], edit into: [Int]) {
+  require into.size == blocks.size * block_words
+  claim every at in 0..into.size {
+    into[at] == @frozen(blocks[at / block_words] * block_words + at % block_words)
+  }
+
+  for at, block in blocks { @copy_frozen_block(block, edit into.chunk(at, block_words)) }
+}
+
+fn World.copy_frozen_block(self, block: Size, edit into: [Int]) {
   require block < @bits.size, into.size == block_words
   claim every place in 0..block_words { into[place] == @frozen(block * block_words + place) }
 
   frozen_in = ~@bits[block].write_to
   copies = @copies.chunk(block, block_words)
   for place in 0..block_words { into[place] = pick(copies[place], frozen_in, place) }
+}
+
+// Gives a block the words that a checkpoint saved, and leaves it counted as unchanged.
+internal fn World.restore(edit self, block: Size, saved_word: fn(Int) -> Int) {
+  for place, edit copies in @copies.chunk(block, block_words) { copies[0] = saved_word(place) }
+  @bits[block] = unchanged_in_first_copy
 }
 
 // Both copies are loaded, so that a cache miss on them needn't wait for one on the bits.

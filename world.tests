@@ -1,6 +1,6 @@
 fn World.frozen_words(self) -> List<Int> {
   var words = List.filled(@copies.size, -1)
-  for block in 0..@bits.size { @copy_frozen(block, edit words.chunk(block, block_words)) }
+  @copy_frozen(List.filled_by(@bits.size, block => Size(block)), edit words)
   words.truncate(@size)
   words
 }

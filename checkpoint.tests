@@ -1,0 +1,80 @@
+import ./simulated_disk { DiskControl, SimulatedDisk }
+import ./storage { Storage }
+
+with Storage, DiskControl = SimulatedDisk.new()
+
+// `chain_blocks` has the number of blocks in each checkpoint of the chain.
+fn kind_after(chain_blocks: List<Size>, changed_blocks: Size) -> Kind {
+  chain = List.filled_by(chain_blocks.size, at => Checkpoint {
+    kind: if at == 0 { :full } else { :changes },
+    tick: at + 1,
+    file: SavedFile { number: at, size: chain_blocks[at] * record_size },
+  })
+
+  choose_kind(chain, changed_blocks)
+}
+
+test kind_after {
+  [], 0         => :full
+  [10], 9       => :changes
+  [10], 10      => :full
+  [10, 4, 4], 1 => :changes
+  [10, 4, 4], 2 => :full
+}
+
+test "a chain of empty checkpoints ends at 64" {
+  var chain_blocks: List<Size> = [10]
+  chain_blocks.grow_to(63, 0)
+  expect kind_after(chain_blocks, 0) == :changes
+  chain_blocks.push(0)
+  expect kind_after(chain_blocks, 0) == :full
+}
+
+const word_count = 300
+
+type Word = Int where 0 <= it < word_count
+
+fn words_of(world: World) -> List<Int> { List.filled_by(world.size, word => world.get(word)) }
+
+test "a chain loads as the world stood at the last freeze, whatever was written during each save" (
+  rounds: List<List<(Word, Int)>>,
+) {
+  var world = World.new(word_count), chain = List<Checkpoint>()
+  for number, writes in rounds {
+    expected = words_of(world)
+    var draft = Draft.new(chain, number, world.freeze(), SavedFile { number })
+    loop {
+      for (word, value) in writes { world.set(word, world.get(word) +% value) }
+      draft.write_part(3, 2, (blocks, edit into) => world.copy_frozen(blocks, edit into))
+      if draft.is_complete() { break }
+    }
+
+    if draft.checkpoint.kind is :full { chain.clear() }
+    chain.push(draft.checkpoint)
+    var loaded = World.new(word_count)
+    for checkpoint in chain { load(checkpoint.file, edit loaded) }
+    expect words_of(loaded) == expected
+    expect not loaded.freeze().has(true)
+  }
+}
+
+test "a draft that starts over saves the same words" {
+  var world = World.new(word_count), loaded = World.new(word_count)
+  world.set(0, 5)
+  var draft = Draft.new([], 1, world.freeze(), SavedFile { number: 1 })
+  draft.write_part(1, 1, (blocks, edit into) => world.copy_frozen(blocks, edit into))
+  world.set(0, 6)
+  draft.start_over(SavedFile { number: 2 })
+  draft.write_part(5, 5, (blocks, edit into) => world.copy_frozen(blocks, edit into))
+  load(draft.checkpoint.file, edit loaded)
+  expect draft.is_complete() and loaded.get(0) == 5
+}
+
+test "a record that's cut short, or is for a block outside the world, is damaged" {
+  (block, size) = each((0, record_size - 1), (5, record_size), (-1, record_size))
+  var record = List<u8>(), file = SavedFile { number: 1 }, world = World.new(word_count)
+  record.put_le_i64(block)
+  record.grow_to(size, 0)
+  file.add(record)
+  expect load(file, edit world) fails Damaged.file(1)
+}
