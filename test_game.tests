@@ -1,0 +1,30 @@
+// A game for the tests, and a model of it that keeps its words in a plain list. Every write depends
+// on all the ticks before it, so a tick that's lost, repeated or out of order changes the outcome.
+
+import ./world { World }
+
+// This makes five blocks, the last of them partly used.
+pub const word_count = 260
+
+pub fn rules(edit world: World, input: [u8]) {
+  world.set(0, world.get(0) *% 31 +% world.tick)
+  for byte in input {
+    word = Int(byte) + 4
+    world.set(word, world.get(word) *% 7 +% world.get(0))
+    world.set(0, world.get(0) +% world.get(word) +% word)
+  }
+}
+
+pub fn model(inputs: [List<u8>]) -> List<Int> {
+  var words = List.filled(word_count, 0)
+  for ticks_before, input in inputs {
+    words[0] = words[0] *% 31 +% (ticks_before + 1)
+    for byte in input {
+      word = Int(byte) + 4
+      words[word] = words[word] *% 7 +% words[0]
+      words[0] = words[0] +% words[word] +% word
+    }
+  }
+
+  words
+}
