@@ -1,0 +1,43 @@
+import ./test_game { model, word_count }
+
+fn new_session() -> Session {
+  new(World.new(word_count), test_game.rules, 0, checkpoint_interval: 2)
+}
+
+fn frozen_words() -> List<Int> {
+  var words = List.filled(5 * 64, 0)
+  Game.copy_frozen([0, 1, 2, 3, 4], edit words)
+  words.truncate(word_count)
+  words
+}
+
+test "a tick changes the world and queues its input" with Game = new_session() {
+  Game.tick([9])
+  expect Game.words(0, word_count) == model([[9]])
+  expect Game.words(13, 14) == [Game.get(13)]
+  expect Game.status() == Status { tick: 1, durable_tick: 0, checkpoint_tick: 0, disk_error: none }
+  work = Game.take_work()
+  expect work.inputs.count == 1 and work.freeze is none and not Game.has_work()
+}
+
+test "a checkpoint that's due waits until the one before it is saved" with Game = new_session() {
+  for byte in [u8(1), 2, 200, 201, 202] { Game.tick([byte]) }
+  expect Game.take_work().freeze
+    == Freeze { tick: 2, is_changed: [true, false, false, false, false] }
+  expect not Game.begin_checkpoint()
+  expect frozen_words() == model([[1], [2]])
+
+  Game.report_saved(durable_tick: 5, checkpoint_tick: 2)
+  Game.tick([])
+  expect Game.take_work().freeze
+    == Freeze { tick: 6, is_changed: [true, false, false, true, false] }
+  expect frozen_words() == Game.words(0, word_count)
+}
+
+test "a checkpoint can begin early, but only once for a tick" with Game = new_session() {
+  expect not Game.begin_checkpoint()
+  Game.tick([])
+  expect Game.begin_checkpoint()
+  Game.report_saved(durable_tick: 1, checkpoint_tick: 1)
+  expect not Game.begin_checkpoint()
+}
