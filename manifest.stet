@@ -37,6 +37,12 @@ pub fn Manifest.needs(self, number: Size) -> Bool {
     or @logs.any(log => log.file.number == number)
 }
 
+// Returns a number above those of all the files that are needed.
+pub fn Manifest.unused_file_number(self) -> Size {
+  numbers = @chain.map(checkpoint => checkpoint.file.number) + @logs.map(log => log.file.number)
+  (numbers.max() else 0) + 1
+}
+
 // Lists a new log, or the last one again now that it has grown.
 pub fn Manifest.record_log(edit self, log: InputLog) {
   if @logs.last()?.file.number == log.file.number { @logs.pop() }

@@ -1,0 +1,132 @@
+// Moves inputs and checkpoints from the game to the disk.
+//
+// Everything is saved in the same order: sync the bytes, write a root that lists them, and only
+// then tell the game or remove a file. So wherever a crash falls, the root describes a whole save.
+
+import ./checkpoint { Draft }
+import ./disk { SavedFile }
+import ./input_log { Inputs }
+import ./manifest { InputLog, Manifest }
+import ./options { Options }
+import ./session { Game }
+import ./storage { DiskError }
+
+pub type Saver {
+  options: Options,
+  // This lists only what's synced, so it's always safe to write as the root.
+  manifest: Manifest,
+  next_file_number: Size,
+  unlogged: Inputs = Inputs.new(),
+  may_extend_last_log: Bool = false,
+  draft: Draft? = none,
+  health: Health = :healthy,
+}
+
+// After a failure, the root is uncertain and there may be abandoned files. Once those are dealt
+// with, the saver is `retrying` until it has also finished any checkpoint that it had in hand.
+type Health = healthy | failed | retrying
+
+// Takes over a disk. The root that was read may not be durable yet, if the last run ended while
+// writing it, so it's written again.
+pub fn Saver.start(take manifest: Manifest, options: Options) -> Saver fails DiskError {
+  save_and_sweep(manifest)
+  next_file_number = manifest.unused_file_number()
+  Saver { options, manifest, next_file_number }
+}
+
+pub fn Saver.has_work(self) -> Bool {
+  @health is not :healthy or @draft is not none or Game.has_work()
+}
+
+// Logs the inputs that are waiting, and then writes part of a checkpoint if one is under way. A
+// failure loses nothing, and the next step tries again.
+pub fn Saver.step(edit self) fails DiskError {
+  @save_work() catch error {
+    @abandon_open_files()
+    @health = :failed
+    Game.report_error(error)
+    fail error
+  }
+
+  if @health is :retrying and @draft is none {
+    @health = :healthy
+    Game.report_error(none)
+  }
+}
+
+fn Saver.save_work(edit self) fails DiskError {
+  if @health is :failed {
+    save_and_sweep(@manifest)
+    report(@manifest)
+    @health = :retrying
+  }
+
+  @collect_work()
+  @write_inputs()
+  @write_checkpoint_part()
+}
+
+fn Saver.collect_work(edit self) {
+  work = Game.take_work()
+  @unlogged.extend(work.inputs)
+  freeze = work.freeze else return
+  file = @new_file()
+  @draft = Draft.new(@manifest.chain, freeze.tick, freeze.is_changed, file)
+
+  // The logs so far have no tick after this checkpoint's. Keeping it so lets it replace them all.
+  @may_extend_last_log = false
+}
+
+fn Saver.write_inputs(edit self) fails DiskError {
+  if @unlogged.count == 0 { return }
+  log = @log_to_extend()
+  @manifest.record_log(input_log.append(log, @unlogged))
+  @unlogged = Inputs.new()
+  @may_extend_last_log = true
+  @manifest.save()
+  report(@manifest)
+}
+
+fn Saver.log_to_extend(edit self) -> InputLog {
+  if @may_extend_last_log and @manifest.logs.last() is some(log) { return log }
+  tick = @manifest.last_tick()
+  InputLog { after_tick: tick, last_tick: tick, file: @new_file() }
+}
+
+fn Saver.write_checkpoint_part(edit self) fails DiskError {
+  edit draft = @draft else return
+  draft.write_part(@options.blocks_per_write, @options.blocks_per_copy, (blocks, edit into) => {
+    Game.copy_frozen(blocks, edit into)
+  })
+
+  if not draft.is_complete() { return }
+  @manifest.record_checkpoint(draft.checkpoint)
+  @draft = none
+  save_and_sweep(@manifest)
+  report(@manifest)
+}
+
+// A failed call leaves a file's end unknown. The draft goes even if it was the log that failed,
+// since it may be what filled the disk.
+fn Saver.abandon_open_files(edit self) {
+  @may_extend_last_log = false
+  file = @new_file()
+  if edit @draft is some(draft) { draft.start_over(file) }
+}
+
+fn Saver.new_file(edit self) -> SavedFile {
+  @next_file_number += 1
+  SavedFile { number: @next_file_number - 1 }
+}
+
+// Makes `manifest` the root, and then removes every file that it doesn't need.
+fn save_and_sweep(manifest: Manifest) fails DiskError {
+  manifest.save()
+  for number in disk.list() {
+    if not manifest.needs(number) { disk.remove(number) }
+  }
+}
+
+fn report(saved: Manifest) {
+  Game.report_saved(saved.last_tick(), saved.checkpoint_tick())
+}

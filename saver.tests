@@ -1,0 +1,71 @@
+import ./manifest { Kind }
+import ./simulated_disk { DiskControl, SimulatedDisk }
+import ./storage { Storage }
+import ./test_game { word_count }
+import ./world { World }
+
+with Storage, DiskControl = SimulatedDisk.new()
+with Game = session.new(World.new(word_count), test_game.rules, 0, checkpoint_interval: 2)
+
+fn new_saver() -> Saver {
+  Saver.start(Manifest.new(word_count), Options { blocks_per_write: 2 })
+}
+
+fn Saver.play_and_save(edit self, inputs: [List<u8>]) {
+  for input in inputs { Game.tick(input) }
+  while @has_work() { @step() }
+}
+
+fn Saver.kinds(self) -> List<Kind> { @manifest.chain.map(checkpoint => checkpoint.kind) }
+
+test "ticks become durable while a checkpoint is still being written" {
+  var saver = new_saver()
+  for _ in 0..2 { Game.tick([]) }
+  saver.step()
+  Game.tick([])
+  saver.step()
+  expect Game.status().durable_tick == 3 and Game.status().checkpoint_tick == 0
+  saver.step()
+  expect Game.status().checkpoint_tick == 2 and not saver.has_work()
+}
+
+test "older checkpoints stay until a new full one is complete, and then go" {
+  var saver = new_saver()
+  saver.play_and_save([[], []])
+  saver.play_and_save([[1], [2]])
+  expect saver.kinds() == [:full, :changes]
+  older_files = disk.list()
+  expect older_files.size == 2
+
+  for _ in 0..2 { Game.tick([70, 140, 200]) }
+  for _ in 0..2 { saver.step() }
+  files = disk.list()
+  expect older_files.all(number => files.has(number))
+  saver.step()
+  expect saver.kinds() == [:full] and disk.list() == [saver.manifest.chain[0].file.number]
+}
+
+test "a checkpoint that doesn't fit is reported, doesn't stop the log, and is saved once it fits" {
+  var saver = new_saver()
+  DiskControl.set_capacity(3 * checkpoint.record_size)
+  for tick in 1..=20 {
+    Game.tick([1])
+    saver.step() catch :full {}
+    expect Game.status().durable_tick == tick and Game.status().checkpoint_tick == 0
+    expect Game.status().disk_error == if tick >= 3 { :full } else { none }
+  }
+
+  DiskControl.set_capacity(none)
+  saver.play_and_save([])
+  expect Game.status().checkpoint_tick == 2 and Game.status().disk_error is none
+}
+
+test "a tick isn't called durable if its append, its sync or the root's write failed" {
+  var saver = new_saver()
+  Game.tick([1])
+  DiskControl.fail_after(each(0, 1, 2), :error)
+  expect saver.step() fails :broken
+  expect Game.status().durable_tick == 0 and Game.status().disk_error == :broken
+  saver.step()
+  expect Game.status().durable_tick == 1 and Game.status().disk_error is none
+}
