@@ -3,6 +3,7 @@
 // Everything is saved in the same order: sync the bytes, write a root that lists them, and only
 // then tell the game or remove a file. So wherever a crash falls, the root describes a whole save.
 
+import tasks
 import ./checkpoint { Draft }
 import ./disk { SavedFile }
 import ./input_log { Inputs }
@@ -11,7 +12,7 @@ import ./options { Options }
 import ./session { Game }
 import ./storage { DiskError }
 
-pub type Saver {
+internal type Saver {
   options: Options,
   // This lists only what's synced, so it's always safe to write as the root.
   manifest: Manifest,
@@ -28,19 +29,19 @@ type Health = healthy | failed | retrying
 
 // Takes over a disk. The root that was read may not be durable yet, if the last run ended while
 // writing it, so it's written again.
-pub fn Saver.start(take manifest: Manifest, options: Options) -> Saver fails DiskError {
+internal fn Saver.start(take manifest: Manifest, options: Options) -> Saver fails DiskError {
   save_and_sweep(manifest)
   next_file_number = manifest.unused_file_number()
   Saver { options, manifest, next_file_number }
 }
 
-pub fn Saver.has_work(self) -> Bool {
+internal fn Saver.has_work(self) -> Bool {
   @health is not :healthy or @draft is not none or Game.has_work()
 }
 
 // Logs the inputs that are waiting, and then writes part of a checkpoint if one is under way. A
 // failure loses nothing, and the next step tries again.
-pub fn Saver.step(edit self) fails DiskError {
+internal fn Saver.step(edit self) fails DiskError {
   @save_work() catch error {
     @abandon_open_files()
     @health = :failed
@@ -52,6 +53,24 @@ pub fn Saver.step(edit self) fails DiskError {
     @health = :healthy
     Game.report_error(none)
   }
+}
+
+// Returns once the game has stopped or this task is canceled, perhaps with work still to do.
+internal fn Saver.run_until_stopped(edit self) {
+  work_added = Game.on_work()
+  while work_added.wait_until(forever, () => @has_work() or Game.is_stopped()) {
+    if tasks.is_canceled() or Game.is_stopped() { return }
+
+    // The step has put its failure in the game's status.
+    @step() catch _ {
+      _ = work_added.wait_until(@options.retry_delay, () => Game.is_stopped())
+    }
+  }
+}
+
+// Saves all that's waiting, and then a checkpoint of the last tick.
+internal fn Saver.finish(edit self) fails DiskError {
+  while @has_work() or Game.begin_checkpoint() { @step() }
 }
 
 fn Saver.save_work(edit self) fails DiskError {

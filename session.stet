@@ -1,8 +1,11 @@
 // What the game's thread and the saver's share. Each operation of Game holds one lock, so the saver
 // only ever sees the world between ticks. None of them touches the disk.
 
+pub module
+
 import tasks
 import ./input_log { Inputs }
+import ./saver { Saver }
 import ./storage { DiskError }
 import ./world { Rules, World }
 
@@ -18,10 +21,10 @@ pub data Status {
 }
 
 // A checkpoint that has begun: its tick, and which blocks were written since the one before.
-pub data Freeze { tick: Size, is_changed: List<Bool> }
+internal data Freeze { tick: Size, is_changed: List<Bool> }
 
 // What the saver hasn't collected yet.
-pub data Work { inputs: Inputs = Inputs.new(), freeze: Freeze? = none }
+internal data Work { inputs: Inputs = Inputs.new(), freeze: Freeze? = none }
 
 pub locked port Game = Session
 
@@ -34,6 +37,9 @@ pub port type Session {
   checkpoint_tick: Size,
   durable_tick: Size,
   disk_error: DiskError? = none,
+  is_stop_requested: Bool = false,
+  // The saver is kept here whenever no thread is using it.
+  parked_saver: Saver? = none,
   work_added: tasks.Notify,
   progress_made: tasks.Notify,
 }
@@ -76,6 +82,12 @@ pub fn Session.begin_checkpoint(edit self) -> Bool uses tasks {
   true
 }
 
+// Has `zigzag.keep_saving` make its last save and return. Call this after the last tick.
+pub fn Session.stop(edit self) uses tasks {
+  @is_stop_requested = true
+  @work_added.wake_all()
+}
+
 // Returns a word as the last tick left it.
 pub fn Session.get(self, word: Int) -> Int { @world.get(word) }
 
@@ -116,3 +128,15 @@ internal fn Session.report_error(edit self, error: DiskError?) { @disk_error = e
 internal fn Session.on_work(self) -> tasks.Notify { @work_added }
 
 internal fn Session.on_progress(self) -> tasks.Notify { @progress_made }
+
+internal fn Session.is_stopped(self) -> Bool { @is_stop_requested }
+
+internal fn Session.take_saver(edit self) -> Saver {
+  @parked_saver.take() else panic("only one call of zigzag.keep_saving may be under way")
+}
+
+// A stop applies to one call of `keep_saving`, so this also ends it.
+internal fn Session.park_saver(edit self, take saver: Saver) {
+  @parked_saver = saver
+  @is_stop_requested = false
+}

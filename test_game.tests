@@ -1,7 +1,10 @@
 // A game for the tests, and a model of it that keeps its words in a plain list. Every write depends
 // on all the ticks before it, so a tick that's lost, repeated or out of order changes the outcome.
 
+import cores
+import ./session { Game }
 import ./world { World }
+import ./zigzag
 
 // This makes five blocks, the last of them partly used.
 pub const word_count = 260
@@ -27,4 +30,13 @@ pub fn model(inputs: [List<u8>]) -> List<Int> {
   }
 
   words
+}
+
+// Plays on one thread while another saves, as a program would.
+pub fn run<E: Copy>(play: concurrent fn() fails E) {
+  cores.each(2, core => {
+    if core == 1 { return zigzag.keep_saving() }
+    play()
+    Game.stop()
+  })
 }

@@ -1,7 +1,85 @@
 // Saves a game's world between ticks, with no save code and no long pause.
+//
+//     with Game = zigzag.open(word_count, rules) {
+//       cores.each(2, core => {
+//         if core == 1 { return zigzag.keep_saving() }
+//         for input in inputs { Game.tick(input) }
+//         Game.stop()
+//       })
+//     }
+//
+// That needs a provider of Storage around it, such as a SimulatedDisk. The program starts the
+// thread, because a package that did so would have to be trusted with all of the program's rights.
 
 pub module
 
+import tasks
+import ./disk
+import ./manifest { Manifest }
+import ./options
+import ./recovery
+import ./saver { Saver }
+import ./session { Game, Session }
+import ./storage { DiskError }
 import ./world
 
+pub type Positive = options.Positive
+
 pub type World = world.World
+pub type Rules = world.Rules
+pub type Options = options.Options
+pub type Damaged = disk.Damaged
+
+// The disk holds a world with another number of words.
+pub data WrongSize { saved: Size, wanted: Size }
+
+WrongSize is Shown {
+  fn text(self) -> LogLine { "the saved world has {@saved} words, and not {@wanted}" }
+}
+
+// The disk failed while `keep_saving` was making its last save. Ticks after `durable_tick` may be
+// lost.
+pub data NotSaved { cause: DiskError, durable_tick: Size }
+
+NotSaved is Shown {
+  fn text(self) -> LogLine { "saving stopped at tick {@durable_tick}: {@cause}" }
+}
+
+// Recovers the disk's world at its last durable tick, by loading the last complete checkpoint and
+// replaying the logged inputs through `rules`. On an empty disk, it starts a world of zeros. The
+// result provides Game. A save that's refused is left as it was.
+pub fn open(word_count: Size, take rules: Rules, settings: Options = Options {}) -> Session
+    fails DiskError | Damaged | WrongSize uses storage.Storage, tasks {
+  saved = manifest.load() else Manifest.new(word_count)
+  if saved.word_count != word_count {
+    fail WrongSize { saved: saved.word_count, wanted: word_count }
+  }
+
+  recovered = recovery.recover(saved, rules)
+  var game = session.new(recovered, rules, saved.checkpoint_tick(), settings.checkpoint_interval)
+  game.park_saver(Saver.start(saved, settings))
+  game
+}
+
+// Saves the game as it's played, and retries whenever the disk fails. Call it on one thread of its
+// own.
+//
+// It ends when `Game.stop` is called or its task is canceled. Before it returns, it saves a
+// checkpoint of the last tick, so that the next `open` has nothing to replay. If that fails, the
+// world is still in memory, and another call tries again.
+pub fn keep_saving() fails NotSaved uses Game, storage.Storage, tasks {
+  var saving = Game.take_saver()
+  saving.run_until_stopped()
+  as_cleanup(() => saving.finish()) catch cause {
+    Game.park_saver(saving)
+    fail NotSaved { cause, durable_tick: Game.status().durable_tick }
+  }
+
+  Game.park_saver(saving)
+}
+
+// Waits until a crash could no longer lose `tick`. Returns false if the time runs out first, or the
+// task is canceled.
+pub fn wait_until_durable(tick: Size, timeout: Duration) -> Bool uses Game, tasks {
+  Game.on_progress().wait_until(timeout, () => Game.status().durable_tick >= tick)
+}

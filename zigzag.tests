@@ -1,0 +1,92 @@
+import ./simulated_disk { DiskControl, SimulatedDisk }
+import ./storage { Storage }
+import ./test_game { model, rules, run, word_count }
+
+with Storage, DiskControl = SimulatedDisk.new()
+
+fn words_after_restart(take replay_rules: Rules) -> List<Int> {
+  DiskControl.restart()
+  with Game = open(word_count, replay_rules) { Game.words(0, word_count) }
+}
+
+fn no_replay(edit _world: World, _input: [u8]) { panic("there should be nothing to replay") }
+
+test "a run that ends leaves a checkpoint of its last tick, and nothing to replay" {
+  with Game = open(word_count, rules) {
+    expect Game.words(0, word_count) == List.filled(word_count, 0)
+    run(() => {
+      Game.tick([1])
+      Game.tick([200])
+    })
+
+    expect Game.status().checkpoint_tick == 2
+  }
+
+  expect words_after_restart(no_replay) == model([[1], [200]])
+}
+
+data Quit {}
+
+test "a run that fails or is canceled still saves" {
+  with Game = open(word_count, rules) {
+    expect run(() => {
+      Game.tick([1])
+      if Game.status().tick == 1 { fail Quit {} }
+    }) fails Quit {}
+
+    expect Game.status().checkpoint_tick == 1
+    _ = tasks.within(1s, () => run(() => {
+      _ = tasks.sleep(1h)
+      Game.tick([2])
+    }))
+  }
+
+  expect words_after_restart(no_replay) == model([[1], [2]])
+}
+
+test "play goes on when the disk has lost power, and recovery replays what was durable" {
+  with Game = open(word_count, rules) {
+    expect run(() => {
+      Game.tick([1])
+      expect wait_until_durable(1, 1m)
+      DiskControl.fail_after(0, :power_cut)
+      Game.tick([2])
+      expect not wait_until_durable(2, 1s)
+      Game.tick([3])
+      expect Game.status().tick == 3 and Game.status().disk_error == :broken
+    }) fails NotSaved { cause: :broken, durable_tick: 1 }
+  }
+
+  expect words_after_restart(rules) == model([[1]])
+}
+
+test "a second run saves what the first couldn't" {
+  with Game = open(word_count, rules) {
+    DiskControl.set_capacity(0)
+    expect run(() => Game.tick([1])) fails NotSaved { cause: :full, durable_tick: 0 }
+    DiskControl.set_capacity(none)
+    run(() => {})
+  }
+
+  expect words_after_restart(no_replay) == model([[1]])
+}
+
+test "a world of another size is refused, and left as it was" {
+  with Game = open(word_count, rules) { run(() => Game.tick([1])) }
+  expect open(word_count + 1, rules) fails WrongSize { saved: 260, wanted: 261 }
+  expect words_after_restart(rules) == model([[1]])
+}
+
+fn do_nothing(edit _world: World, _input: [u8]) {}
+
+test "a world that's empty, or never changes, still keeps its tick" {
+  size = each(0, 1, 64)
+  for tick in 0..4 {
+    with Game = open(size, do_nothing) {
+      expect Game.status().tick == tick
+      run(() => Game.tick([]))
+    }
+
+    DiskControl.restart()
+  }
+}
