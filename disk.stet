@@ -21,6 +21,9 @@ pub data SavedFile { number: Size, size: Size = 0, checksum: u32 = 0 }
 
 // Appends durably. After a failure, the file's end is unknown, so nothing more may be added to it.
 pub fn SavedFile.add(edit self, bytes: [u8]) fails DiskError {
+  claim before Storage.sync(_) { Storage.append(old @number, bytes) returned :done }
+  claim if succeeds { Storage.sync(@number) returned :done } else { self == old self }
+
   match Storage.append(@number, bytes) {
     :done => {}
     :failed(error) => fail error
@@ -71,6 +74,8 @@ fn SavedFile.read_exactly(self, at: Size, size: Size) -> List<u8> fails DiskErro
 const checksum_size = 4
 
 pub fn write_root(contents: [u8]) fails DiskError {
+  claim if succeeds { Storage.write_root returned :done }
+
   match Storage.write_root(concat([crc.crc32c(0, contents).le_bytes(), contents])) {
     :done => {}
     :failed(error) => fail error

@@ -21,13 +21,24 @@ pub type Manifest {
   // The logs that have ticks after the last checkpoint's, oldest first.
   pub readonly logs: List<InputLog> = [],
 }
+  // Changes are never listed without the full image that they build on.
+  claim every at, checkpoint in @chain { (checkpoint.kind is :full) == (at == 0) }
+
+  // The logs have every tick after the last checkpoint's, with no gap.
+  claim if @logs.first() is some(log) { log.after_tick <= tick_of(@chain) }
+  claim every at in 1..@logs.size { @logs[at].after_tick == @logs[at - 1].last_tick }
+  claim every log in @logs {
+    log.after_tick < log.last_tick and tick_of(@chain) < log.last_tick
+  }
 
 Manifest is Bytes
 
 pub fn Manifest.new(word_count: Size) -> Manifest { Manifest { word_count } }
 
+pub fn Manifest.checkpoint_tick(self) -> Size { tick_of(@chain) }
+
 // A new world needs no checkpoint, since it's all zeros at tick 0.
-pub fn Manifest.checkpoint_tick(self) -> Size { @chain.last()?.tick else 0 }
+fn tick_of(chain: [Checkpoint]) -> Size { chain.last()?.tick else 0 }
 
 // The tick that recovery reaches.
 pub fn Manifest.last_tick(self) -> Size { @logs.last()?.last_tick else @checkpoint_tick() }
@@ -45,15 +56,27 @@ pub fn Manifest.unused_file_number(self) -> Size {
 
 // Lists a new log, or the last one again now that it has grown.
 pub fn Manifest.record_log(edit self, log: InputLog) {
-  if @logs.last()?.file.number == log.file.number { @logs.pop() }
+  require log.last_tick > @last_tick()
+  require log.after_tick == @last_tick() or @logs.last()?.after_tick == log.after_tick
+  claim @last_tick() == log.last_tick and @chain == old @chain
+
+  if @logs.last()?.after_tick == log.after_tick { @logs.pop() }
   @logs.push(log)
 }
 
 // Lists a checkpoint that's all on the disk, and drops what it makes unnecessary.
 pub fn Manifest.record_checkpoint(edit self, checkpoint: Checkpoint) {
+  require @checkpoint_tick() < checkpoint.tick <= @last_tick()
+  require checkpoint.kind is :full or not @chain.is_empty()
+
+  // No tick is lost, and changes keep all the checkpoints that they build on.
+  claim @last_tick() == (old self).last_tick()
+  claim @chain == if checkpoint.kind is :full { [checkpoint] } else { old @chain + [checkpoint] }
+
   if checkpoint.kind is :full { @chain.clear() }
   @chain.push(checkpoint)
-  @logs.retain(log => log.last_tick > checkpoint.tick)
+  first_needed = @logs.find_where(log => log.last_tick > checkpoint.tick) else @logs.size
+  @logs.remove_range(0, first_needed)
 }
 
 pub fn Manifest.save(self) fails DiskError { disk.write_root(bytes.encode(self)) }

@@ -10,7 +10,7 @@ import ./input_log { Inputs }
 import ./manifest { InputLog, Manifest }
 import ./options { Options }
 import ./session { Game }
-import ./storage { DiskError }
+import ./storage { DiskError, Storage }
 
 internal type Saver {
   options: Options,
@@ -42,6 +42,8 @@ internal fn Saver.has_work(self) -> Bool {
 // Logs the inputs that are waiting, and then writes part of a checkpoint if one is under way. A
 // failure loses nothing, and the next step tries again.
 internal fn Saver.step(edit self) fails DiskError {
+  claim never uses Storage.remove except [save_and_sweep]
+
   @save_work() catch error {
     @abandon_open_files()
     @health = :failed
@@ -140,6 +142,13 @@ fn Saver.new_file(edit self) -> SavedFile {
 
 // Makes `manifest` the root, and then removes every file that it doesn't need.
 fn save_and_sweep(manifest: Manifest) fails DiskError {
+  claim before Storage.remove(number) {
+    Storage.write_root returned :done
+      and Manifest.save(manifest) returned _
+      and (every checkpoint in manifest.chain { checkpoint.file.number != number })
+      and (every log in manifest.logs { log.file.number != number })
+  }
+
   manifest.save()
   for number in disk.list() {
     if not manifest.needs(number) { disk.remove(number) }

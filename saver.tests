@@ -1,6 +1,5 @@
 import ./manifest { Kind }
 import ./simulated_disk { DiskControl, SimulatedDisk }
-import ./storage { Storage }
 import ./test_game { word_count }
 import ./world { World }
 

@@ -75,6 +75,9 @@ pub fn Session.tick(edit self, input: [u8]) uses tasks {
 // Begins a checkpoint of the last tick, without waiting for the interval to pass. Returns false if
 // that tick has one already, or if an earlier one is still being saved.
 pub fn Session.begin_checkpoint(edit self) -> Bool uses tasks {
+  // The frozen words stay as they are until their checkpoint is complete.
+  claim if old @frozen_tick != old @checkpoint_tick { identical(self, old self) }
+
   if @frozen_tick != @checkpoint_tick or @frozen_tick == @world.tick { return false }
   @frozen_tick = @world.tick
   @work.freeze = Freeze { tick: @frozen_tick, is_changed: @world.freeze() }
