@@ -39,3 +39,21 @@ test "a root reads back, unless it has changed" {
   expect Storage.write_root(root[..each(0..6)]) is :done
   expect read_root() fails Damaged.root
 }
+
+test "a call that gets no proper answer is never taken for a success or a missing file" {
+  var file = SavedFile { number: 4 }
+  Storage.append.answer_next(each(:timed_out, :canceled, :malformed))
+  expect file.add([1]) fails :interrupted
+  Storage.sync.answer_next(:canceled)
+  expect file.add([1]) fails :interrupted
+  Storage.read.answer_next(:canceled)
+  expect file.read_whole() fails DiskError.interrupted
+  Storage.write_root.answer_next(:canceled)
+  expect write_root([1]) fails :interrupted
+  Storage.read_root.answer_next(:canceled)
+  expect read_root() fails DiskError.interrupted
+  Storage.list.answer_next(:canceled)
+  expect list() fails :interrupted
+  Storage.remove.answer_next(:canceled)
+  expect remove(4) fails :interrupted
+}

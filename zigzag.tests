@@ -90,3 +90,20 @@ test "a world that's empty, or never changes, still keeps its tick" {
     DiskControl.restart()
   }
 }
+
+fn fall(edit state: World, _input: [u8]) { state.set_float(0, state.get_float(0) - 0.25) }
+
+test "a float is saved like any other word" {
+  with Game = open(1, fall) { run(() => Game.tick([])) }
+  with Game = open(1, fall) { expect Game.get_float(0) == -0.25 }
+}
+
+test "a cancel in the middle of any call of the disk loses nothing" {
+  with Game = open(word_count, rules, Options { checkpoint_interval: 1, blocks_per_write: 2 }) {
+    Game.tick([1])
+    Game.tick([200])
+    _ = tasks.within(1ms * each(0..60), keep_saving)
+  }
+
+  expect words_after_restart(no_replay) == model([[1], [200]])
+}
