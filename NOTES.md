@@ -16,3 +16,16 @@
 4. An older checkpoint or log is kept until nothing depends on it, and then it's removed.
 5. A damaged save is reported. It's never loaded as some other world.
 6. A tick never waits for the disk.
+
+## Other rules
+- A tick is durable once the disk's root lists it. Recovery may reach a later tick than the last one
+  that was reported durable, and whatever `open` returns is durable.
+- The first checkpoint is a full image, and at most 63 of changes follow each full one.
+- A checkpoint that falls due while another is being saved begins at the first tick after that one
+  is complete.
+- While the disk is failing, inputs wait in memory with no limit, and the saver keeps retrying. A
+  checkpoint that doesn't fit on the disk doesn't stop inputs from being logged.
+- The last save of `keep_saving` is tried once, and after a cancel it has 5 s. If it doesn't finish,
+  the call fails with the last durable tick.
+- A disk holds one world, and only one game may have it open. Nothing checks that.
+- A save that `open` refuses is left as it was.
