@@ -68,3 +68,15 @@ test "a tick isn't called durable if its append, its sync or the root's write fa
   saver.step()
   expect Game.status().durable_tick == 1 and Game.status().disk_error is none
 }
+
+test "the logs stay short when play never pauses for a checkpoint" {
+  var saver = new_saver()
+  for tick in 1..=50 {
+    Game.tick([0, 64, 128, 192, 255])
+    saver.step()
+
+    // A checkpoint takes three ticks here, and the logs reach back to just before the last one.
+    expect saver.manifest.logs.all(log => tick - log.after_tick <= 6)
+    expect disk.list().size <= 4
+  }
+}
