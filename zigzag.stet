@@ -23,11 +23,10 @@ import ./session { Game, Session }
 import ./storage { DiskError }
 import ./world
 
-pub type Positive = options.Positive
-
 pub type World = world.World
 pub type Rules = world.Rules
 pub type Options = options.Options
+pub type Positive = options.Positive
 pub type Damaged = disk.Damaged
 
 // The disk holds a world with another number of words.
@@ -48,7 +47,7 @@ NotSaved is Shown {
 // Recovers the disk's world at its last durable tick, by loading the last complete checkpoint and
 // replaying the logged inputs through `rules`. On an empty disk, it starts a world of zeros. The
 // result provides Game. A save that's refused is left as it was.
-pub fn open(word_count: Size, take rules: Rules, settings: Options = Options {}) -> Session
+pub fn open(word_count: Size, take rules: Rules, options: Options = Options {}) -> Session
     fails DiskError | Damaged | WrongSize uses storage.Storage, tasks {
   saved = manifest.load() else Manifest.new(word_count)
   if saved.word_count != word_count {
@@ -56,8 +55,8 @@ pub fn open(word_count: Size, take rules: Rules, settings: Options = Options {})
   }
 
   recovered = recovery.recover(saved, rules)
-  var game = session.new(recovered, rules, saved.checkpoint_tick(), settings.checkpoint_interval)
-  game.park_saver(Saver.start(saved, settings))
+  var game = session.new(recovered, rules, saved.checkpoint_tick(), options.checkpoint_interval)
+  game.park_saver(Saver.start(saved, options))
   game
 }
 
@@ -68,14 +67,14 @@ pub fn open(word_count: Size, take rules: Rules, settings: Options = Options {})
 // checkpoint of the last tick, so that the next `open` has nothing to replay. If that fails, the
 // world is still in memory, and another call tries again.
 pub fn keep_saving() fails NotSaved uses Game, storage.Storage, tasks {
-  var saving = Game.take_saver()
-  saving.run_until_stopped()
-  as_cleanup(() => saving.finish()) catch cause {
-    Game.park_saver(saving)
+  var saver = Game.take_saver()
+  saver.run_until_stopped()
+  as_cleanup(() => saver.finish()) catch cause {
+    Game.park_saver(saver)
     fail NotSaved { cause, durable_tick: Game.status().durable_tick }
   }
 
-  Game.park_saver(saving)
+  Game.park_saver(saver)
 }
 
 // Waits until a crash could no longer lose `tick`. Returns false if the time runs out first, or the
