@@ -107,3 +107,22 @@ test "a cancel in the middle of any call of the disk loses nothing" {
 
   expect words_after_restart(no_replay) == model([[1], [200]])
 }
+
+// The package's first version wrote this disk. It has a full image, changes and a log.
+const first_format = embed "samples/first_format/"
+
+test "a save in the first format opens, and can be built on" {
+  for (name, bytes) in first_format {
+    if name.to_int() is some(file) {
+      expect Storage.append(file, bytes) is :done and Storage.sync(file) is :done
+    } else {
+      expect Storage.write_root(bytes) is :done
+    }
+  }
+
+  inputs: List<List<u8>> = [[1], [255], [70], [1], [200]]
+  expect words_after_restart(rules) == model(inputs)
+  next: List<u8> = each([], [0, 64, 128, 192, 255])
+  with Game = open(word_count, rules) { run(() => Game.tick(next)) }
+  expect words_after_restart(no_replay) == model(inputs + [next])
+}
