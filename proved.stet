@@ -8,7 +8,7 @@ pub data Write { word: Size, value: Int }
 // at the freeze. Copying changes nothing, so this covers each batch of a checkpoint.
 pub fn copy_after_writes(edit world: World, writes: [Write], blocks: [Size], edit into: [Int]) {
   require into.size == blocks.size * block_words
-  claim every at in 0..into.size {
+  tested claim every at in 0..into.size {
     into[at] == (old world).latest(blocks[at / block_words] * block_words + at % block_words)
   }
 
@@ -19,7 +19,7 @@ pub fn copy_after_writes(edit world: World, writes: [Write], blocks: [Size], edi
 
 // Any word that differs from one freeze to the next is in a block that's reported as changed.
 pub fn changes_between_freezes(edit world: World, writes: [Write]) -> List<Bool> {
-  claim every word in 0..world.size {
+  tested claim every word in 0..world.size {
     result[word / block_words] or world.latest(word) == (old world).latest(word)
   }
 

@@ -1,6 +1,6 @@
 fn World.frozen_words(self) -> List<Int> {
   var words = List.filled(@copies.size, -1)
-  @copy_frozen(List.filled_by(@bits.size, block => Size(block)), edit words)
+  @copy_frozen(List.filled_by(@is_written.size, block => Size(block)), edit words)
   words.truncate(@size)
   words
 }
@@ -50,5 +50,26 @@ test "a world agrees with a plain list that's copied whole at each freeze" (step
 
     expect List.filled_by(130, word => world.get(word)) == latest
     expect world.frozen_words() == frozen
+  }
+}
+
+test "a word that's left alone while the eras' numbers go round is still frozen properly" {
+  // Each era rewrites another word of each stripe, so the words wait for every number of eras.
+  stripes = [0, 1, shares - 1, shares]
+  var world = World.new((shares + 1) * stripe_words - 100)
+  waits = 2 * era_count + 2
+  for stripe in stripes {
+    for wait in 0..waits { world.set(stripe * stripe_words + wait, 7) }
+  }
+
+  for wait in 0..waits {
+    _ = world.freeze()
+    for stripe in stripes {
+      word = stripe * stripe_words + wait
+      world.set(word, 8)
+      var frozen = [0; block_words]
+      world.copy_frozen([word / block_words], edit frozen)
+      expect frozen[word % block_words] == 7 and world.get(word) == 8
+    }
   }
 }
