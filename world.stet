@@ -20,6 +20,9 @@ const stripe_words = 4096
 // With the extra half of a cache line, a few neighboring writes also fetch the line after theirs.
 const prefetch_words = 256 + 2
 
+const page_size = 4096
+const bytes_per_mapping = 4 << 20
+
 // The state that a tick function reads and writes: `size` words, which all start at 0.
 pub type World {
   pub readonly size: Size,
@@ -50,10 +53,21 @@ internal fn World.new(size: Size, tick: Size = 0) -> World {
   World {
     size,
     tick,
-    copies: List.filled(blocks * block_words, [0, 0]),
-    tags: List.filled(blocks * block_words, blank),
-    is_written: List.filled(blocks, false),
+    copies: mapped_list(blocks * block_words, [0, 0], item_size: 16),
+    tags: mapped_list(blocks * block_words, blank, item_size: 1),
+    is_written: mapped_list(blocks, false, item_size: 1),
   }
+}
+
+// The system only maps a page of zeros when it's first written, which would make the first ticks a
+// hundred times longer than the rest. So this writes to every page of the list, on all cores.
+fn mapped_list<T: Plain>(size: Size, zero: T, item_size: Size) -> List<T> {
+  var items = List.filled(size, zero)
+  items.parallel_chunks(bytes_per_mapping / item_size, (_, edit part) => {
+    for at in 0..part.size by page_size / item_size { part[at] = zero }
+  })
+
+  items
 }
 
 // Returns the value that was last written to a word.
