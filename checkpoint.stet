@@ -1,82 +1,67 @@
-// Chooses, writes and loads checkpoints.
-//
-// A checkpoint's file is a row of records, each a block's number and then its words. All of those
-// take 8 bytes, and are little-endian.
+// Chooses, writes and loads checkpoints. A checkpoint's file is a row of records.
 
 import ./disk { Damaged, SavedFile }
 import ./manifest { Checkpoint, Kind }
+import ./records { max_record_size }
 import ./storage { DiskError }
-import ./world { World, block_words, blocks_for }
-
-pub const record_size = 8 + 8 * block_words
+import ./world { World }
 
 // This keeps the manifest small when there are many checkpoints with few changes.
 pub const max_chain_size = 64
 
-const records_per_read = 512
+const bytes_per_read = 512 * max_record_size
 
-// Saves just the changes as long as they and those already in the chain are smaller than a full
-// image. So recovery reads at most two images' worth.
-pub fn choose_kind(chain: [Checkpoint], changed_blocks: Size) -> Kind {
-  image = chain.first() else return :full
-  changes_size = chain[1..].sum(checkpoint => checkpoint.file.size) + changed_blocks * record_size
-  if chain.size < max_chain_size and changes_size < image.file.size { :changes } else { :full }
+// Saves just the changes as long as they and those already in the chain are sure to be smaller than
+// an image of every word. So recovery reads at most two such images' worth.
+pub fn choose_kind(chain: [Checkpoint], changed_blocks: Size, block_count: Size) -> Kind {
+  if chain.is_empty() or chain.size >= max_chain_size { return :full }
+  changes_size =
+    chain[1..].sum(checkpoint => checkpoint.file.size) + changed_blocks * max_record_size
+  if changes_size < block_count * max_record_size { :changes } else { :full }
 }
 
 // A checkpoint that's being written.
-pub type Draft { pub readonly checkpoint: Checkpoint, blocks: List<Size>, blocks_written: Size = 0 }
-  where blocks_written <= blocks.size
+pub type Draft { pub readonly checkpoint: Checkpoint, next_block: Size? = 0 }
 
-// Plans a checkpoint to follow `chain`. `is_changed` is what freezing the world at `tick` returned.
-pub fn Draft.new(chain: [Checkpoint], tick: Size, is_changed: [Bool], file: SavedFile) -> Draft {
-  kind = choose_kind(chain, is_changed.count(changed => changed))
-  var blocks = List<Size>()
-  for block, changed in is_changed {
-    if changed or kind is :full { blocks.push(block) }
-  }
-
-  Draft { checkpoint: Checkpoint { kind, tick, file }, blocks }
+pub fn Draft.new(kind: Kind, tick: Size, file: SavedFile) -> Draft {
+  Draft { checkpoint: Checkpoint { kind, tick, file } }
 }
 
-pub fn Draft.is_complete(self) -> Bool { @blocks_written == @blocks.size }
+pub fn Draft.is_complete(self) -> Bool { @next_block is none }
 
-// Durably writes up to `blocks_per_write` more blocks. It gets their frozen words from
-// `copy_blocks`, which it asks for at most `blocks_per_copy` at a time.
+// Durably writes up to `blocks_per_write` more blocks. It gets their records from `encode`, which
+// it asks for at most `blocks_per_copy` at a time.
 pub fn Draft.write_part(
   edit self,
   blocks_per_write: Size,
   blocks_per_copy: Size,
-  copy_blocks: fn([Size], edit [Int]),
+  encode: fn(Kind, Size, Size, edit List<u8>) -> Size?,
 ) fails DiskError {
-  part = @blocks[@blocks_written..].first_items(blocks_per_write)
-  var words = List.filled(min(blocks_per_copy, part.size) * block_words, 0), bytes = List<u8>()
-  bytes.reserve(part.size * record_size)
-  for batch in part.chunks(blocks_per_copy) {
-    copy_blocks(batch, edit words[..batch.size * block_words])
-    for at, block in batch {
-      bytes.put_le_i64(block)
-      bytes.put_le64s(words.chunk(at, block_words), word => u64.wrap(word))
-    }
+  var bytes = List<u8>(), next_block = @next_block
+  for done in 0..blocks_per_write by blocks_per_copy {
+    start = next_block else break
+    next_block =
+      encode(@checkpoint.kind, start, min(blocks_per_copy, blocks_per_write - done), edit bytes)
   }
 
   @checkpoint.file.add(bytes)
-  @blocks_written += part.size
+  @next_block = next_block
 }
 
 // Begins again in another file, after a failure. The frozen words are still there to copy.
 pub fn Draft.start_over(edit self, file: SavedFile) {
   @checkpoint.file = file
-  @blocks_written = 0
+  @next_block = 0
 }
 
-// Writes a checkpoint's blocks over the world's. If this fails, discard the world.
-pub fn load(file: SavedFile, edit world: World) fails DiskError | Damaged {
-  if file.size % record_size != 0 { fail Damaged.file(file.number) }
-  file.read_pieces(records_per_read * record_size, piece => {
-    for record in piece.chunks(record_size) {
-      block = record.load_le64(0)
-      if block >= u64(blocks_for(world.size)) { fail Damaged.file(file.number) }
-      world.restore(Int(block), place => Int.wrap(record.load_le64(8 + 8 * place)))
-    }
+// Writes a checkpoint's words over the world's. If this fails, discard the world.
+pub fn load(file: SavedFile, edit world: World, piece_size: Size = bytes_per_read)
+    fails DiskError | Damaged {
+  var unread = List<u8>()
+  file.read_pieces(piece_size, piece => {
+    unread.extend(piece)
+    unread.remove_range(0, records.load(unread, edit world) else fail Damaged.file(file.number))
   })
+
+  if not unread.is_empty() { fail Damaged.file(file.number) }
 }

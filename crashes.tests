@@ -76,7 +76,8 @@ fn History.check_ending(edit self) {
 // This saves a full image, then changes, then another full image, and has begun a fourth
 // checkpoint.
 const script: List<Step> = [
-  :tick_and_save(1),
+  :tick_everywhere,
+  :save,
   :tick_and_save(200),
   :tick_and_save(200),
   :save,
@@ -96,6 +97,8 @@ test "the script takes no more calls than the next test tries" {
   var history = History {}
   history.live(script)
   expect history.durable_tick == 9 and DiskControl.call_count() <= script_calls
+  saved = manifest.load() else panic("open writes a root")
+  expect saved.chain.size == 1 and saved.checkpoint_tick() == 6
 }
 
 test "a fault at any call of the disk loses no durable tick" {
@@ -153,7 +156,7 @@ test "a tick that was recovered from an unsynced root isn't lost by a later powe
 
 test "a save with a bad byte or a missing file is refused, and nothing is removed" {
   var history = History {}
-  history.live(script[..7])
+  history.live(script[..8])
   files = disk.list().sorted()
   expect files.size == 3  // A full image, its changes and a log.
   for file in files {
@@ -174,7 +177,15 @@ test "a save with a bad byte or a missing file is refused, and nothing is remove
   history.check_ending()
 }
 
-const race_inputs: List<List<u8>> = [[1], [200], [200, 70], [130], [255, 1], [70], [200]]
+const race_inputs: List<List<u8>> = [
+  [1, 70, 130, 255],
+  [200],
+  [200, 70],
+  [130],
+  [255, 1],
+  [70],
+  [200],
+]
 
 test "however the two threads interleave, a power cut leaves exactly one tick's world" {
   var history = History { inputs: race_inputs }

@@ -5,9 +5,9 @@ import bytes { Bytes }
 import ./disk { Damaged, SavedFile }
 import ./storage { DiskError }
 
-// A `full` checkpoint has every block. One of `changes` has those written since the checkpoint
-// before it, and so depends on that one.
-pub type Kind = full | changes
+// A `full` checkpoint has every word that was ever written. One of `changes` has those written
+// since the checkpoint before it, and so depends on that one.
+internal type Kind = full | changes
 
 pub data Checkpoint { kind: Kind, tick: Size, file: SavedFile }
 

@@ -1,31 +1,35 @@
 // Laws about several calls of a World. This file is only here for its proofs.
 
-import ./world { World, block_words }
+import ./world { World }
 
 pub data Write { word: Size, value: Int }
 
-// Whatever is written after a freeze, the blocks that are copied out hold the words as they stood
-// at the freeze. Copying changes nothing, so this covers each batch of a checkpoint.
-pub fn copy_after_writes(edit world: World, writes: [Write], blocks: [Size], edit into: [Int]) {
-  require into.size == blocks.size * block_words
-  tested claim every at in 0..into.size {
-    into[at] == (old world).latest(blocks[at / block_words] * block_words + at % block_words)
-  }
+// Whatever is written after a freeze, a word that's copied out is as it stood at the freeze.
+// Copying changes nothing, so this covers each word of a checkpoint.
+pub fn copy_after_writes(edit world: World, writes: [Write], word: Size) -> Int {
+  require word < world.size
+  tested claim result == (old world).latest(word)
 
   _ = world.freeze()
   write_all(edit world, writes)
-  world.copy_frozen(blocks, edit into)
+  world.get_frozen(word)
 }
 
-// Any word that differs from one freeze to the next is in a block that's reported as changed.
-pub fn changes_between_freezes(edit world: World, writes: [Write]) -> List<Bool> {
+// Whatever is written while a checkpoint is saved, its changes have every word that differs from
+// the freeze before, and its full image has every word that isn't 0.
+pub fn changes_between_freezes(edit world: World, between: [Write], during: [Write]) {
   tested claim every word in 0..world.size {
-    result[word / block_words] or world.latest(word) == (old world).latest(word)
+    world.is_saved(word, :changes) or world.frozen(word) == (old world).latest(word)
+  }
+
+  tested claim every word in 0..world.size {
+    world.is_saved(word, :full) or world.frozen(word) == 0
   }
 
   _ = world.freeze()
-  write_all(edit world, writes)
-  world.freeze()
+  write_all(edit world, between)
+  _ = world.freeze()
+  write_all(edit world, during)
 }
 
 fn write_all(edit world: World, writes: [Write]) {

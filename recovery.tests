@@ -3,6 +3,7 @@ import ./checkpoint { Draft }
 import ./disk { SavedFile }
 import ./input_log { Inputs }
 import ./manifest { InputLog }
+import ./records
 import ./simulated_disk { SimulatedDisk }
 import ./storage { Storage }
 import ./test_game
@@ -21,8 +22,13 @@ fn write_log(edit manifest: Manifest, number: Size, inputs: [List<u8>]) {
 fn write_checkpoint(edit manifest: Manifest, number: Size, inputs: [List<u8>]) {
   var world = World.new(test_game.word_count)
   for input in inputs { world.play(test_game.rules, input) }
-  var draft = Draft.new([], inputs.size, world.freeze(), SavedFile { number })
-  draft.write_part(5, 5, (blocks, edit into) => world.copy_frozen(blocks, edit into))
+  _ = world.freeze()
+  var draft = Draft.new(:full, inputs.size, SavedFile { number })
+  draft.write_part(
+    5,
+    5,
+    (kind, start, count, edit bytes) => records.encode(world, kind, start, count, edit bytes),
+  )
   manifest.record_checkpoint(draft.checkpoint)
 }
 

@@ -11,6 +11,7 @@ import ./manifest { InputLog, Manifest }
 import ./options { Options }
 import ./session { Game }
 import ./storage { DiskError, Storage }
+import ./world { blocks_for }
 
 internal type Saver {
   options: Options,
@@ -92,7 +93,9 @@ fn Saver.collect_work(edit self) {
   @unlogged.extend(work.inputs)
   freeze = work.freeze else return
   file = @new_file()
-  @draft = Draft.new(@manifest.chain, freeze.tick, freeze.is_changed, file)
+  kind =
+    checkpoint.choose_kind(@manifest.chain, freeze.changed_blocks, blocks_for(@manifest.word_count))
+  @draft = Draft.new(kind, freeze.tick, file)
 
   // The logs so far have no tick after this checkpoint's. Keeping it so lets it replace them all.
   @may_extend_last_log = false
@@ -116,9 +119,11 @@ fn Saver.log_to_extend(edit self) -> InputLog {
 
 fn Saver.write_checkpoint_part(edit self) fails DiskError {
   edit draft = @draft else return
-  draft.write_part(@options.blocks_per_write, @options.blocks_per_copy, (blocks, edit into) => {
-    Game.copy_frozen(blocks, edit into)
-  })
+  draft.write_part(
+    @options.blocks_per_write,
+    @options.blocks_per_copy,
+    (kind, start, count, edit bytes) => { Game.encode_frozen(kind, start, count, edit bytes) },
+  )
 
   if not draft.is_complete() { return }
   @manifest.record_checkpoint(draft.checkpoint)

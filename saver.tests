@@ -1,10 +1,18 @@
 import ./manifest { Kind }
+import ./records
 import ./simulated_disk { DiskControl, SimulatedDisk }
 import ./test_game { word_count }
 import ./world { World }
 
 with Storage, DiskControl = SimulatedDisk.new()
-with Game = session.new(World.new(word_count), test_game.rules, 0, checkpoint_interval: 2)
+with Game = session.new(full_world(), test_game.rules, 0, checkpoint_interval: 2)
+
+// Every word is in use, so a full image has five whole blocks.
+fn full_world() -> World {
+  var world = World.new(word_count)
+  for word in 0..5 * 64 { world.restore(word, 0) }
+  world
+}
 
 fn new_saver() -> Saver {
   Saver.start(Manifest.new(word_count), Options { blocks_per_write: 2 })
@@ -36,7 +44,7 @@ test "older checkpoints stay until a new full one is complete, and then go" {
   older_files = disk.list()
   expect older_files.size == 2
 
-  for _ in 0..2 { Game.tick([70, 140, 200]) }
+  for _ in 0..2 { Game.tick([70, 140, 200, 255]) }
   for _ in 0..2 { saver.step() }
   files = disk.list()
   expect older_files.all(number => files.has(number))
@@ -46,7 +54,7 @@ test "older checkpoints stay until a new full one is complete, and then go" {
 
 test "a checkpoint that doesn't fit is reported, doesn't stop the log, and is saved once it fits" {
   var saver = new_saver()
-  DiskControl.set_capacity(3 * checkpoint.record_size)
+  DiskControl.set_capacity(3 * records.max_record_size)
   for tick in 1..=20 {
     Game.tick([1])
     saver.step() catch :full {}

@@ -5,6 +5,8 @@ pub module
 
 import tasks
 import ./input_log { Inputs }
+import ./manifest { Kind }
+import ./records
 import ./saver { Saver }
 import ./storage { DiskError }
 import ./world { Rules, World }
@@ -20,8 +22,8 @@ pub data Status {
   disk_error: DiskError?,
 }
 
-// A checkpoint that has begun: its tick, and which blocks were written since the one before.
-internal data Freeze { tick: Size, is_changed: List<Bool> }
+// A checkpoint that has begun: its tick, and how many blocks were written since the one before.
+internal data Freeze { tick: Size, changed_blocks: Size }
 
 // What the saver hasn't collected yet.
 internal data Work { inputs: Inputs = Inputs.new(), freeze: Freeze? = none }
@@ -80,7 +82,7 @@ pub fn Session.begin_checkpoint(edit self) -> Bool uses tasks {
 
   if @frozen_tick != @checkpoint_tick or @frozen_tick == @world.tick { return false }
   @frozen_tick = @world.tick
-  @work.freeze = Freeze { tick: @frozen_tick, is_changed: @world.freeze() }
+  @work.freeze = Freeze { tick: @frozen_tick, changed_blocks: @world.freeze() }
   @work_added.wake_all()
   true
 }
@@ -114,8 +116,14 @@ internal fn Session.has_work(self) -> Bool { @work.inputs.count > 0 or @work.fre
 
 internal fn Session.take_work(edit self) -> Work { replace(edit @work, Work {}) }
 
-internal fn Session.copy_frozen(self, blocks: [Size], edit into: [Int]) {
-  @world.copy_frozen(blocks, edit into)
+internal fn Session.encode_frozen(
+  self,
+  kind: Kind,
+  start: Size,
+  count: Size,
+  edit bytes: List<u8>,
+) -> Size? {
+  records.encode(@world, kind, start, count, edit bytes)
 }
 
 // Records what the disk's root now says. Once that has the frozen tick, the next checkpoint may

@@ -5,10 +5,10 @@ fn new_session() -> Session {
 }
 
 fn frozen_words() -> List<Int> {
-  var words = List.filled(5 * 64, 0)
-  Game.copy_frozen([0, 1, 2, 3, 4], edit words)
-  words.truncate(word_count)
-  words
+  var bytes = List<u8>(), loaded = World.new(word_count)
+  expect Game.encode_frozen(:full, 0, 5, edit bytes) is none
+  expect records.load(bytes, edit loaded) == bytes.size
+  List.filled_by(word_count, word => loaded.get(word))
 }
 
 test "a tick changes the world and queues its input" with Game = new_session() {
@@ -22,15 +22,13 @@ test "a tick changes the world and queues its input" with Game = new_session() {
 
 test "a checkpoint that's due waits until the one before it is saved" with Game = new_session() {
   for byte in [u8(1), 2, 200, 201, 202] { Game.tick([byte]) }
-  expect Game.take_work().freeze
-    == Freeze { tick: 2, is_changed: [true, false, false, false, false] }
+  expect Game.take_work().freeze == Freeze { tick: 2, changed_blocks: 1 }
   expect not Game.begin_checkpoint()
   expect frozen_words() == model([[1], [2]])
 
   Game.report_saved(durable_tick: 5, checkpoint_tick: 2)
   Game.tick([])
-  expect Game.take_work().freeze
-    == Freeze { tick: 6, is_changed: [true, false, false, true, false] }
+  expect Game.take_work().freeze == Freeze { tick: 6, changed_blocks: 2 }
   expect frozen_words() == Game.words(0, word_count)
 }
 

@@ -15,10 +15,15 @@ pub const retired: u8 = 2
 pub type Era = u8 where it >= first_era and it % 2 == 0
 
 pub const first_era: u8 = 4
+const last_era: u8 = 254
 pub const era_count = 126
 
 pub fn next_era(era: Era) -> Era {
-  if era == 254 { first_era } else { era + 2 }
+  if era == last_era { first_era } else { era + 2 }
+}
+
+pub fn previous_era(era: Era) -> Era {
+  if era == first_era { last_era } else { era - 2 }
 }
 
 pub inline fn stamp(tag: u8) -> u8 { tag & 0xfe }

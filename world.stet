@@ -6,7 +6,9 @@
 // each write bit away from the latest value, so no word moves.
 
 import hint
-import ./tags { Era, blank, era_count, first_era, frozen_bit, read_bit, retired }
+import masks
+import ./manifest { Kind }
+import ./tags { Era, blank, era_count, first_era, frozen_bit, read_bit, retired, stamp }
 
 // Changes are found and saved by the block.
 pub const block_words = 64
@@ -23,6 +25,12 @@ const prefetch_words = 256 + 2
 const page_size = 4096
 const bytes_per_mapping = 4 << 20
 
+// How a block stood at the last freeze. A changed one was written in the era that the freeze ended,
+// and a used one only before that.
+const unused: u8 = 0
+const used: u8 = 1
+const changed: u8 = 2
+
 // The state that a tick function reads and writes: `size` words, which all start at 0.
 pub type World {
   pub readonly size: Size,
@@ -34,10 +42,12 @@ pub type World {
   era: Era = first_era,
   // Whether each block has been written in this era.
   is_written: List<Bool>,
+  history: List<u8>,
 }
   where size <= copies.size
     and tags.size == copies.size
     and copies.size == is_written.size * block_words
+    and history.size == is_written.size
 
 // The caller's tick function, which is given the world and that tick's input. A stored function
 // can't use a port, so it has no clock or outside randomness that could spoil a replay.
@@ -56,6 +66,7 @@ internal fn World.new(size: Size, tick: Size = 0) -> World {
     copies: mapped_list(blocks * block_words, [0, 0], item_size: 16),
     tags: mapped_list(blocks * block_words, blank, item_size: 1),
     is_written: mapped_list(blocks, false, item_size: 1),
+    history: mapped_list(blocks, unused, item_size: 1),
   }
 }
 
@@ -124,18 +135,19 @@ internal fn World.play(edit self, rules: Rules, input: [u8]) {
   rules(edit self, input)
 }
 
-// Makes the latest values the frozen ones. Returns, for each block, whether it was written since
-// the freeze before this one.
-internal fn World.freeze(edit self) -> List<Bool> {
+// Makes the latest values the frozen ones. Returns how many blocks were written since the freeze
+// before this one.
+internal fn World.freeze(edit self) -> Size {
   tested claim every word in 0..@copies.size {
     @frozen(word) == (old self).latest(word) and @latest(word) == (old self).latest(word)
   }
 
-  // A checkpoint that leaves out the other blocks misses no change.
-  tested claim result.size == @is_written.size
+  // A checkpoint misses nothing by leaving out the other words.
   tested claim every word in 0..@copies.size {
-    result[word / block_words] or @frozen(word) == (old self).frozen(word)
+    @is_saved(word, :changes) or @frozen(word) == (old self).frozen(word)
   }
+
+  tested claim every word in 0..@copies.size { @is_saved(word, :full) or @frozen(word) == 0 }
 
   first_stripe = Int(@era / 2) % shares
   for start in first_stripe * stripe_words..@tags.size by shares * stripe_words {
@@ -143,37 +155,71 @@ internal fn World.freeze(edit self) -> List<Bool> {
   }
 
   @era = tags.next_era(@era)
-  replace(edit @is_written, List.filled(@is_written.size, false))
+  update_history(edit @history, edit @is_written)
 }
 
-// Copies out blocks as they stood at the last freeze, one after another.
-internal fn World.copy_frozen(self, blocks: [Size], edit into: [Int]) {
-  require into.size == blocks.size * block_words
-  tested claim every at in 0..into.size {
-    into[at] == @frozen(blocks[at / block_words] * block_words + at % block_words)
+// Returns the number of changed blocks.
+simd fn update_history(edit history: [u8], edit is_written: [Bool]) -> Size {
+  require history.size == is_written.size
+
+  for block, edit state in history {
+    state = if is_written[block] { changed } else { min(state, used) }
   }
 
-  for at, block in blocks { @copy_frozen_block(block, edit into.chunk(at, block_words)) }
+  is_written.fill(false)
+  history.count(state => state == changed)
 }
 
-fn World.copy_frozen_block(self, block: Size, edit into: [Int]) {
-  require block < @is_written.size, into.size == block_words
-  tested claim every place in 0..block_words { into[place] == @frozen(block * block_words + place) }
+// Returns the first block from `start` on that a checkpoint of the last freeze has to save.
+internal inline fn World.next_saved_block(self, kind: Kind, start: Size) -> Size? {
+  least = if kind is :full { used } else { changed }
+  start + (try @history[start..].find_where(state => state >= least))
+}
 
-  copies = @copies.chunk(block, block_words)
-  for place, tag in @tags.chunk(block, block_words) {
-    into[place] = copies[place][frozen_bit(tag, @era)]
+// Returns a bit for each word of such a block that has to be saved. A full image leaves out the
+// words that were never written, and changes leave out those that weren't written in the frozen
+// era. A word that's been written again since the freeze may have been either, and is saved.
+internal inline fn World.saved_places(self, kind: Kind, block: Size) -> u64 {
+  block_tags = @tags.chunk(block, block_words)
+  if kind is :full {
+    return masks.bitmask_x64(place => stamp(block_tags[place]) != blank)
   }
+
+  (era, frozen_era) = (@era, tags.previous_era(@era))
+  masks.bitmask_x64(
+    place => (stamp(block_tags[place]) == era) | (stamp(block_tags[place]) == frozen_era)
+  )
 }
 
-// Gives a block the words that a checkpoint saved, and leaves it counted as unchanged.
-internal fn World.restore(edit self, block: Size, saved_word: fn(Int) -> Int) {
-  for place, edit copies in @copies.chunk(block, block_words) { copies[0] = saved_word(place) }
-  @tags.chunk(block, block_words).fill(retired)
+// Returns a word as it stood at the last freeze.
+internal inline fn World.get_frozen(self, word: Size) -> Int {
+  tested claim result == @frozen(word)
+
+  @copies[word][frozen_bit(@tags[word], @era)]
 }
+
+// Gives a word the value that a checkpoint saved, and leaves it counted as unchanged.
+internal inline fn World.restore(edit self, word: Size, value: Int) {
+  @copies[word][0] = value
+  @tags[word] = retired
+  @history[word / block_words] = used
+}
+
+internal inline fn World.prefetch_tag(self, word: Int) { @tags.prefetch(word) }
+
+internal inline fn World.prefetch_copies(self, word: Int) { @copies.prefetch(word) }
 
 pub spec fn World.latest(self, word: Int) -> Int { @copies[word][@tags[word] % 2] }
 
 pub spec fn World.frozen(self, word: Int) -> Int {
   if @tags[word] / 2 == @era / 2 { @copies[word][1 - @tags[word] % 2] } else { @latest(word) }
+}
+
+// Whether a checkpoint of the last freeze would include a word, if its block were copied out now.
+internal spec fn World.is_saved(self, word: Int, kind: Kind) -> Bool {
+  age = (Int(@era / 2) - Int(@tags[word] / 2)).floor_mod(126)
+  match kind {
+    :full => @history[word / 64] >= used and @tags[word] >= 2
+    :changes => @history[word / 64] >= changed and @tags[word] >= 4 and age <= 1
+  }
 }

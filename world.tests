@@ -1,8 +1,7 @@
-fn World.frozen_words(self) -> List<Int> {
-  var words = List.filled(@copies.size, -1)
-  @copy_frozen(List.filled_by(@is_written.size, block => Size(block)), edit words)
-  words.truncate(@size)
-  words
+fn World.frozen_words(self) -> List<Int> { List.filled_by(@size, word => @get_frozen(word)) }
+
+fn World.saved_blocks(self, kind: Kind) -> List<Bool> {
+  List.filled_by(@history.size, block => @next_saved_block(kind, block) == block)
 }
 
 test "writes after a freeze don't reach the frozen copy" {
@@ -32,7 +31,7 @@ type Step = write(Edge, Int) | freeze
 
 test "a world agrees with a plain list that's copied whole at each freeze" (steps: List<Step>) {
   var world = World.new(130), latest = List.filled(130, 0), frozen = List.filled(130, 0)
-  var is_written = List.filled(3, false)
+  var is_written = List.filled(3, false), is_used = List.filled(3, false)
   for step in steps {
     match step {
       :write(edge, value) => {
@@ -40,9 +39,11 @@ test "a world agrees with a plain list that's copied whole at each freeze" (step
         world.set(word, value)
         latest[word] = value
         is_written[word / 64] = true
+        is_used[word / 64] = true
       }
       :freeze => {
-        expect world.freeze() == is_written
+        expect world.freeze() == is_written.count(written => written)
+        expect world.saved_blocks(:changes) == is_written and world.saved_blocks(:full) == is_used
         frozen = latest
         is_written.fill(false)
       }
@@ -67,9 +68,7 @@ test "a word that's left alone while the eras' numbers go round is still frozen 
     for stripe in stripes {
       word = stripe * stripe_words + wait
       world.set(word, 8)
-      var frozen = [0; block_words]
-      world.copy_frozen([word / block_words], edit frozen)
-      expect frozen[word % block_words] == 7 and world.get(word) == 8
+      expect world.get_frozen(word) == 7 and world.get(word) == 8
     }
   }
 }

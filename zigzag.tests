@@ -100,12 +100,12 @@ test "a float is saved like any other word" {
 
 test "a cancel in the middle of any call of the disk loses nothing" {
   with Game = open(word_count, rules, Options { checkpoint_interval: 1, blocks_per_write: 2 }) {
-    Game.tick([1])
+    Game.tick([1, 70, 130, 200, 255])
     Game.tick([200])
     _ = tasks.within(1ms * each(0..60), keep_saving)
   }
 
-  expect words_after_restart(no_replay) == model([[1], [200]])
+  expect words_after_restart(no_replay) == model([[1, 70, 130, 200, 255], [200]])
 }
 
 // The package's first version wrote this disk. It has a full image, changes and a log.

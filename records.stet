@@ -1,0 +1,120 @@
+// Encodes a world's frozen words as the records of a checkpoint's file, and loads them back.
+//
+// A record is a block's number and then its words. If the number has its top bit set, a mask comes
+// next, and only the words whose bits are set in that. All of those take 8 bytes, and are
+// little-endian. Loading leaves alone the words that a file doesn't have.
+
+import masks
+import ./manifest { Kind }
+import ./world { World, block_words, blocks_for }
+
+// The size of a record with every word. One with a mask is never larger.
+pub const max_record_size = 8 + 8 * block_words
+
+const has_mask = u64(1) << 63
+const every_place = u64.max_value()
+
+// Blocks are encoded in groups, so that the cache misses of scattered ones overlap.
+const group_size = 64
+
+// Adds the records of up to `count` blocks from `start` on. Returns the next block to save, or none
+// if the checkpoint has no more.
+pub simd fn encode(
+  world: World,
+  kind: Kind,
+  start: Size,
+  count: Size,
+  edit bytes: List<u8>,
+) -> Size? {
+  var blocks = [Size(0); group_size], places = [u64(0); group_size]
+  var next = world.next_saved_block(kind, start), left = count
+  while left > 0 and next is not none {
+    var found = 0
+    while found < min(left, group_size) and next is some(block) {
+      blocks[found] = block
+      found += 1
+      world.prefetch_tag(block * block_words)
+      next = world.next_saved_block(kind, block + 1)
+    }
+
+    var size = 0
+    for at, block in blocks[..found] {
+      places[at] = world.saved_places(kind, block)
+      world.prefetch_copies(block * block_words + masks.first_set_bit(places[at]))
+      size += record_size(places[at])
+    }
+
+    var end = bytes.size
+    bytes.grow_by(size, 0)
+    for at, block in blocks[..found] {
+      encode_block(world, block, places[at], edit bytes[end..])
+      end += record_size(places[at])
+    }
+
+    left -= found
+  }
+
+  next
+}
+
+inline fn record_size(places: u64) -> Size {
+  if places == every_place { max_record_size } else { 16 + 8 * places.count_ones() }
+}
+
+inline fn encode_block(world: World, block: Size, places: u64, edit into: [u8]) {
+  first = block * block_words
+  if places == every_place {
+    into.store_le64(0, u64(block))
+    for place in 0..block_words {
+      into.store_le64(8 + 8 * place, u64.wrap(world.get_frozen(first + place)))
+    }
+
+    return
+  }
+
+  into.store_le64(0, u64(block) | has_mask)
+  into.store_le64(8, places)
+
+  // A busy block's neighbors are likely to be busy too.
+  ahead = if places.count_ones() > 2 { 4 * block_words } else { 0 }
+  var at = 16
+  each_place(places, place => {
+    world.prefetch_copies(first + place + ahead)
+    into.store_le64(at, u64.wrap(world.get_frozen(first + place)))
+    at += 8
+  })
+}
+
+// Loads the whole records that `bytes` begins with, and returns their size. Returns none if one is
+// for a block outside the world.
+pub simd fn load(bytes: [u8], edit world: World) -> Size? {
+  block_count = blocks_for(world.size)
+  var start: Size = 0
+  while bytes.le64(start) is some(header) {
+    var at = start + 8, places = every_place
+    if (header & has_mask) != 0 {
+      places = bytes.le64(at) else break
+      at += 8
+    }
+
+    block = Int(header & ~has_mask)
+    if block >= block_count { return none }
+    if bytes.size - at < 8 * places.count_ones() { break }
+    each_place(places, place => {
+      world.restore(block * block_words + place, Int.wrap(bytes.load_le64(at)))
+      at += 8
+    })
+
+    start = at
+  }
+
+  start
+}
+
+inline fn each_place(places: u64, visit: fn(Int)) {
+  var rest = places
+  while rest != 0 {
+    visit(masks.first_set_bit(rest))
+    rest = masks.clear_first_set_bit(rest)
+  }
+}
