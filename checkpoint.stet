@@ -1,57 +1,50 @@
 // Chooses, writes and loads checkpoints. A checkpoint's file is a row of records.
 
+import ./copier { Batch }
 import ./disk { Damaged, SavedFile }
 import ./manifest { Checkpoint, Kind }
+import ./options { Options }
 import ./records { max_record_size }
 import ./storage { DiskError }
-import ./world { World }
+import ./world { World, blocks_for }
 
 // This keeps the manifest small when there are many checkpoints with few changes.
 pub const max_chain_size = 64
 
 const bytes_per_read = 512 * max_record_size
 
-// Saves just the changes as long as they and those already in the chain are sure to be smaller than
-// an image of every word. So recovery reads at most two such images' worth.
-pub fn choose_kind(chain: [Checkpoint], changed_blocks: Size, block_count: Size) -> Kind {
-  if chain.is_empty() or chain.size >= max_chain_size { return :full }
-  changes_size =
-    chain[1..].sum(checkpoint => checkpoint.file.size) + changed_blocks * max_record_size
-  if changes_size < block_count * max_record_size { :changes } else { :full }
+// Returns the size that the next changes have to stay under. It keeps all of a chain's changes
+// smaller than an image of every word, so that recovery reads at most two such images' worth.
+pub fn room_for_changes(chain: [Checkpoint], word_count: Size) -> Int {
+  if chain.is_empty() or chain.size >= max_chain_size { return 0 }
+  blocks_for(word_count) * max_record_size - chain[1..].sum(checkpoint => checkpoint.file.size)
 }
 
-// A checkpoint that's being written.
-pub type Draft { pub readonly checkpoint: Checkpoint, next_block: Size? = 0 }
-
-pub fn Draft.new(kind: Kind, tick: Size, file: SavedFile) -> Draft {
-  Draft { checkpoint: Checkpoint { kind, tick, file } }
+pub fn choose_kind(changed_blocks: Size, room: Int) -> Kind {
+  if changed_blocks * max_record_size < room { :changes } else { :full }
 }
 
-pub fn Draft.is_complete(self) -> Bool { @next_block is none }
+// Durably adds a write's worth of blocks to a checkpoint's file, and returns whether those were its
+// last. `collect` is as in Copier. After a failure, nothing more may be added to the file.
+pub fn write_part(
+  edit file: SavedFile,
+  options: Options,
+  edit batch: Batch,
+  collect: fn(Size, edit Batch) -> Bool,
+) -> Bool fails DiskError {
+  var left: Int = options.blocks_per_write
+  loop {
+    is_last = collect(min(options.blocks_per_copy, left), edit batch)
+    left -= batch.blocks
+    if is_last or left <= 0 {
+      file.add(batch.bytes)
+      return is_last
+    }
 
-// Durably writes up to `blocks_per_write` more blocks. It gets their records from `encode`, which
-// it asks for at most `blocks_per_copy` at a time.
-pub fn Draft.write_part(
-  edit self,
-  blocks_per_write: Size,
-  blocks_per_copy: Size,
-  encode: fn(Kind, Size, Size, edit List<u8>) -> Size?,
-) fails DiskError {
-  var bytes = List<u8>(), next_block = @next_block
-  for done in 0..blocks_per_write by blocks_per_copy {
-    start = next_block else break
-    next_block =
-      encode(@checkpoint.kind, start, min(blocks_per_copy, blocks_per_write - done), edit bytes)
+    // Writing between copies also leaves the game's lock free for long enough that a tick can get
+    // it.
+    file.add_unsynced(batch.bytes)
   }
-
-  @checkpoint.file.add(bytes)
-  @next_block = next_block
-}
-
-// Begins again in another file, after a failure. The frozen words are still there to copy.
-pub fn Draft.start_over(edit self, file: SavedFile) {
-  @checkpoint.file = file
-  @next_block = 0
 }
 
 // Writes a checkpoint's words over the world's. If this fails, discard the world.

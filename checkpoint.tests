@@ -1,3 +1,4 @@
+import ./copier { Copier }
 import ./simulated_disk { DiskControl, SimulatedDisk }
 import ./storage { Storage }
 
@@ -11,7 +12,7 @@ fn kind_after(chain_blocks: List<Size>, changed_blocks: Size) -> Kind {
     file: SavedFile { number: at, size: chain_blocks[at] * max_record_size },
   })
 
-  choose_kind(chain, changed_blocks, block_count: 10)
+  choose_kind(changed_blocks, room_for_changes(chain, word_count: 640))
 }
 
 test kind_after {
@@ -34,11 +35,15 @@ const word_count = 300
 
 type Word = Int where 0 <= it < word_count
 
-fn Draft.write_from(edit self, blocks_per_write: Size, blocks_per_copy: Size, world: World) {
-  @write_part(
-    blocks_per_write,
-    blocks_per_copy,
-    (kind, start, count, edit bytes) => records.encode(world, kind, start, count, edit bytes),
+const small_parts = Options { blocks_per_write: 3, blocks_per_copy: 2 }
+
+fn Copier.write_part_to(edit self, edit file: SavedFile, world: World) -> Bool {
+  var spare = Batch {}
+  write_part(
+    edit file,
+    small_parts,
+    edit spare,
+    (count, edit batch) => @collect(world, count, edit batch),
   )
 }
 
@@ -47,19 +52,25 @@ fn words_of(world: World) -> List<Int> { List.filled_by(world.size, word => worl
 test "a chain loads as the world stood at the last freeze, whatever was written during each save" (
   rounds: List<List<(Word, Int)>>,
   piece_size: u8,
+  ticks_missed: u8,
 ) {
-  var world = World.new(word_count), chain = List<Checkpoint>()
+  var world = World.new(word_count), chain = List<Checkpoint>(), copier = Copier.new()
   for number, writes in rounds {
     expected = words_of(world)
-    var draft = Draft.new(choose_kind(chain, world.freeze(), 5), number, SavedFile { number })
+    kind = choose_kind(world.freeze(), room_for_changes(chain, word_count))
+    var file = SavedFile { number }
+    copier.start(kind)
     loop {
-      for (word, value) in writes { world.set(word, world.get(word) +% value) }
-      draft.write_from(3, 2, world)
-      if draft.is_complete() { break }
+      for _ in 0..=ticks_missed % 3 {
+        for (word, value) in writes { world.set(word, world.get(word) +% value) }
+        copier.end_tick(world, small_parts)
+      }
+
+      if copier.write_part_to(edit file, world) { break }
     }
 
-    if draft.checkpoint.kind is :full { chain.clear() }
-    chain.push(draft.checkpoint)
+    if kind is :full { chain.clear() }
+    chain.push(Checkpoint { kind, tick: number, file })
     var loaded = World.new(word_count)
     for checkpoint in chain { load(checkpoint.file, edit loaded, Int(piece_size) + 1) }
     expect words_of(loaded) == expected
@@ -69,16 +80,19 @@ test "a chain loads as the world stood at the last freeze, whatever was written 
 
 test "a draft that starts over saves the same words" {
   var world = World.new(word_count), loaded = World.new(word_count)
-  world.set(0, 5)
-  world.set(100, 1)
+  var copier = Copier.new(), abandoned = SavedFile { number: 1 }, file = SavedFile { number: 2 }
+  for word in 0..word_count by 64 { world.set(word, 5) }
+  expected = words_of(world)
   _ = world.freeze()
-  var draft = Draft.new(:full, 1, SavedFile { number: 1 })
-  draft.write_from(1, 1, world)
+  copier.start(:full)
+  expect not copier.write_part_to(edit abandoned, world)
   world.set(0, 6)
-  draft.start_over(SavedFile { number: 2 })
-  draft.write_from(5, 5, world)
-  load(draft.checkpoint.file, edit loaded)
-  expect draft.is_complete() and loaded.get(0) == 5
+  for _ in 0..2 { copier.end_tick(world, small_parts) }
+
+  copier.start(:full)
+  expect not copier.write_part_to(edit file, world) and copier.write_part_to(edit file, world)
+  load(file, edit loaded)
+  expect words_of(loaded) == expected
 }
 
 test "a record that's cut short, or is for a block outside the world, is damaged" {

@@ -24,18 +24,31 @@ pub fn SavedFile.add(edit self, bytes: [u8]) fails DiskError {
   claim before Storage.sync(_) { Storage.append(old @number, bytes) returned :done }
   claim if succeeds { Storage.sync(@number) returned :done } else { self == old self }
 
-  match Storage.append(@number, bytes) {
-    :done => {}
-    :failed(error) => fail error
-    :timed_out | :canceled | :malformed => fail :interrupted
-  }
-
+  append(@number, bytes)
   match Storage.sync(@number) {
     :done => {}
     :failed(error) => fail error
     :timed_out | :canceled | :malformed => fail :interrupted
   }
 
+  @count(bytes)
+}
+
+// Appends bytes that the next `add` will sync. The root mustn't list the file until then.
+pub fn SavedFile.add_unsynced(edit self, bytes: [u8]) fails DiskError {
+  append(@number, bytes)
+  @count(bytes)
+}
+
+fn append(number: Size, bytes: [u8]) fails DiskError {
+  match Storage.append(number, bytes) {
+    :done => {}
+    :failed(error) => fail error
+    :timed_out | :canceled | :malformed => fail :interrupted
+  }
+}
+
+fn SavedFile.count(edit self, bytes: [u8]) {
   @size += bytes.size
   @checksum = crc.crc32c(@checksum, bytes)
 }

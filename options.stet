@@ -4,8 +4,8 @@ pub type Positive = Size where it >= 1
 pub data Options {
   // The ticks from one checkpoint to the next. Fewer means less to replay and more to write.
   checkpoint_interval: Positive = 600,
-  // The blocks of 64 words that the saver copies out in one go, while a tick would have to wait.
-  blocks_per_copy: Positive = 256,
+  // The blocks of 64 words that are copied out in one go, which may hold up a tick.
+  blocks_per_copy: Positive = 2048,
   // The blocks that the saver writes and syncs before it turns to the input log again.
   blocks_per_write: Positive = 4096,
   // How long the saver waits to try again after the disk has failed.

@@ -1,8 +1,7 @@
 import sim
-import ./checkpoint { Draft }
 import ./disk { SavedFile }
 import ./input_log { Inputs }
-import ./manifest { InputLog }
+import ./manifest { Checkpoint, InputLog }
 import ./records
 import ./simulated_disk { SimulatedDisk }
 import ./storage { Storage }
@@ -23,13 +22,10 @@ fn write_checkpoint(edit manifest: Manifest, number: Size, inputs: [List<u8>]) {
   var world = World.new(test_game.word_count)
   for input in inputs { world.play(test_game.rules, input) }
   _ = world.freeze()
-  var draft = Draft.new(:full, inputs.size, SavedFile { number })
-  draft.write_part(
-    5,
-    5,
-    (kind, start, count, edit bytes) => records.encode(world, kind, start, count, edit bytes),
-  )
-  manifest.record_checkpoint(draft.checkpoint)
+  var bytes = List<u8>(), file = SavedFile { number }
+  expect records.encode(world, :full, 0, 5, edit bytes) is none
+  file.add(bytes)
+  manifest.record_checkpoint(Checkpoint { kind: :full, tick: inputs.size, file })
 }
 
 test "replay reaches the last logged tick, wherever the checkpoint falls in the logs" (

@@ -4,14 +4,14 @@
 // then tell the game or remove a file. So wherever a crash falls, the root describes a whole save.
 
 import tasks
-import ./checkpoint { Draft }
+import ./checkpoint
+import ./copier { Batch }
 import ./disk { SavedFile }
 import ./input_log { Inputs }
-import ./manifest { InputLog, Manifest }
+import ./manifest { Checkpoint, InputLog, Manifest }
 import ./options { Options }
 import ./session { Game }
 import ./storage { DiskError, Storage }
-import ./world { blocks_for }
 
 internal type Saver {
   options: Options,
@@ -20,7 +20,9 @@ internal type Saver {
   next_file_number: Size,
   unlogged: Inputs = Inputs.new(),
   may_extend_last_log: Bool = false,
-  draft: Draft? = none,
+  // The checkpoint that's being written.
+  draft: Checkpoint? = none,
+  batch: Batch = Batch {},
   health: Health = :healthy,
 }
 
@@ -93,9 +95,7 @@ fn Saver.collect_work(edit self) {
   @unlogged.extend(work.inputs)
   freeze = work.freeze else return
   file = @new_file()
-  kind =
-    checkpoint.choose_kind(@manifest.chain, freeze.changed_blocks, blocks_for(@manifest.word_count))
-  @draft = Draft.new(kind, freeze.tick, file)
+  @draft = Checkpoint { kind: freeze.kind, tick: freeze.tick, file }
 
   // The logs so far have no tick after this checkpoint's. Keeping it so lets it replace them all.
   @may_extend_last_log = false
@@ -119,14 +119,15 @@ fn Saver.log_to_extend(edit self) -> InputLog {
 
 fn Saver.write_checkpoint_part(edit self) fails DiskError {
   edit draft = @draft else return
-  draft.write_part(
-    @options.blocks_per_write,
-    @options.blocks_per_copy,
-    (kind, start, count, edit bytes) => { Game.encode_frozen(kind, start, count, edit bytes) },
+  is_complete = checkpoint.write_part(
+    edit draft.file,
+    @options,
+    edit @batch,
+    (count, edit batch) => { Game.collect_records(count, edit batch) },
   )
 
-  if not draft.is_complete() { return }
-  @manifest.record_checkpoint(draft.checkpoint)
+  if not is_complete { return }
+  @manifest.record_checkpoint(draft)
   @draft = none
   save_and_sweep(@manifest)
   report(@manifest)
@@ -137,7 +138,9 @@ fn Saver.write_checkpoint_part(edit self) fails DiskError {
 fn Saver.abandon_open_files(edit self) {
   @may_extend_last_log = false
   file = @new_file()
-  if edit @draft is some(draft) { draft.start_over(file) }
+  edit draft = @draft else return
+  draft.file = file
+  Game.restart_records(draft.kind)
 }
 
 fn Saver.new_file(edit self) -> SavedFile {
@@ -161,5 +164,6 @@ fn save_and_sweep(manifest: Manifest) fails DiskError {
 }
 
 fn report(saved: Manifest) {
-  Game.report_saved(saved.last_tick(), saved.checkpoint_tick())
+  room = checkpoint.room_for_changes(saved.chain, saved.word_count)
+  Game.report_saved(saved.last_tick(), saved.checkpoint_tick(), room)
 }

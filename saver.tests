@@ -5,7 +5,9 @@ import ./test_game { word_count }
 import ./world { World }
 
 with Storage, DiskControl = SimulatedDisk.new()
-with Game = session.new(full_world(), test_game.rules, 0, checkpoint_interval: 2)
+with Game = session.new(full_world(), test_game.rules, 0, 0, small_writes)
+
+const small_writes = Options { checkpoint_interval: 2, blocks_per_write: 2 }
 
 // Every word is in use, so a full image has five whole blocks.
 fn full_world() -> World {
@@ -14,9 +16,7 @@ fn full_world() -> World {
   world
 }
 
-fn new_saver() -> Saver {
-  Saver.start(Manifest.new(word_count), Options { blocks_per_write: 2 })
-}
+fn new_saver() -> Saver { Saver.start(Manifest.new(word_count), small_writes) }
 
 fn Saver.play_and_save(edit self, inputs: [List<u8>]) {
   for input in inputs { Game.tick(input) }

@@ -4,9 +4,11 @@
 pub module
 
 import tasks
+import ./checkpoint
+import ./copier { Batch, Copier }
 import ./input_log { Inputs }
 import ./manifest { Kind }
-import ./records
+import ./options { Options }
 import ./saver { Saver }
 import ./storage { DiskError }
 import ./world { Rules, World }
@@ -22,8 +24,8 @@ pub data Status {
   disk_error: DiskError?,
 }
 
-// A checkpoint that has begun: its tick, and how many blocks were written since the one before.
-internal data Freeze { tick: Size, changed_blocks: Size }
+// A checkpoint that has begun.
+internal data Freeze { tick: Size, kind: Kind }
 
 // What the saver hasn't collected yet.
 internal data Work { inputs: Inputs = Inputs.new(), freeze: Freeze? = none }
@@ -33,8 +35,10 @@ pub locked port Game = Session
 pub port type Session {
   world: World,
   rules: Rules,
-  checkpoint_interval: Size,
+  options: Options,
   work: Work = Work {},
+  copier: Copier = Copier.new(),
+  room_for_changes: Int,
   frozen_tick: Size,
   checkpoint_tick: Size,
   durable_tick: Size,
@@ -51,13 +55,15 @@ internal fn new(
   take world: World,
   take rules: Rules,
   checkpoint_tick: Size,
-  checkpoint_interval: Size,
+  room_for_changes: Int,
+  options: Options,
 ) -> Session {
   durable_tick = world.tick
   Session {
     world,
     rules,
-    checkpoint_interval,
+    options,
+    room_for_changes,
     frozen_tick: checkpoint_tick,
     checkpoint_tick,
     durable_tick,
@@ -71,7 +77,8 @@ pub fn Session.tick(edit self, input: [u8]) uses tasks {
   @world.play(@rules, input)
   if not @has_work() { @work_added.wake_all() }
   @work.inputs.push(input)
-  if @world.tick - @frozen_tick >= @checkpoint_interval { _ = @begin_checkpoint() }
+  if @world.tick - @frozen_tick >= @options.checkpoint_interval { _ = @begin_checkpoint() }
+  @copier.end_tick(@world, @options)
 }
 
 // Begins a checkpoint of the last tick, without waiting for the interval to pass. Returns false if
@@ -82,7 +89,9 @@ pub fn Session.begin_checkpoint(edit self) -> Bool uses tasks {
 
   if @frozen_tick != @checkpoint_tick or @frozen_tick == @world.tick { return false }
   @frozen_tick = @world.tick
-  @work.freeze = Freeze { tick: @frozen_tick, changed_blocks: @world.freeze() }
+  kind = checkpoint.choose_kind(@world.freeze(), @room_for_changes)
+  @copier.start(kind)
+  @work.freeze = Freeze { tick: @frozen_tick, kind }
   @work_added.wake_all()
   true
 }
@@ -116,19 +125,22 @@ internal fn Session.has_work(self) -> Bool { @work.inputs.count > 0 or @work.fre
 
 internal fn Session.take_work(edit self) -> Work { replace(edit @work, Work {}) }
 
-internal fn Session.encode_frozen(
-  self,
-  kind: Kind,
-  start: Size,
-  count: Size,
-  edit bytes: List<u8>,
-) -> Size? {
-  records.encode(@world, kind, start, count, edit bytes)
+internal fn Session.collect_records(edit self, count: Size, edit batch: Batch) -> Bool {
+  @copier.collect(@world, count, edit batch)
 }
+
+// After a failure, the frozen words are still there to copy.
+internal fn Session.restart_records(edit self, kind: Kind) { @copier.start(kind) }
 
 // Records what the disk's root now says. Once that has the frozen tick, the next checkpoint may
 // begin.
-internal fn Session.report_saved(edit self, durable_tick: Size, checkpoint_tick: Size) uses tasks {
+internal fn Session.report_saved(
+  edit self,
+  durable_tick: Size,
+  checkpoint_tick: Size,
+  room_for_changes: Int,
+) uses tasks {
+  @room_for_changes = room_for_changes
   @durable_tick = durable_tick
   @checkpoint_tick = checkpoint_tick
   @progress_made.wake_all()

@@ -1,13 +1,15 @@
+import ./records
 import ./test_game { model, word_count }
 
 fn new_session() -> Session {
-  new(World.new(word_count), test_game.rules, 0, checkpoint_interval: 2)
+  new(World.new(word_count), test_game.rules, 0, 0, Options { checkpoint_interval: 2 })
 }
 
 fn frozen_words() -> List<Int> {
-  var bytes = List<u8>(), loaded = World.new(word_count)
-  expect Game.encode_frozen(:full, 0, 5, edit bytes) is none
-  expect records.load(bytes, edit loaded) == bytes.size
+  var batch = Batch {}, loaded = World.new(word_count)
+  Game.restart_records(:full)
+  expect Game.collect_records(5, edit batch)
+  expect records.load(batch.bytes, edit loaded) == batch.bytes.size
   List.filled_by(word_count, word => loaded.get(word))
 }
 
@@ -22,13 +24,17 @@ test "a tick changes the world and queues its input" with Game = new_session() {
 
 test "a checkpoint that's due waits until the one before it is saved" with Game = new_session() {
   for byte in [u8(1), 2, 200, 201, 202] { Game.tick([byte]) }
-  expect Game.take_work().freeze == Freeze { tick: 2, changed_blocks: 1 }
+  expect Game.take_work().freeze == Freeze { tick: 2, kind: :full }
   expect not Game.begin_checkpoint()
   expect frozen_words() == model([[1], [2]])
 
-  Game.report_saved(durable_tick: 5, checkpoint_tick: 2)
+  Game.report_saved(
+    durable_tick: 5,
+    checkpoint_tick: 2,
+    room_for_changes: 3 * records.max_record_size,
+  )
   Game.tick([])
-  expect Game.take_work().freeze == Freeze { tick: 6, changed_blocks: 2 }
+  expect Game.take_work().freeze == Freeze { tick: 6, kind: :changes }
   expect frozen_words() == Game.words(0, word_count)
 }
 
@@ -36,6 +42,6 @@ test "a checkpoint can begin early, but only once for a tick" with Game = new_se
   expect not Game.begin_checkpoint()
   Game.tick([])
   expect Game.begin_checkpoint()
-  Game.report_saved(durable_tick: 1, checkpoint_tick: 1)
+  Game.report_saved(durable_tick: 1, checkpoint_tick: 1, room_for_changes: 0)
   expect not Game.begin_checkpoint()
 }

@@ -14,6 +14,7 @@
 pub module
 
 import tasks
+import ./checkpoint
 import ./disk
 import ./manifest { Manifest }
 import ./options
@@ -55,7 +56,8 @@ pub fn open(word_count: Size, take rules: Rules, options: Options = Options {}) 
   }
 
   recovered = recovery.recover(saved, rules)
-  var game = session.new(recovered, rules, saved.checkpoint_tick(), options.checkpoint_interval)
+  room = checkpoint.room_for_changes(saved.chain, word_count)
+  var game = session.new(recovered, rules, saved.checkpoint_tick(), room, options)
   game.park_saver(Saver.start(saved, options))
   game
 }
