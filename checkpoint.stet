@@ -50,10 +50,17 @@ pub fn write_part(
 // Writes a checkpoint's words over the world's. If this fails, discard the world.
 pub fn load(file: SavedFile, edit world: World, piece_size: Size = bytes_per_read)
     fails DiskError | Damaged {
+  // This holds a record that the end of a piece cut short.
   var unread = List<u8>()
   file.read_pieces(piece_size, piece => {
-    unread.extend(piece)
-    unread.remove_range(0, records.load(unread, edit world) else fail Damaged.file(file.number))
+    carried = unread.size
+    unread.extend(piece.first_items(max_record_size))
+    joined = records.load(unread, edit world) else fail Damaged.file(file.number)
+    if joined == 0 { return }
+    rest = piece[joined - carried..]
+    unread.clear()
+    loaded = records.load(rest, edit world) else fail Damaged.file(file.number)
+    unread.extend(rest[loaded..])
   })
 
   if not unread.is_empty() { fail Damaged.file(file.number) }

@@ -6,13 +6,12 @@
 
 import masks
 import ./manifest { Kind }
-import ./world { World, block_words, blocks_for }
+import ./world { World, block_words, blocks_for, each_place, every_place }
 
 // The size of a record with every word. One with a mask is never larger.
 pub const max_record_size = 8 + 8 * block_words
 
 const has_mask = u64(1) << 63
-const every_place = u64.max_value()
 
 // Blocks are encoded in groups, so that the cache misses of scattered ones overlap.
 const group_size = 64
@@ -57,31 +56,27 @@ pub simd fn encode(
   next
 }
 
-inline fn record_size(places: u64) -> Size {
-  if places == every_place { max_record_size } else { 16 + 8 * places.count_ones() }
+inline fn header_size(places: u64) -> Size {
+  if places == every_place { 8 } else { 16 }
 }
 
+inline fn record_size(places: u64) -> Size { header_size(places) + 8 * places.count_ones() }
+
 inline fn encode_block(world: World, block: Size, places: u64, edit into: [u8]) {
-  first = block * block_words
   if places == every_place {
     into.store_le64(0, u64(block))
-    for place in 0..block_words {
-      into.store_le64(8 + 8 * place, u64.wrap(world.get_frozen(first + place)))
-    }
-
-    return
+  } else {
+    into.store_le64(0, u64(block) | has_mask)
+    into.store_le64(8, places)
   }
-
-  into.store_le64(0, u64(block) | has_mask)
-  into.store_le64(8, places)
 
   // A busy block's neighbors are likely to be busy too.
   ahead = if places.count_ones() > 2 { 4 * block_words } else { 0 }
-  var at = 16
-  each_place(places, place => {
-    world.prefetch_copies(first + place + ahead)
-    into.store_le64(at, u64.wrap(world.get_frozen(first + place)))
-    at += 8
+  edit words = into[header_size(places)..]
+  each_place(places, (order, place) => {
+    word = block * block_words + place
+    world.prefetch_copies(word + ahead)
+    words.store_le64(8 * order, u64.wrap(world.get_frozen(word)))
   })
 }
 
@@ -91,30 +86,15 @@ pub simd fn load(bytes: [u8], edit world: World) -> Size? {
   block_count = blocks_for(world.size)
   var start: Size = 0
   while bytes.le64(start) is some(header) {
-    var at = start + 8, places = every_place
-    if (header & has_mask) != 0 {
-      places = bytes.le64(at) else break
-      at += 8
-    }
-
+    is_masked = (header & has_mask) != 0
+    places = if is_masked { bytes.le64(start + 8) else break } else { every_place }
     block = Int(header & ~has_mask)
     if block >= block_count { return none }
-    if bytes.size - at < 8 * places.count_ones() { break }
-    each_place(places, place => {
-      world.restore(block * block_words + place, Int.wrap(bytes.load_le64(at)))
-      at += 8
-    })
-
-    start = at
+    words_start = start + if is_masked { 16 } else { 8 }
+    words = bytes.slice(words_start, words_start + 8 * places.count_ones()) else break
+    world.restore(block, places, order => Int.wrap(words.load_le64(8 * order)))
+    start = words_start + words.size
   }
 
   start
-}
-
-inline fn each_place(places: u64, visit: fn(Int)) {
-  var rest = places
-  while rest != 0 {
-    visit(masks.first_set_bit(rest))
-    rest = masks.clear_first_set_bit(rest)
-  }
 }

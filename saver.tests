@@ -12,7 +12,7 @@ const small_writes = Options { checkpoint_interval: 2, blocks_per_write: 2 }
 // Every word is in use, so a full image has five whole blocks.
 fn full_world() -> World {
   var world = World.new(word_count)
-  for word in 0..5 * 64 { world.restore(word, 0) }
+  for block in 0..5 { world.restore(block, u64.max_value(), _ => 0) }
   world
 }
 

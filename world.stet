@@ -13,6 +13,9 @@ import ./tags { Era, blank, era_count, first_era, frozen_bit, read_bit, retired,
 // Changes are found and saved by the block.
 pub const block_words = 64
 
+// A mask of places has a bit for each word of a block.
+pub const every_place = u64.max_value()
+
 // The tags are dealt into shares, a stripe at a time, and each freeze retires the old stamps of one
 // share. So every stamp is retired before its era's number comes round again.
 const shares = era_count / 2
@@ -198,11 +201,32 @@ internal inline fn World.get_frozen(self, word: Size) -> Int {
   @copies[word][frozen_bit(@tags[word], @era)]
 }
 
-// Gives a word the value that a checkpoint saved, and leaves it counted as unchanged.
-internal inline fn World.restore(edit self, word: Size, value: Int) {
-  @copies[word][0] = value
-  @tags[word] = retired
-  @history[word / block_words] = used
+// Gives the words at a block's `places` the values that a checkpoint saved, which `saved_word`
+// returns by their order. It leaves them counted as unchanged.
+internal inline fn World.restore(edit self, block: Size, places: u64, saved_word: fn(Int) -> Int) {
+  @history[block] = used
+  edit copies = @copies.chunk(block, block_words)
+  edit block_tags = @tags.chunk(block, block_words)
+  each_place(places, (order, place) => {
+    copies[place][0] = saved_word(order)
+    block_tags[place] = retired
+  })
+}
+
+// Visits the set bits of a mask, with how many came before each. A loop over all of them is kept
+// apart so that it can be vectorized.
+pub inline fn each_place(places: u64, visit: fn(Int, Int)) {
+  if places == every_place {
+    for place in 0..block_words { visit(place, place) }
+    return
+  }
+
+  var rest = places, order = 0
+  while rest != 0 {
+    visit(order, masks.first_set_bit(rest))
+    rest = masks.clear_first_set_bit(rest)
+    order += 1
+  }
 }
 
 internal inline fn World.prefetch_tag(self, word: Int) { @tags.prefetch(word) }
