@@ -108,9 +108,7 @@ pub fn Session.get(self, word: Int) -> Int { @world.get(word) }
 pub fn Session.get_float(self, word: Int) -> F64 { @world.get_float(word) }
 
 // Returns the words in `from..to`. To draw a frame, this is quicker than a `get` for each.
-pub fn Session.words(self, from: Int, to: Int) -> List<Int> {
-  List.filled_by(to - from, offset => @world.get(from + offset))
-}
+pub fn Session.words(self, from: Int, to: Int) -> List<Int> { @world.words(from, to) }
 
 pub fn Session.status(self) -> Status {
   Status {

@@ -120,16 +120,31 @@ pub inline fn World.set(edit self, word: Int, value: Int) {
 }
 
 // Reads a word that `set_float` wrote. A word that was never written is 0.0.
-pub fn World.get_float(self, word: Int) -> F64 {
+pub inline fn World.get_float(self, word: Int) -> F64 {
   require 0 <= word < @size
 
   F64.from_bits(u64.wrap(@get(word)))
 }
 
-pub fn World.set_float(edit self, word: Int, value: F64) {
+pub inline fn World.set_float(edit self, word: Int, value: F64) {
   require 0 <= word < @size
 
   @set(word, Int.wrap(value.bits()))
+}
+
+// Returns the words in `from..to`. Choosing between both copies lets the loop use vectors.
+internal simd fn World.words(self, from: Int, to: Int) -> List<Int> {
+  require from == to or 0 <= from < to <= @size
+  tested claim result.size == to - from
+    and every at, value in result { value == @latest(from + at) }
+
+  if from == to { return [] }
+  copies = @copies[from..to]
+  word_tags = @tags[from..to]
+  List.filled_by(copies.size, at => {
+    [first, second] = copies[at]
+    if read_bit(word_tags[at]) == 0 { first } else { second }
+  })
 }
 
 // Plays one tick. Live play and replay both come through here.

@@ -50,6 +50,7 @@ test "a world agrees with a plain list that's copied whole at each freeze" (step
     }
 
     expect List.filled_by(130, word => world.get(word)) == latest
+    expect world.words(1, 130) == latest[1..] and world.words(130, 130).is_empty()
     expect world.frozen_words() == frozen
   }
 }
