@@ -5,7 +5,7 @@ import ./disk { Damaged, SavedFile }
 import ./manifest { Checkpoint, Kind }
 import ./options { Options }
 import ./records { max_record_size }
-import ./storage { DiskError }
+import ./storage { DiskError, Storage }
 import ./world { World, blocks_for }
 
 // This keeps the manifest small when there are many checkpoints with few changes.
@@ -32,6 +32,9 @@ pub fn write_part(
   edit batch: Batch,
   collect: fn(Size, edit Batch) -> Bool,
 ) -> Bool fails DiskError {
+  claim before Storage.append(number, _) { number == old file.number and Storage.sync never called }
+  claim if succeeds { Storage.sync(old file.number) returned :done }
+
   var left: Int = options.blocks_per_write
   loop {
     is_last = collect(min(options.blocks_per_copy, left), edit batch)
@@ -41,8 +44,7 @@ pub fn write_part(
       return is_last
     }
 
-    // Writing between copies also leaves the game's lock free for long enough that a tick can get
-    // it.
+    // Writing between copies also gives a waiting tick time to take the lock.
     file.add_unsynced(batch.bytes)
   }
 }

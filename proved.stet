@@ -8,7 +8,7 @@ pub data Write { word: Size, value: Int }
 // Copying changes nothing, so this covers each word of a checkpoint.
 pub fn copy_after_writes(edit world: World, writes: [Write], word: Size) -> Int {
   require word < world.size
-  tested claim result == (old world).latest(word)
+  claim result == (old world).latest(word)
 
   _ = world.freeze()
   write_all(edit world, writes)
@@ -18,13 +18,11 @@ pub fn copy_after_writes(edit world: World, writes: [Write], word: Size) -> Int 
 // Whatever is written while a checkpoint is saved, its changes have every word that differs from
 // the freeze before, and its full image has every word that isn't 0.
 pub fn changes_between_freezes(edit world: World, between: [Write], during: [Write]) {
-  tested claim every word in 0..world.size {
+  claim every word in 0..world.size {
     world.is_saved(word, :changes) or world.frozen(word) == (old world).latest(word)
   }
 
-  tested claim every word in 0..world.size {
-    world.is_saved(word, :full) or world.frozen(word) == 0
-  }
+  claim every word in 0..world.size { world.is_saved(word, :full) or world.frozen(word) == 0 }
 
   _ = world.freeze()
   write_all(edit world, between)

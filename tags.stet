@@ -35,7 +35,16 @@ pub inline fn frozen_bit(tag: u8, era: Era) -> u8 { read_bit(tag) ^ u8(stamp(tag
 
 // Retires the stamps of all eras but one, so that their numbers can be used again.
 pub simd fn retire(edit tags: [u8], kept: Era) {
+  claim every at, tag in tags { tag == after_retiring((old tags)[at], kept) }
+
   for edit tag in tags {
     tag = if stamp(tag) == blank or stamp(tag) == kept { tag } else { retired | read_bit(tag) }
   }
 }
+
+pub spec fn after_retiring(tag: u8, kept: Era) -> Int {
+  if tag < retired or tag / 2 == kept / 2 { tag } else { retired + tag % 2 }
+}
+
+// How many eras ago a word was written, if its stamp is an era's.
+pub spec fn age(tag: u8, era: Era) -> Int { (Int(era / 2) - Int(tag / 2)).floor_mod(era_count) }

@@ -8,7 +8,9 @@
 import hint
 import masks
 import ./manifest { Kind }
-import ./tags { Era, blank, era_count, first_era, frozen_bit, read_bit, retired, stamp }
+import ./tags {
+  Era, after_retiring, age, blank, era_count, first_era, frozen_bit, read_bit, retired, stamp,
+}
 
 // Changes are found and saved by the block.
 pub const block_words = 64
@@ -51,6 +53,15 @@ pub type World {
     and tags.size == copies.size
     and copies.size == is_written.size * block_words
     and history.size == is_written.size
+  // No stamp is more than an era older than the last freeze that retired its share's.
+  claim every word, tag in @tags {
+    tag < first_era or age(tag, @era) <= eras_since_retiring(word, @era) + 1
+  }
+
+  claim every word, tag in @tags { tag / 2 != @era / 2 or @is_written[word / block_words] }
+
+  // A full image misses nothing by leaving out blank words and unused blocks.
+  claim every word in 0..@copies.size { @is_saved(word, :full) or @frozen(word) == 0 }
 
 // The caller's tick function, which is given the world and that tick's input. A stored function
 // can't use a port, so it has no clock or outside randomness that could spoil a replay.
@@ -59,8 +70,8 @@ pub type Rules = fn(edit World, [u8])
 pub fn blocks_for(word_count: Size) -> Size { word_count.ceil_div(block_words) }
 
 internal fn World.new(size: Size, tick: Size = 0) -> World {
-  tested claim result.size == size and result.tick == tick
-  tested claim every word in 0..size { result.latest(word) == 0 and result.frozen(word) == 0 }
+  claim result.size == size and result.tick == tick
+  claim every word in 0..size { result.latest(word) == 0 and result.frozen(word) == 0 }
 
   blocks = blocks_for(size)
   World {
@@ -76,6 +87,8 @@ internal fn World.new(size: Size, tick: Size = 0) -> World {
 // The system only maps a page of zeros when it's first written, which would make the first ticks a
 // hundred times longer than the rest. So this writes to every page of the list, on all cores.
 fn mapped_list<T: Plain>(size: Size, zero: T, item_size: Size) -> List<T> {
+  claim result.size == size and every item in result { identical(item, zero) }
+
   var items = List.filled(size, zero)
   items.parallel_chunks(bytes_per_mapping / item_size, (_, edit part) => {
     for at in 0..part.size by page_size / item_size { part[at] = zero }
@@ -87,19 +100,23 @@ fn mapped_list<T: Plain>(size: Size, zero: T, item_size: Size) -> List<T> {
 // Returns the value that was last written to a word.
 pub inline fn World.get(self, word: Int) -> Int {
   require 0 <= word < @size
-  tested claim result == @latest(word)
+  claim result == @latest(word)
 
   @copies[word][read_bit(@tags[word])]
 }
 
 pub inline fn World.set(edit self, word: Int, value: Int) {
   require 0 <= word < @size
-  tested claim @latest(word) == value
-  tested claim every other in 0..@copies.size {
+  claim @latest(word) == value
+  claim every other in 0..@copies.size {
     other == word or @latest(other) == (old self).latest(other)
   }
 
-  tested claim every other in 0..@copies.size { @frozen(other) == (old self).frozen(other) }
+  claim every other in 0..@copies.size { @frozen(other) == (old self).frozen(other) }
+  claim every other in 0..@copies.size {
+    @is_saved(other, :changes) or not (old self).is_saved(other, :changes)
+  }
+
   claim never allocates
 
   // The first of these keeps a cache miss on the copies from waiting for one on the tag.
@@ -135,8 +152,7 @@ pub inline fn World.set_float(edit self, word: Int, value: F64) {
 // Returns the words in `from..to`. Choosing between both copies lets the loop use vectors.
 internal simd fn World.words(self, from: Int, to: Int) -> List<Int> {
   require from == to or 0 <= from < to <= @size
-  tested claim result.size == to - from
-    and every at, value in result { value == @latest(from + at) }
+  claim result.size == to - from and every at, value in result { value == @latest(from + at) }
 
   if from == to { return [] }
   copies = @copies[from..to]
@@ -156,29 +172,43 @@ internal fn World.play(edit self, rules: Rules, input: [u8]) {
 // Makes the latest values the frozen ones. Returns how many blocks were written since the freeze
 // before this one.
 internal fn World.freeze(edit self) -> Size {
-  tested claim every word in 0..@copies.size {
+  claim every word in 0..@copies.size {
     @frozen(word) == (old self).latest(word) and @latest(word) == (old self).latest(word)
   }
 
   // A checkpoint misses nothing by leaving out the other words.
-  tested claim every word in 0..@copies.size {
+  claim every word in 0..@copies.size {
     @is_saved(word, :changes) or @frozen(word) == (old self).frozen(word)
   }
 
-  tested claim every word in 0..@copies.size { @is_saved(word, :full) or @frozen(word) == 0 }
-
-  first_stripe = Int(@era / 2) % shares
-  for start in first_stripe * stripe_words..@tags.size by shares * stripe_words {
-    tags.retire(edit @tags[start..].first_items(stripe_words), @era)
-  }
-
+  retire_share(edit @tags, @era)
   @era = tags.next_era(@era)
   update_history(edit @history, edit @is_written)
+}
+
+fn retire_share(edit word_tags: [u8], era: Era) {
+  claim every word, tag in word_tags {
+    tag
+      == if share_of(word) == Int(era / 2) % shares {
+        after_retiring((old word_tags)[word], era)
+      } else {
+        (old word_tags)[word]
+      }
+  }
+
+  for stripe in 0..word_tags.size.ceil_div(stripe_words) {
+    if stripe % shares == Int(era / 2) % shares {
+      tags.retire(edit word_tags.chunk_up_to(stripe, stripe_words), era)
+    }
+  }
 }
 
 // Returns the number of changed blocks.
 simd fn update_history(edit history: [u8], edit is_written: [Bool]) -> Size {
   require history.size == is_written.size
+  claim every block, state in history {
+    state == if (old is_written)[block] { changed } else { min((old history)[block], used) }
+  }
 
   for block, edit state in history {
     state = if is_written[block] { changed } else { min(state, used) }
@@ -190,6 +220,10 @@ simd fn update_history(edit history: [u8], edit is_written: [Bool]) -> Size {
 
 // Returns the first block from `start` on that a checkpoint of the last freeze has to save.
 internal inline fn World.next_saved_block(self, kind: Kind, start: Size) -> Size? {
+  claim every word in start * block_words..(result else @history.size) * block_words {
+    not @is_saved(word, kind)
+  }
+
   least = if kind is :full { used } else { changed }
   start + (try @history[start..].find_where(state => state >= least))
 }
@@ -198,6 +232,10 @@ internal inline fn World.next_saved_block(self, kind: Kind, start: Size) -> Size
 // words that were never written, and changes leave out those that weren't written in the frozen
 // era. A word that's been written again since the freeze may have been either, and is saved.
 internal inline fn World.saved_places(self, kind: Kind, block: Size) -> u64 {
+  claim every place in 0..block_words {
+    has_bit(result, place) or not @is_saved(block * block_words + place, kind)
+  }
+
   block_tags = @tags.chunk(block, block_words)
   if kind is :full {
     return masks.bitmask_x64(place => stamp(block_tags[place]) != blank)
@@ -211,7 +249,7 @@ internal inline fn World.saved_places(self, kind: Kind, block: Size) -> u64 {
 
 // Returns a word as it stood at the last freeze.
 internal inline fn World.get_frozen(self, word: Size) -> Int {
-  tested claim result == @frozen(word)
+  claim result == @frozen(word)
 
   @copies[word][frozen_bit(@tags[word], @era)]
 }
@@ -256,9 +294,15 @@ pub spec fn World.frozen(self, word: Int) -> Int {
 
 // Whether a checkpoint of the last freeze would include a word, if its block were copied out now.
 internal spec fn World.is_saved(self, word: Int, kind: Kind) -> Bool {
-  age = (Int(@era / 2) - Int(@tags[word] / 2)).floor_mod(126)
   match kind {
-    :full => @history[word / 64] >= used and @tags[word] >= 2
-    :changes => @history[word / 64] >= changed and @tags[word] >= 4 and age <= 1
+    :full => @history[word / 64] >= used and @tags[word] >= retired
+    :changes =>
+      @history[word / 64] >= changed and @tags[word] >= first_era and age(@tags[word], @era) <= 1
   }
+}
+
+spec fn share_of(word: Int) -> Int { word / stripe_words % shares }
+
+spec fn eras_since_retiring(word: Int, era: Era) -> Int {
+  (Int(era / 2) - 1 - share_of(word)).floor_mod(shares)
 }
