@@ -54,7 +54,9 @@ test "a chain loads as the world stood at the last freeze, whatever was written 
   piece_size: u8,
   ticks_missed: u8,
 ) {
-  var world = World.new(word_count), chain = List<Checkpoint>(), copier = Copier.new()
+  var world = World.new(word_count)
+  var chain = List<Checkpoint>()
+  var copier = Copier.new(word_count, small_parts)
   for number, writes in rounds {
     expected = words_of(world)
     kind = choose_kind(world.freeze(), room_for_changes(chain, word_count))
@@ -80,7 +82,9 @@ test "a chain loads as the world stood at the last freeze, whatever was written 
 
 test "a draft that starts over saves the same words" {
   var world = World.new(word_count), loaded = World.new(word_count)
-  var copier = Copier.new(), abandoned = SavedFile { number: 1 }, file = SavedFile { number: 2 }
+  var copier = Copier.new(word_count, small_parts)
+  var abandoned = SavedFile { number: 1 }
+  var file = SavedFile { number: 2 }
   for word in 0..word_count by 64 { world.set(word, 5) }
   expected = words_of(world)
   _ = world.freeze()

@@ -5,12 +5,24 @@
 // would.
 
 import ./manifest { Kind }
+import ./memory { mapped_list }
 import ./options { Options }
 import ./records { max_record_size }
-import ./world { World }
+import ./world { World, blocks_for }
 
 // The records of at most `blocks` blocks.
 internal data Batch { bytes: List<u8> = [], blocks: Size = 0 }
+
+// The batch has its memory from the start, since a tick that had to grow it would be a long one.
+internal fn Batch.new(word_count: Size, options: Options) -> Batch {
+  blocks = min(blocks_for(word_count), blocks_ahead(options))
+  var bytes = mapped_list(blocks * max_record_size, u8(0), item_size: 1)
+  bytes.clear()
+  Batch { bytes }
+}
+
+// How many whole blocks' worth of bytes may wait for the saver. Beyond 4 MB, more gains little.
+fn blocks_ahead(options: Options) -> Size { min(options.blocks_per_write, 8192) }
 
 fn Batch.clear(edit self) {
   @bytes.clear()
@@ -20,11 +32,13 @@ fn Batch.clear(edit self) {
 internal type Copier {
   kind: Kind = :full,
   next_block: Size? = none,
-  ready: Batch = Batch {},
+  ready: Batch,
   was_collected_since_tick: Bool = false,
 }
 
-internal fn Copier.new() -> Copier { Copier {} }
+internal fn Copier.new(word_count: Size, options: Options) -> Copier {
+  Copier { ready: Batch.new(word_count, options) }
+}
 
 // Begins at the first block of the last freeze, and drops any records that are waiting.
 internal fn Copier.start(edit self, kind: Kind) {
@@ -36,7 +50,7 @@ internal fn Copier.start(edit self, kind: Kind) {
 // Copies ahead if the saver has missed its turn, but never by more than one write's worth of bytes.
 internal fn Copier.end_tick(edit self, world: World, options: Options) {
   if replace(edit @was_collected_since_tick, false) { return }
-  room = options.blocks_per_write - @ready.bytes.size.ceil_div(max_record_size)
+  room = blocks_ahead(options) - @ready.bytes.size.ceil_div(max_record_size)
   @copy_blocks(world, min(options.blocks_per_copy, room))
 }
 

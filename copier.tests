@@ -15,7 +15,7 @@ fn Copier.waiting_after(edit self, ticks: Size, world: World) -> Size {
 
 test "ticks copy ahead only when the saver misses its turn, and only by one write" {
   world = frozen_world(20)
-  var copier = Copier.new(), batch = Batch {}
+  var copier = Copier.new(world.size, small_parts), batch = Batch {}
   expect copier.waiting_after(1, world) == 0
   copier.start(:full)
   expect copier.waiting_after(1, world) == 2

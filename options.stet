@@ -7,7 +7,7 @@ pub data Options {
   // The blocks of 64 words that are copied out in one go, which may hold up a tick.
   blocks_per_copy: Positive = 2048,
   // The blocks that the saver writes and syncs before it turns to the input log again. Ticks may
-  // copy out as many bytes again ahead of it, and it writes those too.
+  // copy out up to as many bytes again ahead of it, and it writes those too.
   blocks_per_write: Positive = 16_384,
   // How long the saver waits to try again after the disk has failed.
   retry_delay: Duration = 100ms,

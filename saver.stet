@@ -22,7 +22,7 @@ internal type Saver {
   may_extend_last_log: Bool = false,
   // The checkpoint that's being written.
   draft: Checkpoint? = none,
-  batch: Batch = Batch {},
+  batch: Batch,
   health: Health = :healthy,
 }
 
@@ -35,7 +35,8 @@ type Health = healthy | failed | retrying
 internal fn Saver.start(take manifest: Manifest, options: Options) -> Saver fails DiskError {
   save_and_sweep(manifest)
   next_file_number = manifest.unused_file_number()
-  Saver { options, manifest, next_file_number }
+  batch = Batch.new(manifest.word_count, options)
+  Saver { options, manifest, next_file_number, batch }
 }
 
 internal fn Saver.has_work(self) -> Bool {

@@ -37,7 +37,7 @@ pub port type Session {
   rules: Rules,
   options: Options,
   work: Work = Work {},
-  copier: Copier = Copier.new(),
+  copier: Copier,
   room_for_changes: Int,
   frozen_tick: Size,
   checkpoint_tick: Size,
@@ -59,10 +59,12 @@ internal fn new(
   options: Options,
 ) -> Session {
   durable_tick = world.tick
+  copier = Copier.new(world.size, options)
   Session {
     world,
     rules,
     options,
+    copier,
     room_for_changes,
     frozen_tick: checkpoint_tick,
     checkpoint_tick,

@@ -8,6 +8,7 @@
 import hint
 import masks
 import ./manifest { Kind }
+import ./memory { mapped_list }
 import ./tags {
   Era, after_retiring, age, blank, era_count, first_era, frozen_bit, read_bit, retired, stamp,
 }
@@ -26,9 +27,6 @@ const stripe_words = 4096
 // Scripts often walk through their words in order, so a write fetches the copies some 4 KB ahead.
 // With the extra half of a cache line, a few neighboring writes also fetch the line after theirs.
 const prefetch_words = 256 + 2
-
-const page_size = 4096
-const bytes_per_mapping = 4 << 20
 
 // How a block stood at the last freeze. A changed one was written in the era that the freeze ended,
 // and a used one only before that.
@@ -82,19 +80,6 @@ internal fn World.new(size: Size, tick: Size = 0) -> World {
     is_written: mapped_list(blocks, false, item_size: 1),
     history: mapped_list(blocks, unused, item_size: 1),
   }
-}
-
-// The system only maps a page of zeros when it's first written, which would make the first ticks a
-// hundred times longer than the rest. So this writes to every page of the list, on all cores.
-fn mapped_list<T: Plain>(size: Size, zero: T, item_size: Size) -> List<T> {
-  claim result.size == size and every item in result { identical(item, zero) }
-
-  var items = List.filled(size, zero)
-  items.parallel_chunks(bytes_per_mapping / item_size, (_, edit part) => {
-    for at in 0..part.size by page_size / item_size { part[at] = zero }
-  })
-
-  items
 }
 
 // Returns the value that was last written to a word.
