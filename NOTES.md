@@ -28,4 +28,6 @@
 - The last save of `keep_saving` is tried once, and after a cancel it has 5 s. If it doesn't finish,
   the call fails with the last durable tick.
 - A disk holds one world, and only one game may have it open. Nothing checks that.
+- Saves from the first version, whose records have no masks, still open. That version refuses a
+  checkpoint with masks as damaged.
 - A save that `open` refuses is left as it was.

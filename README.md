@@ -54,8 +54,8 @@ fn main() {
 - The tick function can't use a port, so put the time or a random seed in the input or in a word. A
   panic in it ends the program before that input is logged, so recovery doesn't meet it again.
 - Replay needs the same tick function. A clean stop leaves nothing to replay, so change it then.
-- The saver copies words out between ticks. If ticks run back to back it gets few turns and falls
-  behind, so have such a loop call `wait_until_durable` on a recent tick.
+- If ticks run back to back, the saver gets few turns and the log can fall some tens of ticks behind.
+  To limit that, call `wait_until_durable` on a recent tick.
 - `DiskControl` fills the simulated disk, fails its calls and cuts its power. To save anywhere else,
   provide the port in storage.stet.
 
@@ -65,45 +65,59 @@ demo/main.stet is a garden that survives a power cut:
 
 ## How it works
 
-Each word has two copies, a bit for which to read and a bit for which to write (world.stet). A
-checkpoint begins by pointing every write bit away from the latest value, 64 words at a time. Later
-writes go to the other copy, so the saver can take as many ticks as it needs over the untouched
-ones. It copies out 128 KB at a time under the game's lock, and encodes and writes outside it.
+Each word has two copies (world.stet), and a tag byte that says which to read and which to write
+(tags.stet). The tag holds the read bit and the era of the word's last write, and the write bit
+follows from those. A checkpoint begins a new era, which points every write bit away from the latest
+value at once. Later writes go to the other copy, so the saver can take as many ticks as it needs
+over the untouched ones. It copies out up to 1 MB at a time under the game's lock, and checksums and
+writes outside it. If it gets no turn between two ticks, the second copies a batch for it
+(copier.stet).
 
-A checkpoint has just the changed blocks of 64 words, unless the changes since the last full image
-would add up to as much as a new one (checkpoint.stet). The disk's root lists each checkpoint and
-log that recovery needs, with its size and checksum (manifest.stet). Bytes are synced before the root
-lists them, and files are removed only after it has stopped listing them (saver.stet).
+A checkpoint has just the changed words of the changed blocks of 64, unless the changes since the
+last full image could add up to an image of every word (checkpoint.stet). A full image leaves out the
+words that were never written (records.stet).
+
+The disk's root lists each checkpoint and log that recovery needs, with its size and checksum
+(manifest.stet). Bytes are synced before the root lists them, and files are removed only after it has
+stopped listing them (saver.stet).
 
 ## Speed
 
-bench/main.stet plays ticks of 10,000 scattered writes, 1 ms apart. On a shared four-core machine:
+bench/entities.stet plays 3,500 ticks of 160,000 writes each in a world of 16 million words, cuts the
+power and recovers. These are the medians of seven runs on a shared four-core machine:
 
-| Words | Pause to begin a checkpoint | Pause to copy them all instead | Median tick, not saving and saving | 99th percentile | Loading |
+| Between ticks | Usual tick | Longest tick | A checkpoint | Recovery, with 500 ticks to replay | Peak memory, with the simulated disk |
 |-|-|-|-|-|-|
-| 1 million | 0.03 ms | 1.6 ms | 0.32 and 0.36 ms | 1.0 and 1.8 ms | 9 ms |
-| 16 million | 0.4 ms | 29 ms | 0.38 and 0.47 ms | 0.8 and 2.5 ms | 33 ms |
+| 1 ms | 0.54 ms | 2.8 ms | 15 ms | 163 ms | 361 MB |
+| Nothing | 0.28 ms | 1.1 ms | 20 ms | 164 ms | 362 MB |
 
-A word takes 16.25 bytes of memory.
+bench/main.stet plays the worst case, which is scattered writes. At 16 million words, a tick of 10,000
+takes 0.2 to 0.3 ms. Beginning a checkpoint pauses for 0.05 ms, where a plain copy takes 10 ms.
+
+A word takes just over 17 bytes of memory. `open` has the system map all of it, using every core, so
+that the first ticks don't have to.
 
 ## What's proved
 
 - A word reads back what was last written to it. Writing another word, or beginning a checkpoint,
   doesn't change it.
-- Whatever words are set after a checkpoint begins, the blocks that are copied out hold the world as
-  it stood then. Every word that differs from the checkpoint before is in a block marked as changed.
+- Whatever words are set after a checkpoint begins, each word that's copied out is as it stood then.
+  The searches for the blocks and words to save skip none that differs from the checkpoint before, or
+  for a full image, none that isn't 0.
 - Asking for a checkpoint does nothing until the saver has reported the one before it complete.
 - The manifest never lists changes without a full image, or logs with a gap in their ticks. Listing
   a checkpoint loses no tick, and listing changes drops no older checkpoint.
 - The saver removes a file only after it has saved a manifest that doesn't list it.
-- Adding to a file succeeds only if the disk has appended the bytes and then synced them.
+- Adding inputs to a log succeeds only if the disk has appended the bytes and then synced them.
+  Writing a part of a checkpoint succeeds only if its file was synced after the last append.
 
 ## What's only tested
 
-- That the whole package recovers the last durable tick exactly, which takes in the file formats,
-  replay and the order of the saver's steps. It's compared with a plain list after a fault at each
-  disk call, generated runs of crashes and full disks, interleaved threads, and 40 power cuts on
-  real threads.
+- That the whole package recovers the last durable tick exactly, which takes in gathering those
+  words into batches, the file formats, replay and the order of the saver's steps. It's compared with
+  a plain list after a fault at each disk call, generated runs of crashes and full disks, interleaved
+  threads, and power cuts on real threads with up to 16 million words.
+- That a save from the package's first version opens.
 - The choice between a full image and changes, and that files do get removed once they're not needed.
 - That a damaged save is refused. Checksums are checked on every load.
 - That ticks go on while the disk is slow or down, and that floats keep their bits.

@@ -23,7 +23,6 @@ fn rules(edit world: World, _input: [u8]) {
 // `gap` stands for the rest of a frame, such as drawing.
 fn time_ticks(gap: Duration) -> (Text, Int) {
   var times = List<Duration>(), most_unsaved = 0
-  Game.tick("keys")  // This isn't timed, since it's when the system first maps the world's memory.
   for _ in 0..ticks {
     start = Clock.monotonic()
     Game.tick("keys")
