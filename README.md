@@ -88,8 +88,10 @@ power and recovers. These are the medians of seven runs on a shared four-core ma
 
 | Between ticks | Usual tick | Longest tick | A checkpoint | Recovery, with 500 ticks to replay | Peak memory, with the simulated disk |
 |-|-|-|-|-|-|
-| 1 ms | 0.54 ms | 2.8 ms | 15 ms | 163 ms | 361 MB |
-| Nothing | 0.28 ms | 1.1 ms | 20 ms | 164 ms | 362 MB |
+| 1 ms | 0.27 ms | 1.4 ms | 11 ms | 129 ms | 362 MB |
+| Nothing | 0.23 ms | 0.8 ms | 18 ms | 134 ms | 361 MB |
+
+When that machine is busy, ticks take up to twice as long.
 
 bench/main.stet plays the worst case, which is scattered writes. At 16 million words, a tick of 10,000
 takes 0.2 to 0.3 ms. Beginning a checkpoint pauses for 0.05 ms, where a plain copy takes 10 ms.

@@ -5,7 +5,6 @@
 // bit doesn't name is the frozen one, which a checkpoint saves. To freeze the world is to point
 // each write bit away from the latest value, so no word moves.
 
-import hint
 import masks
 import ./manifest { Kind }
 import ./memory { mapped_list }
@@ -104,8 +103,6 @@ pub inline fn World.set(edit self, word: Int, value: Int) {
 
   claim never allocates
 
-  // The first of these keeps a cache miss on the copies from waiting for one on the tag.
-  @copies.prefetch(word)
   @copies.prefetch(word + prefetch_words)
 
   // This leaves just the read bit if the word has been written in this era.
@@ -113,7 +110,8 @@ pub inline fn World.set(edit self, word: Int, value: Int) {
   if difference <= 1 {
     @copies[word][difference] = value
   } else {
-    hint.cold_path()
+    // Under scattered writes, this keeps a cache miss on the copies from waiting for the tag's.
+    @copies.prefetch(word)
     write_bit = read_bit(~difference)
     @copies[word][write_bit] = value
     @tags[word] = @era | write_bit
