@@ -33,7 +33,7 @@ internal data Work { inputs: Inputs = Inputs.new(), freeze: Freeze? = none }
 pub locked port Game = Session
 
 pub port type Session {
-  world: World,
+  internal readonly world: World,
   rules: Rules,
   options: Options,
   work: Work = Work {},
@@ -49,6 +49,21 @@ pub port type Session {
   work_added: tasks.Notify,
   progress_made: tasks.Notify,
 }
+  // The snapshot only changes when a checkpoint begins, after the one before it is complete. It's
+  // then the world at the end of the tick that the saver is told of.
+  claim every method {
+    if @world.is_original {
+      if @frozen_tick == old @frozen_tick {
+        @world.snapshot == old @world.snapshot
+      } else {
+        old @frozen_tick == old @checkpoint_tick
+          and @frozen_tick == @world.tick
+          and @work.freeze?.tick == @world.tick
+          and @world.snapshot.words == @world.all_latest()
+          and @world.snapshot.earlier == old @world.snapshot.words
+      }
+    }
+  }
 
 // Takes over a world whose tick is durable.
 internal fn new(
@@ -120,6 +135,8 @@ pub fn Session.status(self) -> Status {
     disk_error: @disk_error,
   }
 }
+
+internal spec fn Session.is_saving_checkpoint(self) -> Bool { @frozen_tick != @checkpoint_tick }
 
 internal fn Session.has_work(self) -> Bool { @work.inputs.count > 0 or @work.freeze is not none }
 

@@ -33,6 +33,10 @@ const unused: u8 = 0
 const used: u8 = 1
 const changed: u8 = 2
 
+// What a plain version would copy at a freeze. `earlier` has the words of the freeze before, which
+// a checkpoint of changes builds on.
+internal spec data Snapshot { words: List<Int>, earlier: List<Int> }
+
 // The state that a tick function reads and writes: `size` words, which all start at 0.
 pub type World {
   pub readonly size: Size,
@@ -45,6 +49,11 @@ pub type World {
   // Whether each block has been written in this era.
   is_written: List<Bool>,
   history: List<u8>,
+  // A world that's new or has just been loaded counts as frozen as it stands.
+  internal readonly snapshot: ProofOnly<Snapshot>,
+  // False once a tick function has put some other World in this one's place. A game has no way to
+  // get another, but the prover doesn't know that, so claims about ticks have it as a condition.
+  internal readonly is_original: ProofOnly<Bool> = proof_only(true),
 }
   where size <= copies.size
     and tags.size == copies.size
@@ -60,6 +69,18 @@ pub type World {
   // A full image misses nothing by leaving out blank words and unused blocks.
   claim every word in 0..@copies.size { @is_saved(word, :full) or @frozen(word) == 0 }
 
+  // The frozen copies are the snapshot, and changes miss no word that differs from the one before.
+  claim @snapshot.words.size == @copies.size and @snapshot.earlier.size == @copies.size
+  claim every word in 0..@copies.size { @frozen(word) == @snapshot.words[word] }
+  claim every word in 0..@copies.size {
+    @is_saved(word, :changes) or @snapshot.words[word] == @snapshot.earlier[word]
+  }
+
+  // Nothing that a tick function can call changes the snapshot or the tick.
+  claim every method except [freeze, play, restore] {
+    @snapshot == old @snapshot and @tick == old @tick and @size == old @size
+  }
+
 // The caller's tick function, which is given the world and that tick's input. A stored function
 // can't use a port, so it has no clock or outside randomness that could spoil a replay.
 pub type Rules = fn(edit World, [u8])
@@ -69,8 +90,10 @@ pub fn blocks_for(word_count: Size) -> Size { word_count.ceil_div(block_words) }
 internal fn World.new(size: Size, tick: Size = 0) -> World {
   claim result.size == size and result.tick == tick
   claim every word in 0..size { result.latest(word) == 0 and result.frozen(word) == 0 }
+  claim result.is_original
 
   blocks = blocks_for(size)
+  spec zeros = range_list(0, blocks * block_words).map(_ => 0)
   World {
     size,
     tick,
@@ -78,6 +101,7 @@ internal fn World.new(size: Size, tick: Size = 0) -> World {
     tags: mapped_list(blocks * block_words, blank, item_size: 1),
     is_written: mapped_list(blocks, false, item_size: 1),
     history: mapped_list(blocks, unused, item_size: 1),
+    snapshot: proof_only(Snapshot { words: zeros, earlier: zeros }),
   }
 }
 
@@ -122,12 +146,17 @@ pub inline fn World.set(edit self, word: Int, value: Int) {
 // Reads a word that `set_float` wrote. A word that was never written is 0.0.
 pub inline fn World.get_float(self, word: Int) -> F64 {
   require 0 <= word < @size
+  claim identical(result, F64.from_bits(u64.wrap(@latest(word))))
 
   F64.from_bits(u64.wrap(@get(word)))
 }
 
 pub inline fn World.set_float(edit self, word: Int, value: F64) {
   require 0 <= word < @size
+  claim identical(@get_float(word), value)
+  claim every other in 0..@copies.size {
+    other == word or @latest(other) == (old self).latest(other)
+  }
 
   @set(word, Int.wrap(value.bits()))
 }
@@ -148,8 +177,12 @@ internal simd fn World.words(self, from: Int, to: Int) -> List<Int> {
 
 // Plays one tick. Live play and replay both come through here.
 internal fn World.play(edit self, rules: Rules, input: [u8]) {
+  claim @is_original == @follows(old self)
+
+  spec before = self
   @tick += 1
   rules(edit self, input)
+  @is_original = proof_only(@follows(before))
 }
 
 // Makes the latest values the frozen ones. Returns how many blocks were written since the freeze
@@ -163,6 +196,11 @@ internal fn World.freeze(edit self) -> Size {
   claim every word in 0..@copies.size {
     @is_saved(word, :changes) or @frozen(word) == (old self).frozen(word)
   }
+
+  claim @snapshot.words == @all_latest() and @all_latest() == (old self).all_latest()
+  claim @snapshot.earlier == old @snapshot.words
+
+  @snapshot = proof_only(Snapshot { words: @all_latest(), earlier: @snapshot.words })
 
   retire_share(edit @tags, @era)
   @era = tags.next_era(@era)
@@ -247,6 +285,10 @@ internal inline fn World.restore(edit self, block: Size, places: u64, saved_word
     copies[place][0] = saved_word(order)
     block_tags[place] = retired
   })
+
+  spec words =
+    range_list(0, @copies.size).map(word => frozen_copy(@copies[word], @tags[word], @era))
+  @snapshot = proof_only(Snapshot { words, earlier: words })
 }
 
 // Visits the set bits of a mask, with how many came before each. A loop over all of them is kept
@@ -271,8 +313,22 @@ internal inline fn World.prefetch_copies(self, word: Int) { @copies.prefetch(wor
 
 pub spec fn World.latest(self, word: Int) -> Int { @copies[word][@tags[word] % 2] }
 
-pub spec fn World.frozen(self, word: Int) -> Int {
-  if @tags[word] / 2 == @era / 2 { @copies[word][1 - @tags[word] % 2] } else { @latest(word) }
+internal spec fn World.all_latest(self) -> [Int] {
+  range_list(0, @copies.size).map(word => @latest(word))
+}
+
+// Whether this is the original world that `before` was, a tick later.
+internal spec fn World.follows(self, before: World) -> Bool {
+  before.is_original
+    and @snapshot == before.snapshot
+    and @tick == before.tick + 1
+    and @size == before.size
+}
+
+pub spec fn World.frozen(self, word: Int) -> Int { frozen_copy(@copies[word], @tags[word], @era) }
+
+spec fn frozen_copy(copies: [Int; 2], tag: u8, era: Era) -> Int {
+  if tag / 2 == era / 2 { copies[1 - tag % 2] } else { copies[tag % 2] }
 }
 
 // Whether a checkpoint of the last freeze would include a word, if its block were copied out now.
