@@ -4,9 +4,15 @@
 // next, and only the words whose bits are set in that. All of those take 8 bytes, and are
 // little-endian. Loading leaves alone the words that a file doesn't have.
 
+part proofs/records
+
 import masks
 import ./manifest { Kind }
-import ./world { World, block_words, blocks_for, each_place, every_place }
+import ./record_format { Record, first_record, number_at, saved_value, whole_size }
+import ./world {
+  World, block_words, blocks_for, each_place, every_place, places_are_counted, places_are_ordered,
+  places_below,
+}
 
 // The size of a record with every word. One with a mask is never larger.
 pub const max_record_size = 8 + 8 * block_words
@@ -83,18 +89,59 @@ inline fn encode_block(world: World, block: Size, places: u64, edit into: [u8]) 
 // Loads the whole records that `bytes` begins with, and returns their size. Returns none if one is
 // for a block outside the world.
 pub simd fn load(bytes: [u8], edit world: World) -> Size? {
-  block_count = blocks_for(world.size)
-  var start: Size = 0
-  while bytes.le64(start) is some(header) {
-    is_masked = (header & has_mask) != 0
-    places = if is_masked { bytes.le64(start + 8) else break } else { every_place }
-    block = Int(header & ~has_mask)
-    if block >= block_count { return none }
-    words_start = start + if is_masked { 16 } else { 8 }
-    words = bytes.slice(words_start, words_start + 8 * places.count_ones()) else break
-    world.restore(block, places, order => Int.wrap(words.load_le64(8 * order)))
-    start = words_start + words.size
+  claim result == whole_size(bytes, blocks_for(world.size))
+  claim if result is not none {
+    every word in 0..world.size {
+      world.latest(word) == (saved_value(bytes, word) else (old world).latest(word))
+    }
   }
 
-  start
+  spec blocks = blocks_for(world.size)
+  var start: Size = 0
+  loop {
+    invariant start <= bytes.size
+    invariant whole_size(bytes, blocks)
+      == whole_size(bytes[start..], blocks).map(size => start + size)
+    invariant every word in 0..world.size {
+      (saved_value(bytes[start..], word) else world.latest(word))
+        == (saved_value(bytes, word) else (old world).latest(word))
+    }
+
+    size = try load_record(bytes[start..], edit world)
+    if size == 0 { return start }
+    prove bytes[start..][size..] == bytes[start + size..]
+    start += size
+  }
+}
+
+// Loads the first record, and returns its size, or 0 if it's cut short.
+inline fn load_record(bytes: [u8], edit world: World) -> Size? {
+  claim if first_record(bytes) is some(record) {
+    if record.block < blocks_for(world.size) {
+      result is some(size) and size == record.size
+    } else {
+      result is none
+    }
+  } else {
+    result == 0
+  }
+
+  claim if result is not none {
+    every word in 0..world.size {
+      world.latest(word) == (first_record(bytes)?.value_of(word) else (old world).latest(word))
+    }
+  }
+
+  proof first_record_is_read(bytes)
+  header = bytes.le64(0) else return 0
+  is_masked = (header & has_mask) != 0
+  places = if is_masked { bytes.le64(8) else return 0 } else { every_place }
+  start = if is_masked { 16 } else { 8 }
+  words = bytes.slice(start, start + 8 * places.count_ones()) else return 0
+  block = Int(header & ~has_mask)
+  if block >= blocks_for(world.size) { return none }
+  prove first_record(bytes) == Record { block, places, values: words, size: start + words.size }
+  proof values_are_loaded(words, places)
+  world.restore(block, places, order => Int.wrap(words.load_le64(8 * order)))
+  start + words.size
 }

@@ -278,31 +278,86 @@ internal inline fn World.get_frozen(self, word: Size) -> Int {
 // Gives the words at a block's `places` the values that a checkpoint saved, which `saved_word`
 // returns by their order. It leaves them counted as unchanged.
 internal inline fn World.restore(edit self, block: Size, places: u64, saved_word: fn(Int) -> Int) {
+  claim every word in 0..@copies.size {
+    place = word - block * block_words
+    @latest(word)
+      == if has_bit(places, place) {
+        saved_word(places_below(places, place))
+      } else {
+        (old self).latest(word)
+      }
+  }
+
   @history[block] = used
-  edit copies = @copies.chunk(block, block_words)
-  edit block_tags = @tags.chunk(block, block_words)
-  each_place(places, (order, place) => {
-    copies[place][0] = saved_word(order)
-    block_tags[place] = retired
-  })
+  restore_block(
+    edit @copies.chunk(block, block_words),
+    edit @tags.chunk(block, block_words),
+    places,
+    saved_word,
+  )
 
   spec words =
     range_list(0, @copies.size).map(word => frozen_copy(@copies[word], @tags[word], @era))
   @snapshot = proof_only(Snapshot { words, earlier: words })
 }
 
+inline fn restore_block(
+  edit copies: [[Int; 2]],
+  edit block_tags: [u8],
+  places: u64,
+  saved_word: fn(Int) -> Int,
+) {
+  require copies.size == block_words and block_tags.size == block_words
+  claim every at in 0..block_words {
+    if has_bit(places, at) {
+      copies[at][0] == saved_word(places_below(places, at)) and block_tags[at] == retired
+    } else {
+      copies[at] == (old copies)[at] and block_tags[at] == (old block_tags)[at]
+    }
+  }
+
+  each_place(places, (order, place) => {
+    invariant every at in 0..block_words {
+      if at < place and has_bit(places, at) {
+        copies[at][0] == saved_word(places_below(places, at)) and block_tags[at] == retired
+      } else {
+        copies[at] == (old copies)[at] and block_tags[at] == (old block_tags)[at]
+      }
+    }
+
+    copies[place][0] = saved_word(order)
+    block_tags[place] = retired
+  })
+}
+
 // Visits the set bits of a mask, with how many came before each. A loop over all of them is kept
 // apart so that it can be vectorized.
 pub inline fn each_place(places: u64, visit: fn(Int, Int)) {
   if places == every_place {
-    for place in 0..block_words { visit(place, place) }
+    prove every at in 0..block_words { has_bit(places, at) } by bits
+    for place in 0..block_words {
+      invariant places_below(places, place) == place
+
+      visit(place, place)
+    }
+
     return
   }
 
   var rest = places, order = 0
   while rest != 0 {
+    invariant order == places_below(places, masks.first_set_bit(rest))
+    invariant every at in 0..block_words {
+      has_bit(rest, at) == (at >= masks.first_set_bit(rest) and has_bit(places, at))
+    }
+
+    spec place = masks.first_set_bit(rest)
     visit(order, masks.first_set_bit(rest))
     rest = masks.clear_first_set_bit(rest)
+    prove every at in place + 1..=masks.first_set_bit(rest) {
+      places_below(places, at) == order + 1
+    }
+
     order += 1
   }
 }
@@ -337,6 +392,29 @@ internal spec fn World.is_saved(self, word: Int, kind: Kind) -> Bool {
     :full => @history[word / 64] >= used and @tags[word] >= retired
     :changes =>
       @history[word / 64] >= changed and @tags[word] >= first_era and age(@tags[word], @era) <= 1
+  }
+}
+
+// How many bits of a mask are set below `place`.
+pub spec fn places_below(places: u64, place: Int) -> Int {
+  claim 0 <= result <= max(place, 0)
+
+  if place <= 0 {
+    0
+  } else {
+    places_below(places, place - 1) + Int(has_bit(places, place - 1))
+  }
+}
+
+pub proof fn places_are_counted(places: u64) {
+  claim places_below(places, block_words) == places.count_ones() by {
+    unfold places_below(places, 64) 65
+  }
+}
+
+pub proof fn places_are_ordered(places: u64, later: Int) {
+  claim every place in 0..later {
+    not has_bit(places, place) or places_below(places, place) < places_below(places, later)
   }
 }
 
