@@ -1,7 +1,24 @@
 // Says what a row of records means, for the claims on encoding and loading them. It's written apart
 // from the code in records.stet, and is never run.
 
-import ./world { places_below }
+import ./manifest { Kind }
+import ./world { Snapshot, places_below }
+
+// Whether `bytes` is a checkpoint's records for the blocks in `from..to`. They're all whole, each
+// word in them has the snapshot's value, and no word that the checkpoint needs is left out.
+pub spec fn covers(bytes: [u8], snapshot: Snapshot, kind: Kind, from: Int, to: Int) -> Bool {
+  opaque
+
+  0 <= from <= to <= snapshot.blocks()
+    and whole_size(bytes, snapshot.blocks()) == bytes.size
+    and every word in 0..64 * snapshot.blocks() {
+      is_in_range = 64 * from <= word < 64 * to
+      match saved_value(bytes, word) {
+        some(value) => is_in_range and value == snapshot.words[word]
+        none => not is_in_range or snapshot.words[word] == snapshot.base(kind, word)
+      }
+    }
+}
 
 // Returns the value that a row of records gives a word, if it has that word. Later records win.
 pub spec fn saved_value(bytes: [u8], word: Int) -> Int? {
@@ -44,20 +61,29 @@ pub spec fn first_record(bytes: [u8]) -> Record? {
 pub spec fn Record.value_of(self, word: Int) -> Int? {
   place = word - 64 * @block
   if not has_bit(@places, place) { return none }
-  Int.wrap(number_at(@values, 8 * places_below(@places, place)))
+  word_at(@values, places_below(@places, place))
+}
+
+pub spec fn word_at(values: [u8], order: Int) -> Int {
+  opaque
+
+  Int.wrap(number_at(values, 8 * order))
 }
 
 // A little-endian number, or 0 if the bytes end first.
 pub spec fn number_at(bytes: [u8], at: Int) -> u64 {
-  if 0 <= at <= bytes.size - 8 { bytes[at..at + 8].load_le64(0) } else { 0 }
+  if 0 <= at <= bytes.size - 8 { u64(little_endian(bytes[at..at + 8])) } else { 0 }
 }
 
 // After whole records, more bytes mean just what they would alone.
 pub proof fn rows_join(first: [u8], second: [u8], blocks: Int) {
   require whole_size(first, blocks) == first.size
   decreases first.size
-  claim whole_size(first + second, blocks)
-    == whole_size(second, blocks).map(size => first.size + size)
+  claim match whole_size(first + second, blocks) {
+    some(size) => whole_size(second, blocks) == size - first.size
+    none => whole_size(second, blocks) is none
+  }
+
   claim every word in 0..64 * blocks {
     saved_value(first + second, word) == (saved_value(second, word) else saved_value(first, word))
   }
@@ -79,4 +105,47 @@ pub proof fn record_ignores_rest(bytes: [u8], rest: [u8]) {
   unfold first_record(bytes + rest)
   prove (bytes + rest)[0..8] == bytes[0..8]
   prove if bytes.size >= 16 { (bytes + rest)[8..16] == bytes[8..16] }
+}
+
+pub proof fn covers_join(
+  first: [u8],
+  second: [u8],
+  snapshot: Snapshot,
+  kind: Kind,
+  from: Int,
+  middle: Int,
+  to: Int,
+) {
+  require covers(first, snapshot, kind, from, middle), covers(second, snapshot, kind, middle, to)
+  claim covers(first + second, snapshot, kind, from, to)
+
+  unfold covers(first, snapshot, kind, from, middle)
+  unfold covers(second, snapshot, kind, middle, to)
+  unfold covers(first + second, snapshot, kind, from, to)
+  rows_join(first, second, snapshot.blocks())
+}
+
+pub proof fn nothing_covers(snapshot: Snapshot, kind: Kind, from: Int, to: Int) {
+  require snapshot.can_skip(kind, from, to)
+  claim covers([], snapshot, kind, from, to)
+
+  unfold covers([], snapshot, kind, from, to)
+}
+
+// One record covers its block, and the blocks after it that needn't be saved.
+pub proof fn record_covers(bytes: [u8], record: Record, snapshot: Snapshot, kind: Kind, to: Int) {
+  require first_record(bytes) == record, record.size == bytes.size
+  require 0 <= record.block, snapshot.can_skip(kind, record.block + 1, to)
+  require every word in 64 * record.block..64 * record.block + 64 {
+    (record.value_of(word) else snapshot.base(kind, word)) == snapshot.words[word]
+  }
+
+  claim covers(bytes, snapshot, kind, record.block, to)
+
+  unfold covers(bytes, snapshot, kind, record.block, to)
+  prove first_record(bytes[record.size..]) is none
+  prove whole_size(bytes, snapshot.blocks()) == bytes.size
+  prove every word in 0..64 * snapshot.blocks() {
+    saved_value(bytes, word) == record.value_of(word)
+  }
 }

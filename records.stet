@@ -8,10 +8,13 @@ part proofs/records
 
 import masks
 import ./manifest { Kind }
-import ./record_format { Record, first_record, number_at, saved_value, whole_size }
+import ./record_format {
+  Record, covers, covers_join, nothing_covers, record_covers, word_at, first_record, number_at,
+  saved_value, whole_size,
+}
 import ./world {
-  World, block_words, blocks_for, each_place, every_place, places_are_counted, places_are_ordered,
-  places_below,
+  Snapshot, World, block_words, blocks_for, each_place, every_place, places_are_counted,
+  places_are_ordered, places_below,
 }
 
 // The size of a record with every word. One with a mask is never larger.
@@ -31,35 +34,153 @@ pub simd fn encode(
   count: Size,
   edit bytes: List<u8>,
 ) -> Size? {
+  spec snapshot = world.snapshot
+
+  claim if result is some(block) {
+    start <= block < snapshot.blocks() and start + count <= block
+  }
+
+  claim (old bytes).is_prefix_of(bytes)
+  claim covers(bytes[old bytes.size..], snapshot, kind, start, result else snapshot.blocks())
+
   var blocks = [Size(0); group_size], places = [u64(0); group_size]
   var next = world.next_saved_block(kind, start), left = count
+  proof nothing_covers(snapshot, kind, start, next else snapshot.blocks())
   while left > 0 and next is not none {
-    var found = 0
-    while found < min(left, group_size) and next is some(block) {
-      blocks[found] = block
-      found += 1
-      world.prefetch_tag(block * block_words)
-      next = world.next_saved_block(kind, block + 1)
-    }
+    invariant if next is some(block) { start + count - left <= block < snapshot.blocks() }
+    invariant (old bytes).is_prefix_of(bytes)
+    invariant covers(bytes[old bytes.size..], snapshot, kind, start, next else snapshot.blocks())
 
-    var size = 0
-    for at, block in blocks[..found] {
-      places[at] = world.saved_places(kind, block)
-      world.prefetch_copies(block * block_words + masks.first_set_bit(places[at]))
-      size += record_size(places[at])
-    }
-
-    var end = bytes.size
-    bytes.grow_by(size, 0)
-    for at, block in blocks[..found] {
-      encode_block(world, block, places[at], edit bytes[end..])
-      end += record_size(places[at])
-    }
-
+    spec first = next else 0
+    spec done = bytes[old bytes.size..]
+    spec size = bytes.size
+    found = find_blocks(world, kind, edit next, edit blocks[..min(left, group_size)])
+    spec end = next else snapshot.blocks()
+    encode_group(world, kind, blocks[..found], edit places[..found], edit bytes, proof_only(end))
+    proof covers_join(done, bytes[size..], snapshot, kind, start, first, end)
+    prove bytes[old bytes.size..] == done + bytes[size..]
     left -= found
   }
 
   next
+}
+
+// Fills `blocks` with those to save from `next` on, and moves `next` past them. Returns how many it
+// found.
+inline fn find_blocks(world: World, kind: Kind, edit next: Size?, edit blocks: [Size]) -> Size {
+  claim result <= blocks.size
+  claim if old next is some(first) and first < world.snapshot.blocks() and blocks.size > 0 {
+    result > 0
+      and blocks[0] == first
+      and skips_none(blocks[..result], world.snapshot, kind, next else world.snapshot.blocks())
+      and if next is some(block) { first + result <= block < world.snapshot.blocks() }
+  }
+
+  var found = 0
+  while found < blocks.size and next is some(block) {
+    invariant found <= blocks.size
+    invariant if found == 0 { next == old next } else { old next == blocks[0] }
+    invariant if old next is some(first)
+        and first < world.snapshot.blocks()
+        and next is some(later) {
+      first + found <= later < world.snapshot.blocks()
+    }
+
+    invariant skips_none(blocks[..found], world.snapshot, kind, next else world.snapshot.blocks())
+
+    blocks[found] = block
+    found += 1
+    world.prefetch_tag(block * block_words)
+    next = world.next_saved_block(kind, block + 1)
+  }
+
+  found
+}
+
+// Whether these are all the blocks that have to be saved, from the first of them up to `end`.
+spec fn skips_none(blocks: [Size], snapshot: Snapshot, kind: Kind, end: Int) -> Bool {
+  every at, block in blocks {
+    snapshot.can_skip(kind, block + 1, blocks.get(at + 1) else end)
+  }
+}
+
+// Adds a record for each block. `places` is room for their masks.
+inline fn encode_group(
+  world: World,
+  kind: Kind,
+  blocks: [Size],
+  edit places: [u64],
+  edit bytes: List<u8>,
+  end: ProofOnly<Int>,
+) {
+  require places.size == blocks.size
+  claim (old bytes).is_prefix_of(bytes)
+  claim if blocks.size > 0 and skips_none(blocks, world.snapshot, kind, end) {
+    covers(bytes[old bytes.size..], world.snapshot, kind, blocks[0], end)
+  }
+
+  start = bytes.size
+  bytes.grow_by(choose_places(world, kind, blocks, edit places), 0)
+  encode_blocks(world, kind, blocks, places, edit bytes[start..], end)
+}
+
+// Returns the size of the blocks' records.
+inline fn choose_places(world: World, kind: Kind, blocks: [Size], edit places: [u64]) -> Size {
+  require places.size == blocks.size
+  claim result == places.sum(mask => record_size(mask))
+  claim every at, block in blocks { world.snapshot.is_enough(kind, block, places[at]) }
+
+  var size = 0
+  for at, block in blocks {
+    invariant size == places[..at].sum(mask => record_size(mask))
+    invariant every done in 0..at { world.snapshot.is_enough(kind, blocks[done], places[done]) }
+
+    places[at] = world.saved_places(kind, block)
+    world.prefetch_copies(block * block_words + masks.first_set_bit(places[at]))
+    size += record_size(places[at])
+  }
+
+  size
+}
+
+inline fn encode_blocks(
+  world: World,
+  kind: Kind,
+  blocks: [Size],
+  places: [u64],
+  edit into: [u8],
+  end: ProofOnly<Int>,
+) {
+  spec snapshot = world.snapshot
+  spec is_planned = blocks.size > 0
+    and skips_none(blocks, snapshot, kind, end)
+    and (every at, block in blocks { snapshot.is_enough(kind, block, places[at]) })
+
+  require places.size == blocks.size
+  claim if is_planned and into.size == places.sum(mask => record_size(mask)) {
+    covers(into, snapshot, kind, blocks[0], end)
+  }
+
+  var start = 0
+  proof if is_planned { nothing_covers(snapshot, kind, blocks[0], blocks[0]) }
+  for at, block in blocks {
+    invariant start == places[..at].sum(mask => record_size(mask)) and 0 <= start <= into.size
+    invariant if is_planned {
+      covers(into[..start], snapshot, kind, blocks[0], blocks.get(at) else end)
+    }
+
+    size = record_size(places[at])
+    spec done = into[..start]
+    encode_block(world, block, places[at], edit into[start..start + size])
+    spec added = into[start..start + size]
+    proof if is_planned {
+      block_covers(added, snapshot, kind, block, places[at], blocks.get(at + 1) else end)
+      covers_join(done, added, snapshot, kind, blocks[0], block, blocks.get(at + 1) else end)
+    }
+
+    prove into[..start + size] == done + added
+    start += size
+  }
 }
 
 inline fn header_size(places: u64) -> Size {
@@ -69,6 +190,9 @@ inline fn header_size(places: u64) -> Size {
 inline fn record_size(places: u64) -> Size { header_size(places) + 8 * places.count_ones() }
 
 inline fn encode_block(world: World, block: Size, places: u64, edit into: [u8]) {
+  require into.size == record_size(places)
+  claim is_record_of(into, world.snapshot, block, places)
+
   if places == every_place {
     into.store_le64(0, u64(block))
   } else {
@@ -76,14 +200,51 @@ inline fn encode_block(world: World, block: Size, places: u64, edit into: [u8]) 
     into.store_le64(8, places)
   }
 
+  encode_words(world, block, places, edit into[header_size(places)..])
+  proof header_is_read(into, block, places)
+}
+
+spec fn is_record_of(bytes: [u8], snapshot: Snapshot, block: Int, places: u64) -> Bool {
+  first_record(bytes) is some(record)
+    and record.size == bytes.size
+    and record.block == block
+    and record.places == places
+    and has_words(record.values, snapshot, block, places, block_words)
+}
+
+inline fn encode_words(world: World, block: Size, places: u64, edit into: [u8]) {
+  claim has_words(into, world.snapshot, block, places, block_words)
+
   // A busy block's neighbors are likely to be busy too.
   ahead = if places.count_ones() > 2 { 4 * block_words } else { 0 }
-  edit words = into[header_size(places)..]
   each_place(places, (order, place) => {
+    invariant has_words(into, world.snapshot, block, places, place)
+
     word = block * block_words + place
     world.prefetch_copies(word + ahead)
-    words.store_le64(8 * order, u64.wrap(world.get_frozen(word)))
+    proof places_are_ordered(places, place)
+    store_word(edit into, order, world.get_frozen(word))
   })
+}
+
+// Whether `values` has the snapshot's words at a block's places below `end`, in order.
+spec fn has_words(values: [u8], snapshot: Snapshot, block: Int, places: u64, end: Int) -> Bool {
+  every place in 0..end {
+    not has_bit(places, place)
+      or snapshot.words.get(block * block_words + place)
+        == word_at(values, places_below(places, place))
+  }
+}
+
+inline fn store_word(edit values: [u8], order: Int, value: Int) {
+  claim word_at(values, order) == value
+  claim every earlier in 0..order { word_at(values, earlier) == word_at(old values, earlier) }
+
+  values.store_le64(8 * order, u64.wrap(value))
+  proof number_is_loaded(values, 8 * order)
+  prove every earlier in 0..order {
+    values[8 * earlier..8 * earlier + 8] == (old values)[8 * earlier..8 * earlier + 8]
+  }
 }
 
 // Loads the whole records that `bytes` begins with, and returns their size. Returns none if one is

@@ -37,6 +37,26 @@ const changed: u8 = 2
 // a checkpoint of changes builds on.
 internal spec data Snapshot { words: List<Int>, earlier: List<Int> }
 
+internal spec fn Snapshot.blocks(self) -> Int { @words.size / block_words }
+
+// The value that recovery gives a word which a checkpoint leaves out.
+internal spec fn Snapshot.base(self, kind: Kind, word: Int) -> Int {
+  if kind is :full { 0 } else { @earlier.get(word) else 0 }
+}
+
+// Whether a checkpoint loses nothing by leaving out the blocks in `from..to`.
+internal spec fn Snapshot.can_skip(self, kind: Kind, from: Int, to: Int) -> Bool {
+  0 <= from <= to <= @blocks()
+    and every word in from * block_words..to * block_words { @words[word] == @base(kind, word) }
+}
+
+// Whether a checkpoint loses nothing by saving just these places of a block.
+internal spec fn Snapshot.is_enough(self, kind: Kind, block: Int, places: u64) -> Bool {
+  0 <= block < @blocks() and every word in block * block_words..(block + 1) * block_words {
+    has_bit(places, word - block * block_words) or @words[word] == @base(kind, word)
+  }
+}
+
 // The state that a tick function reads and writes: `size` words, which all start at 0.
 pub type World {
   pub readonly size: Size,
@@ -245,6 +265,9 @@ internal inline fn World.next_saved_block(self, kind: Kind, start: Size) -> Size
     not @is_saved(word, kind)
   }
 
+  claim if result is some(block) { start <= block < @snapshot.blocks() }
+  claim @snapshot.can_skip(kind, start, result else @snapshot.blocks())
+
   least = if kind is :full { used } else { changed }
   start + (try @history[start..].find_where(state => state >= least))
 }
@@ -256,6 +279,8 @@ internal inline fn World.saved_places(self, kind: Kind, block: Size) -> u64 {
   claim every place in 0..block_words {
     has_bit(result, place) or not @is_saved(block * block_words + place, kind)
   }
+
+  claim @snapshot.is_enough(kind, block, result)
 
   block_tags = @tags.chunk(block, block_words)
   if kind is :full {

@@ -29,6 +29,8 @@ proof fn header_has_parts(header: u64) {
 
 proof fn number_is_loaded(bytes: [u8], at: Size) {
   claim number_at(bytes, at) == (bytes.le64(at) else 0)
+
+  if at + 8 <= bytes.size { loads_64(bytes, at) }
 }
 
 proof fn values_are_loaded(values: [u8], places: u64) {
@@ -36,11 +38,43 @@ proof fn values_are_loaded(values: [u8], places: u64) {
   claim every place in 0..block_words {
     at = 8 * places_below(places, place)
     if has_bit(places, place) {
-      at + 8 <= values.size and number_at(values, at) == values.load_le64(at)
+      at + 8 <= values.size
+        and word_at(values, places_below(places, place)) == Int.wrap(values.load_le64(at))
     }
   } by {
     places_are_counted(places)
     places_are_ordered(places, block_words)
     number_is_loaded(values, 8 * places_below(places, place))
   }
+}
+
+proof fn header_is_read(bytes: [u8], block: Size, places: u64) {
+  require bytes.size == record_size(places)
+  require if places == every_place {
+    bytes.load_le64(0) == u64(block)
+  } else {
+    bytes.load_le64(0) == (u64(block) | has_mask) and bytes.load_le64(8) == places
+  }
+
+  claim first_record(bytes)
+    == Record { block, places, values: bytes[header_size(places)..], size: bytes.size }
+
+  first_record_is_read(bytes)
+  prove (u64(block) | has_mask) == block + (1 << 63) by bits
+  header_has_parts(bytes.load_le64(0))
+}
+
+proof fn block_covers(
+  bytes: [u8],
+  snapshot: Snapshot,
+  kind: Kind,
+  block: Int,
+  places: u64,
+  end: Int,
+) {
+  require is_record_of(bytes, snapshot, block, places)
+  require snapshot.is_enough(kind, block, places), snapshot.can_skip(kind, block + 1, end)
+  claim covers(bytes, snapshot, kind, block, end)
+
+  if first_record(bytes) is some(record) { record_covers(bytes, record, snapshot, kind, end) }
 }
