@@ -5,7 +5,7 @@ pub module
 
 import tasks
 import ./checkpoint
-import ./copier { Batch, Copier }
+import ./copier { Batch, Collected, Copier }
 import ./input_log { Inputs }
 import ./manifest { Kind }
 import ./options { Options }
@@ -37,7 +37,7 @@ pub port type Session {
   rules: Rules,
   options: Options,
   work: Work = Work {},
-  copier: Copier,
+  internal readonly copier: Copier,
   room_for_changes: Int,
   frozen_tick: Size,
   checkpoint_tick: Size,
@@ -62,6 +62,18 @@ pub port type Session {
           and @world.snapshot.words == @world.all_latest()
           and @world.snapshot.earlier == old @world.snapshot.words
       }
+    }
+  }
+
+  // Whether a tick or the saver copied them, the batches so far are exactly that snapshot's.
+  claim if @world.is_original { @copier.is_exact(@world.snapshot) }
+
+  // Copying only starts over when a checkpoint begins, or the saver asks.
+  claim every method except [collect_records, restart_records] {
+    if @frozen_tick == old @frozen_tick {
+      @copier.collected == old @copier.collected and @copier.kind == old @copier.kind
+    } else {
+      @copier.collected == (Collected {}) and @work.freeze?.kind == @copier.kind
     }
   }
 
@@ -143,11 +155,20 @@ internal fn Session.has_work(self) -> Bool { @work.inputs.count > 0 or @work.fre
 internal fn Session.take_work(edit self) -> Work { replace(edit @work, Work {}) }
 
 internal fn Session.collect_records(edit self, count: Size, edit batch: Batch) -> Bool {
+  // Each batch has its blocks' frozen words, and it's only the last if no block is left to save.
+  claim if @world.is_original {
+    @copier.has_handed_over(batch, old @copier, @world.snapshot, count, result)
+  }
+
   @copier.collect(@world, count, edit batch)
 }
 
 // After a failure, the frozen words are still there to copy.
-internal fn Session.restart_records(edit self, kind: Kind) { @copier.start(kind) }
+internal fn Session.restart_records(edit self, kind: Kind) {
+  claim @copier.kind == kind and @copier.collected == Collected {}
+
+  @copier.start(kind)
+}
 
 // Records what the disk's root now says. Once that has the frozen tick, the next checkpoint may
 // begin.
