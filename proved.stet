@@ -1,8 +1,12 @@
 // Laws about several calls of a World or a Session. This file is only here for its proofs.
 
+import ./copier { Batch, Collected }
+import ./manifest { Kind }
 import ./options { Options }
+import ./record_format { covers, whole_checkpoint_is_snapshot }
+import ./records
 import ./session { Session }
-import ./world { World }
+import ./world { Snapshot, World }
 
 pub data Write { word: Size, value: Int }
 
@@ -69,4 +73,82 @@ pub fn play_during_checkpoint(take world: World, options: Options, inputs: [List
   }
 
   game
+}
+
+// What the game and the saver may do while a checkpoint is under way, in any order.
+pub type Step = tick(List<u8>) | collect(Size) | start_over
+
+pub type Outcome = unfinished | loaded | damaged
+
+// Begins a checkpoint, takes the steps until a batch is called the last, and loads the batches as
+// recovery would. `saved` starts as the checkpoint before, and ends as exactly the world that was
+// frozen, whether this one is a full image or changes.
+pub fn save_and_load(
+  take world: World,
+  options: Options,
+  room_for_changes: Int,
+  steps: [Step],
+  edit saved: World,
+) -> Outcome {
+  require world.tick > 0 and saved.size == world.size
+  claim if world.is_original { result is not :damaged }
+  claim if world.is_original and result is :loaded {
+    every word in 0..world.size {
+      (old saved).latest(word) != world.frozen(word) or saved.latest(word) == world.latest(word)
+    }
+  }
+
+  spec snapshot = snapshot_of(world)
+  (kind, file) = save(world, options, room_for_changes, steps) else return :unfinished
+  proof whole_checkpoint_is_snapshot(file, snapshot, kind)
+  if kind is :full { saved = World.new(saved.size) }
+  if records.load(file, edit saved) == file.size { :loaded } else { :damaged }
+}
+
+spec fn snapshot_of(world: World) -> Snapshot {
+  Snapshot { words: world.all_latest(), earlier: world.snapshot.words }
+}
+
+fn save(
+  take world: World,
+  options: Options,
+  room_for_changes: Int,
+  steps: [Step],
+) -> (Kind, List<u8>)? {
+  spec snapshot = snapshot_of(old world)
+  spec is_original = old world.is_original
+
+  require world.tick > 0
+  claim if is_original and result is some((kind, file)) {
+    covers(file, snapshot, kind, 0, snapshot.blocks())
+  }
+
+  var game = session.new(world, scripted_rules, 0, room_for_changes, options)
+  _ = game.begin_checkpoint()
+  kind = game.take_work().freeze?.kind else panic("a checkpoint has begun")
+  var file = List<u8>(), batch = Batch {}
+  for step in steps {
+    invariant game.is_saving_checkpoint() and game.copier.kind == kind
+    invariant if is_original {
+      game.world.is_original
+        and game.world.snapshot == snapshot
+        and game.copier.collected is some(collected)
+        and collected.bytes == file
+    }
+
+    match step {
+      :tick(input) => game.tick(input)
+      :collect(count) => {
+        is_last = game.collect_records(count, edit batch)
+        file.extend(batch.bytes)
+        if is_last { return (kind, file) }
+      }
+      :start_over => {
+        game.restart_records(kind)
+        file.clear()
+      }
+    }
+  }
+
+  none
 }

@@ -149,3 +149,12 @@ pub proof fn record_covers(bytes: [u8], record: Record, snapshot: Snapshot, kind
     saved_value(bytes, word) == record.value_of(word)
   }
 }
+
+// Records that cover every block turn the checkpoint's base into the snapshot.
+pub proof fn whole_checkpoint_is_snapshot(bytes: [u8], snapshot: Snapshot, kind: Kind) {
+  claim if covers(bytes, snapshot, kind, 0, snapshot.blocks()) {
+    whole_size(bytes, snapshot.blocks()) == bytes.size and every word in 0..64 * snapshot.blocks() {
+      (saved_value(bytes, word) else snapshot.base(kind, word)) == snapshot.words[word]
+    }
+  }
+}

@@ -90,6 +90,7 @@ pub type World {
   claim every word in 0..@copies.size { @is_saved(word, :full) or @frozen(word) == 0 }
 
   // The frozen copies are the snapshot, and changes miss no word that differs from the one before.
+  claim @is_written.size == @size.ceil_div(block_words)
   claim @snapshot.words.size == @copies.size and @snapshot.earlier.size == @copies.size
   claim every word in 0..@copies.size { @frozen(word) == @snapshot.words[word] }
   claim every word in 0..@copies.size {
