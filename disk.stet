@@ -88,6 +88,9 @@ const checksum_size = 4
 
 pub fn write_root(contents: [u8]) fails DiskError {
   claim if succeeds { Storage.write_root returned :done }
+  claim before Storage.write_root(root) {
+    root.size >= checksum_size and root[checksum_size..] == contents
+  }
 
   match Storage.write_root(concat([crc.crc32c(0, contents).le_bytes(), contents])) {
     :done => {}

@@ -3,7 +3,7 @@
 
 import bytes { Bytes }
 import ./disk { Damaged, SavedFile }
-import ./storage { DiskError }
+import ./storage { DiskError, Storage }
 
 // A `full` checkpoint has every word that was ever written. One of `changes` has those written
 // since the checkpoint before it, and so depends on that one.
@@ -79,7 +79,16 @@ pub fn Manifest.record_checkpoint(edit self, checkpoint: Checkpoint) {
   @logs.remove_range(0, first_needed)
 }
 
-pub fn Manifest.save(self) fails DiskError { disk.write_root(bytes.encode(self)) }
+pub fn Manifest.save(self) fails DiskError {
+  claim before disk.write_root(contents) { contents == bytes.encode(self) }
+  claim if succeeds {
+    disk.write_root returned _ and last Storage.write_root returned :done
+  }
+
+  claim never uses Storage except [disk.write_root]
+
+  disk.write_root(bytes.encode(self))
+}
 
 // Returns none if nothing was ever saved to the disk.
 pub fn load() -> Manifest? fails DiskError | Damaged {

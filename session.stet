@@ -77,6 +77,11 @@ pub port type Session {
     }
   }
 
+  // Only the saver's report changes what the game says is saved.
+  claim every method except [report_saved] {
+    @durable_tick == old @durable_tick and @checkpoint_tick == old @checkpoint_tick
+  }
+
 // Takes over a world whose tick is durable.
 internal fn new(
   take world: World,
@@ -140,6 +145,8 @@ pub fn Session.get_float(self, word: Int) -> F64 { @world.get_float(word) }
 pub fn Session.words(self, from: Int, to: Int) -> List<Int> { @world.words(from, to) }
 
 pub fn Session.status(self) -> Status {
+  claim result.durable_tick == @durable_tick and result.checkpoint_tick == @checkpoint_tick
+
   Status {
     tick: @world.tick,
     durable_tick: @durable_tick,
@@ -178,6 +185,8 @@ internal fn Session.report_saved(
   checkpoint_tick: Size,
   room_for_changes: Int,
 ) uses tasks {
+  claim @durable_tick == durable_tick and @checkpoint_tick == checkpoint_tick
+
   @room_for_changes = room_for_changes
   @durable_tick = durable_tick
   @checkpoint_tick = checkpoint_tick

@@ -50,6 +50,12 @@ NotSaved is Shown {
 // result provides Game. A save that's refused is left as it was.
 pub fn open(word_count: Size, take rules: Rules, options: Options = Options {}) -> Session
     fails DiskError | Damaged | WrongSize uses storage.Storage, tasks {
+  // The game begins with the ticks of a root that has just been written.
+  claim if succeeds {
+    last Manifest.save(root) returned _
+      and result.status().checkpoint_tick == root.checkpoint_tick()
+  }
+
   saved = manifest.load() else Manifest.new(word_count)
   if saved.word_count != word_count {
     fail WrongSize { saved: saved.word_count, wanted: word_count }
@@ -69,6 +75,19 @@ pub fn open(word_count: Size, take rules: Rules, options: Options = Options {}) 
 // checkpoint of the last tick, so that the next `open` has nothing to replay. If that fails, the
 // world is still in memory, and another call tries again.
 pub fn keep_saving() fails NotSaved uses Game, storage.Storage, tasks {
+  // A tick or a checkpoint is only reported as saved if the latest write of the root succeeded, and
+  // lists it.
+  claim before Game.report_saved(durable_tick, checkpoint_tick, _) {
+    last Manifest.save(root) returned _
+      and durable_tick == root.last_tick()
+      and checkpoint_tick == root.checkpoint_tick()
+  }
+
+  claim never uses storage.Storage.write_root except [Manifest.save]
+  claim if fails NotSaved { durable_tick, .. } {
+    last Game.status returned status and durable_tick == status.durable_tick
+  }
+
   var saver = Game.take_saver()
   saver.run_until_stopped()
   as_cleanup(() => saver.finish()) catch cause {
@@ -82,5 +101,9 @@ pub fn keep_saving() fails NotSaved uses Game, storage.Storage, tasks {
 // Waits until a crash could no longer lose `tick`. Returns false if the time runs out first, or the
 // task is canceled.
 pub fn wait_until_durable(tick: Size, timeout: Duration) -> Bool uses Game, tasks {
+  claim if result {
+    any Game.status returned status { status.durable_tick >= tick }
+  }
+
   Game.on_progress().wait_until(timeout, () => Game.status().durable_tick >= tick)
 }
