@@ -47,6 +47,27 @@ internal fn Saver.has_work(self) -> Bool {
 // failure loses nothing, and the next step tries again.
 internal fn Saver.step(edit self) fails DiskError {
   claim never uses Storage.remove except [save_and_sweep]
+  claim never uses Game.collect_records except [Saver.write_checkpoint_part]
+
+  // A checkpoint is only listed once its last batch has been collected, and its file synced.
+  claim before Manifest.record_checkpoint(_, listed) {
+    last Game.collect_records returned true
+      and last checkpoint.write_part returned true
+      and last Storage.sync(number) returned :done
+      and number == listed.file.number
+  }
+
+  // After a failure, the draft and the copier start over together. Nothing else restarts the
+  // copier.
+  claim if fails and @draft is some(draft) {
+    draft.file.size == 0
+      and draft.file.checksum == 0
+      and draft.file.number >= old @next_file_number
+      and Game.restart_records(draft.kind) called
+  }
+
+  claim if succeeds { Game.restart_records never called }
+  claim before Game.collect_records(_, _) { Game.restart_records never called }
 
   @save_work() catch error {
     @abandon_open_files()
@@ -92,6 +113,18 @@ fn Saver.save_work(edit self) fails DiskError {
 }
 
 fn Saver.collect_work(edit self) {
+  // A draft begins empty, with the tick and the kind that the game gave.
+  claim last Game.take_work returned work
+    and if work.freeze is some(freeze) {
+      @draft == Checkpoint {
+        kind: freeze.kind,
+        tick: freeze.tick,
+        file: SavedFile { number: old @next_file_number },
+      }
+    } else {
+      @draft == old @draft
+    }
+
   work = Game.take_work()
   @unlogged.extend(work.inputs)
   freeze = work.freeze else return
@@ -119,6 +152,28 @@ fn Saver.log_to_extend(edit self) -> InputLog {
 }
 
 fn Saver.write_checkpoint_part(edit self) fails DiskError {
+  // Each batch is appended to the draft's file once, before the next is collected.
+  claim before Storage.append(number, bytes) {
+    number == (old @draft)?.file.number
+      and last Game.collect_records(_, batch) returned _
+      and bytes == batch.bytes
+      and Storage.append.calls.size + 1 == Game.collect_records.calls.size
+  }
+
+  claim before Manifest.record_checkpoint(_, listed) {
+    old @draft is some(draft)
+      and listed.kind == draft.kind
+      and listed.tick == draft.tick
+      and listed.file.number == draft.file.number
+      and Storage.append.calls.size == Game.collect_records.calls.size
+      and (every Storage.append(_, _) returned outcome { outcome is :done })
+  }
+
+  claim if succeeds {
+    Storage.append.calls.size == Game.collect_records.calls.size
+      and (every Storage.append(_, _) returned outcome { outcome is :done })
+  }
+
   edit draft = @draft else return
   is_complete = checkpoint.write_part(
     edit draft.file,
