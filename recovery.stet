@@ -10,8 +10,40 @@ import ./world { Rules, World }
 // Returns the world at the manifest's last tick. Just the blocks that the replay wrote count as
 // changed, so the next checkpoint can build on the same chain.
 pub fn recover(manifest: Manifest, rules: Rules) -> World fails DiskError | Damaged {
+  // Every checkpoint is loaded once, oldest first, and then every log is replayed likewise.
+  claim before checkpoint.load(file, _, _) {
+    file == manifest.chain.get(checkpoint.load.calls.size)?.file
+  }
+
+  claim before input_log.replay(log, _, _) {
+    checkpoint.load.calls.size == manifest.chain.size
+      and log == manifest.logs.get(input_log.replay.calls.size)
+  }
+
+  claim if succeeds {
+    checkpoint.load.calls.size == manifest.chain.size
+      and input_log.replay.calls.size == manifest.logs.size
+  }
+
+  claim if succeeds and result.is_original {
+    result.tick == manifest.last_tick()
+      and result.size == manifest.word_count
+      and World.play.calls.size == manifest.last_tick() - manifest.checkpoint_tick()
+  }
+
   var world = World.new(manifest.word_count, manifest.checkpoint_tick())
   for saved in manifest.chain { checkpoint.load(saved.file, edit world) }
-  for log in manifest.logs { input_log.replay(log, rules, edit world) }
+  for at, log in manifest.logs {
+    invariant input_log.replay.calls.size == at
+    invariant if world.is_original {
+      world.tick
+          == (if at == 0 { manifest.checkpoint_tick() } else { manifest.logs[at - 1].last_tick })
+        and world.size == manifest.word_count
+        and World.play.calls.size == world.tick - manifest.checkpoint_tick()
+    }
+
+    input_log.replay(log, rules, edit world)
+  }
+
   world
 }

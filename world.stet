@@ -198,12 +198,12 @@ internal simd fn World.words(self, from: Int, to: Int) -> List<Int> {
 
 // Plays one tick. Live play and replay both come through here.
 internal fn World.play(edit self, rules: Rules, input: [u8]) {
-  claim @is_original == @follows(old self)
+  claim @is_original == @follows(old self, ticks: 1)
 
   spec before = self
   @tick += 1
   rules(edit self, input)
-  @is_original = proof_only(@follows(before))
+  @is_original = proof_only(@follows(before, ticks: 1))
 }
 
 // Makes the latest values the frozen ones. Returns how many blocks were written since the freeze
@@ -398,11 +398,11 @@ internal spec fn World.all_latest(self) -> [Int] {
   range_list(0, @copies.size).map(word => @latest(word))
 }
 
-// Whether this is the original world that `before` was, a tick later.
-internal spec fn World.follows(self, before: World) -> Bool {
+// Whether this is the original world that `before` was, with the same snapshot, some ticks later.
+internal spec fn World.follows(self, before: World, ticks: Int) -> Bool {
   before.is_original
     and @snapshot == before.snapshot
-    and @tick == before.tick + 1
+    and @tick == before.tick + ticks
     and @size == before.size
 }
 

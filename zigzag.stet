@@ -54,6 +54,7 @@ pub fn open(word_count: Size, take rules: Rules, options: Options = Options {}) 
   claim if succeeds {
     last Manifest.save(root) returned _
       and result.status().checkpoint_tick == root.checkpoint_tick()
+      and (result.status().durable_tick == root.last_tick() or not result.world.is_original)
   }
 
   saved = manifest.load() else Manifest.new(word_count)
