@@ -48,6 +48,8 @@ internal fn Saver.has_work(self) -> Bool {
 internal fn Saver.step(edit self) fails DiskError {
   claim never uses Storage.remove except [save_and_sweep]
   claim never uses Game.collect_records except [Saver.write_checkpoint_part]
+  claim never uses Game.take_work except [Saver.collect_work]
+  claim never uses Manifest.record_log except [Saver.write_inputs]
 
   // A checkpoint is only listed once its last batch has been collected, and its file synced.
   claim before Manifest.record_checkpoint(_, listed) {
@@ -125,6 +127,10 @@ fn Saver.collect_work(edit self) {
       @draft == old @draft
     }
 
+  claim Game.take_work.calls.size == 1
+  claim last Game.take_work returned work
+    and @unlogged.list == old @unlogged.list + work.inputs.list
+
   work = Game.take_work()
   @unlogged.extend(work.inputs)
   freeze = work.freeze else return
@@ -136,6 +142,22 @@ fn Saver.collect_work(edit self) {
 }
 
 fn Saver.write_inputs(edit self) fails DiskError {
+  // The inputs are logged as the ticks after the manifest's last, and listed once they're synced.
+  claim before input_log.append(log, inputs) {
+    log.last_tick == (old @manifest).last_tick() and inputs.list == old @unlogged.list
+  }
+
+  claim before Manifest.record_log(_, listed) {
+    last input_log.append returned log and log == listed
+  }
+
+  // Even after a failure, they're either all listed or all still waiting.
+  claim if @unlogged.count == 0 {
+    @manifest.last_tick() == (old @manifest).last_tick() + old @unlogged.count
+  } else {
+    fails and @unlogged.list == old @unlogged.list and @manifest == old @manifest
+  }
+
   if @unlogged.count == 0 { return }
   log = @log_to_extend()
   @manifest.record_log(input_log.append(log, @unlogged))

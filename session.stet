@@ -82,6 +82,13 @@ pub port type Session {
     @durable_tick == old @durable_tick and @checkpoint_tick == old @checkpoint_tick
   }
 
+  // Only a tick changes the words, and an input stays queued until the saver takes it.
+  claim every method except [tick] {
+    @world.tick == old @world.tick and @world.all_latest() == (old @world).all_latest()
+  }
+
+  claim every method except [tick, take_work] { @work.inputs.list == old @work.inputs.list }
+
 // Takes over a world whose tick is durable.
 internal fn new(
   take world: World,
@@ -108,6 +115,12 @@ internal fn new(
 
 // Plays the next tick, and queues its input to be logged. Begins a checkpoint if one is due.
 pub fn Session.tick(edit self, input: [u8]) uses tasks {
+  claim World.play.calls.size == 1 and @work.inputs.list == old @work.inputs.list + [input]
+  claim if @world.is_original { @world.tick == old @world.tick + 1 }
+
+  // An input that makes the tick function panic is never queued.
+  claim before Inputs.push(_, queued) { World.play(input: queued) returned _ }
+
   @world.play(@rules, input)
   if not @has_work() { @work_added.wake_all() }
   @work.inputs.push(input)
@@ -159,7 +172,11 @@ internal spec fn Session.is_saving_checkpoint(self) -> Bool { @frozen_tick != @c
 
 internal fn Session.has_work(self) -> Bool { @work.inputs.count > 0 or @work.freeze is not none }
 
-internal fn Session.take_work(edit self) -> Work { replace(edit @work, Work {}) }
+internal fn Session.take_work(edit self) -> Work {
+  claim result == old @work and @work.inputs.count == 0 and @work.freeze is none
+
+  replace(edit @work, Work {})
+}
 
 internal fn Session.collect_records(edit self, count: Size, edit batch: Batch) -> Bool {
   // Each batch has its blocks' frozen words, and it's only the last if no block is left to save.
