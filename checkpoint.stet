@@ -56,7 +56,7 @@ pub fn load(file: SavedFile, edit world: World, piece_size: Size = bytes_per_rea
   var unread = List<u8>()
   file.read_pieces(piece_size, piece => {
     carried = unread.size
-    unread.extend(piece.first_items(max_record_size))
+    unread.extend(piece.first_items(records.max_loaded_size))
     joined = records.load(unread, edit world) else fail Damaged.file(file.number)
     if joined == 0 { return }
     rest = piece[joined - carried..]

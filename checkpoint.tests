@@ -113,3 +113,16 @@ test "a record that's cut short, or is for a block outside the world, is damaged
   file.add(record)
   expect load(file, edit world) fails Damaged.file(1)
 }
+
+test "a record whose mask has every word loads, wherever the pieces end" {
+  var bytes = List<u8>(), file = SavedFile { number: 1 }, world = World.new(4 * 64)
+  for block in 0..4 {
+    bytes.put_le_i64(Int.min_value() + block)
+    bytes.put_le_i64(-1)
+    for place in 0..64 { bytes.put_le_i64(64 * block + place) }
+  }
+
+  file.add(bytes)
+  load(file, edit world, each(1, 520, 527, 528, 529, 1056, bytes_per_read))
+  expect words_of(world) == List.filled_by(4 * 64, word => word)
+}

@@ -17,8 +17,11 @@ import ./world {
   places_are_ordered, places_below,
 }
 
-// The size of a record with every word. One with a mask is never larger.
+// The size of a record with every word. `encode` never writes a larger one.
 pub const max_record_size = 8 + 8 * block_words
+
+// The format also allows a mask that has every word.
+pub const max_loaded_size = max_record_size + 8
 
 const has_mask = u64(1) << 63
 
