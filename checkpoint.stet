@@ -4,6 +4,7 @@ import ./copier { Batch }
 import ./disk { Damaged, SavedFile }
 import ./manifest { Checkpoint, Kind }
 import ./options { Options }
+import ./record_format { rows_continue, whole_size }
 import ./records { max_record_size }
 import ./storage { DiskError, Storage }
 import ./world { World, blocks_for }
@@ -52,18 +53,27 @@ pub fn write_part(
 // Writes a checkpoint's words over the world's. If this fails, discard the world.
 pub fn load(file: SavedFile, edit world: World, piece_size: Size = bytes_per_read)
     fails DiskError | Damaged {
-  // This holds a record that the end of a piece cut short.
-  var unread = List<u8>()
-  file.read_pieces(piece_size, piece => {
-    carried = unread.size
-    unread.extend(piece.first_items(records.max_loaded_size))
-    joined = records.load(unread, edit world) else fail Damaged.file(file.number)
-    if joined == 0 { return }
-    rest = piece[joined - carried..]
-    unread.clear()
-    loaded = records.load(rest, edit world) else fail Damaged.file(file.number)
-    unread.extend(rest[loaded..])
-  })
+  claim never uses Storage except [Storage.read]
+  claim every contents: List<u8> {
+    if succeeds and file.holds(contents) { records.has_loaded(world, old world, contents) }
+  }
+
+  spec blocks = blocks_for(world.size)
+  spec var seen: [u8] = []
+  var reader = file.reader(), unread = List<u8>()
+  while reader.next_piece(piece_size) is some(piece) {
+    invariant reader.file == file and seen.size == reader.at
+    invariant every contents: List<u8> {
+      if file.holds(contents) { seen == contents[..seen.size] }
+    }
+
+    invariant whole_size(seen, blocks) is some(size) and unread == seen[size..]
+    invariant records.has_loaded(world, old world, seen)
+
+    proof rows_continue(seen, piece, blocks)
+    if not records.load_piece(piece, edit unread, edit world) { fail Damaged.file(file.number) }
+    spec seen = seen + piece
+  }
 
   if not unread.is_empty() { fail Damaged.file(file.number) }
 }

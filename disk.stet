@@ -54,25 +54,36 @@ fn SavedFile.count(edit self, bytes: [u8]) {
 }
 
 pub fn SavedFile.read_whole(self) -> List<u8> fails DiskError | Damaged {
+  claim if succeeds { crc.crc32c(0, result) == @checksum }
+  claim every contents: List<u8> {
+    if succeeds and @holds(contents) { result == contents }
+  }
+
   bytes = @read_exactly(0, @size)
   if crc.crc32c(0, bytes) != @checksum { fail Damaged.file(@number) }
   bytes
 }
 
-// Passes the file to `use_piece`, `piece_size` bytes at a time. The checksum is only known at the
-// end, so if this fails, discard whatever was made from the pieces.
-pub fn SavedFile.read_pieces(self, piece_size: Size, use_piece: fn([u8]) fails Damaged)
-    fails DiskError | Damaged {
-  require piece_size > 0
+// Reads a file a piece at a time. The checksum is only known at the end, so if a read fails,
+// discard whatever was made from the pieces.
+pub type Reader { pub readonly file: SavedFile, pub readonly at: Size = 0, checksum: u32 = 0 }
+  where at <= file.size
 
-  var checksum: u32 = 0
-  for at in 0..@size by piece_size {
-    piece = @read_exactly(at, min(piece_size, @size - at))
-    checksum = crc.crc32c(checksum, piece)
-    use_piece(piece)
+pub fn SavedFile.reader(self) -> Reader { Reader { file: self } }
+
+// Returns up to `size` more bytes, or none once they've all been read and checked.
+pub fn Reader.next_piece(edit self, size: Size) -> List<u8>? fails DiskError | Damaged {
+  require size > 0
+
+  if @at == @file.size {
+    if @checksum != @file.checksum { fail Damaged.file(@file.number) }
+    return none
   }
 
-  if checksum != @checksum { fail Damaged.file(@number) }
+  piece = @file.read_exactly(@at, min(size, @file.size - @at))
+  @checksum = crc.crc32c(@checksum, piece)
+  @at += piece.size
+  piece
 }
 
 fn SavedFile.read_exactly(self, at: Size, size: Size) -> List<u8> fails DiskError | Damaged {
@@ -82,6 +93,14 @@ fn SavedFile.read_exactly(self, at: Size, size: Size) -> List<u8> fails DiskErro
     :failed(error) => fail error
     :timed_out | :canceled | :malformed => fail DiskError.interrupted
   }
+}
+
+// Whether every read of the file so far has agreed with `contents`.
+pub spec fn SavedFile.holds(self, contents: [u8]) -> Bool {
+  contents.size == @size
+    and every Storage.read(number, at, _) returned outcome {
+      if number == @number and outcome is :found(bytes) { appears_at(contents, bytes, at) }
+    }
 }
 
 const checksum_size = 4

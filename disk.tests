@@ -3,8 +3,8 @@ import ./simulated_disk { DiskControl, SimulatedDisk }
 with Storage, DiskControl = SimulatedDisk.new()
 
 fn SavedFile.pieces(self, piece_size: Size) -> List<List<u8>> {
-  var pieces = List<List<u8>>()
-  @read_pieces(piece_size, piece => pieces.push(piece))
+  var pieces = List<List<u8>>(), reader = @reader()
+  while reader.next_piece(piece_size) is some(piece) { pieces.push(piece) }
   pieces
 }
 

@@ -46,7 +46,7 @@ pub spec data Record { block: Int, places: u64, values: List<u8>, size: Int }
 pub spec fn first_record(bytes: [u8]) -> Record? {
   opaque
 
-  claim if result is some(record) { 8 <= record.size <= bytes.size }
+  claim if result is some(record) { 8 <= record.size <= min(bytes.size, 16 + 8 * 64) }
 
   header = number_at(bytes, 0)
   is_masked = header >= 1 << 63
@@ -75,25 +75,32 @@ pub spec fn number_at(bytes: [u8], at: Int) -> u64 {
   if 0 <= at <= bytes.size - 8 { u64(little_endian(bytes[at..at + 8])) } else { 0 }
 }
 
-// After whole records, more bytes mean just what they would alone.
-pub proof fn rows_join(first: [u8], second: [u8], blocks: Int) {
-  require whole_size(first, blocks) == first.size
+// A row can be read in two parts, if what's left over from the first goes before the second.
+pub proof fn rows_continue(first: [u8], second: [u8], blocks: Int) {
   decreases first.size
-  claim match whole_size(first + second, blocks) {
-    some(size) => whole_size(second, blocks) == size - first.size
-    none => whole_size(second, blocks) is none
+  claim if whole_size(first, blocks) is none { whole_size(first + second, blocks) is none }
+  claim if whole_size(first, blocks) is some(used) {
+    match whole_size(first + second, blocks) {
+      some(size) => whole_size(first[used..] + second, blocks) == size - used
+      none => whole_size(first[used..] + second, blocks) is none
+    }
   }
 
-  claim every word in 0..64 * blocks {
-    saved_value(first + second, word) == (saved_value(second, word) else saved_value(first, word))
+  claim if whole_size(first, blocks) is some(used) {
+    every word in 0..64 * blocks {
+      saved_value(first + second, word)
+        == (saved_value(first[used..] + second, word) else saved_value(first, word))
+    }
   }
 
   if first_record(first) is some(record) {
+    rest = first[record.size..]
     record_ignores_rest(first, second)
-    prove (first + second)[record.size..] == first[record.size..] + second
-    rows_join(first[record.size..], second, blocks)
+    prove (first + second)[record.size..] == rest + second
+    rows_continue(rest, second, blocks)
+    prove if whole_size(rest, blocks) is some(used) { rest[used..] == first[record.size + used..] }
   } else {
-    prove first + second == second
+    prove first[0..] == first
   }
 }
 
@@ -122,7 +129,8 @@ pub proof fn covers_join(
   unfold covers(first, snapshot, kind, from, middle)
   unfold covers(second, snapshot, kind, middle, to)
   unfold covers(first + second, snapshot, kind, from, to)
-  rows_join(first, second, snapshot.blocks())
+  rows_continue(first, second, snapshot.blocks())
+  prove first[first.size..] + second == second
 }
 
 pub proof fn nothing_covers(snapshot: Snapshot, kind: Kind, from: Int, to: Int) {

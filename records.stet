@@ -9,8 +9,8 @@ part proofs/records
 import masks
 import ./manifest { Kind }
 import ./record_format {
-  Record, covers, covers_join, nothing_covers, record_covers, word_at, first_record, number_at,
-  saved_value, whole_size,
+  Record, covers, covers_join, nothing_covers, record_covers, rows_continue, word_at, first_record,
+  number_at, saved_value, whole_size,
 }
 import ./world {
   Snapshot, World, block_words, blocks_for, each_place, every_place, places_are_counted,
@@ -21,7 +21,7 @@ import ./world {
 pub const max_record_size = 8 + 8 * block_words
 
 // The format also allows a mask that has every word.
-pub const max_loaded_size = max_record_size + 8
+const max_loaded_size = max_record_size + 8
 
 const has_mask = u64(1) << 63
 
@@ -250,15 +250,47 @@ inline fn store_word(edit values: [u8], order: Int, value: Int) {
   }
 }
 
+// Loads the next piece of a file. `unread` holds any record that the end of a piece cut short.
+// Returns false if a record is for a block outside the world.
+pub fn load_piece(piece: [u8], edit unread: List<u8>, edit world: World) -> Bool {
+  spec bytes = old unread + piece
+  spec blocks = blocks_for(old world.size)
+
+  claim result == (whole_size(bytes, blocks) is not none)
+  claim if whole_size(bytes, blocks) is some(size) {
+    unread == bytes[size..] and has_loaded(world, old world, bytes)
+  }
+
+  carried = unread.size
+  unread.extend(piece.first_items(max_loaded_size))
+  spec front = unread
+  spec back = piece[front.size - carried..]
+  prove bytes == front + back
+  proof rows_continue(front, back, blocks)
+  joined = load(unread, edit world) else return false
+  prove joined > 0 or bytes == front
+  if joined == 0 { return true }
+
+  rest = piece[joined - carried..]
+  prove rest == front[joined..] + back
+  unread.clear()
+  loaded = load(rest, edit world) else return false
+  unread.extend(rest[loaded..])
+  true
+}
+
+// Whether `world` is `before` with the values of these records written over it.
+pub spec fn has_loaded(world: World, before: World, bytes: [u8]) -> Bool {
+  world.size == before.size and every word in 0..world.size {
+    world.latest(word) == (saved_value(bytes, word) else before.latest(word))
+  }
+}
+
 // Loads the whole records that `bytes` begins with, and returns their size. Returns none if one is
 // for a block outside the world.
 pub simd fn load(bytes: [u8], edit world: World) -> Size? {
   claim result == whole_size(bytes, blocks_for(world.size))
-  claim if result is not none {
-    every word in 0..world.size {
-      world.latest(word) == (saved_value(bytes, word) else (old world).latest(word))
-    }
-  }
+  claim if result is not none { has_loaded(world, old world, bytes) }
 
   spec blocks = blocks_for(world.size)
   var start: Size = 0
