@@ -58,6 +58,8 @@ pub fn load(file: SavedFile, edit world: World, piece_size: Size = bytes_per_rea
     if succeeds and file.holds(contents) { records.has_loaded(world, old world, contents) }
   }
 
+  claim if succeeds and (old world).is_as_frozen() { world.is_as_frozen() }
+
   spec blocks = blocks_for(world.size)
   spec var seen: [u8] = []
   var reader = file.reader(), unread = List<u8>()

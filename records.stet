@@ -279,11 +279,14 @@ pub fn load_piece(piece: [u8], edit unread: List<u8>, edit world: World) -> Bool
   true
 }
 
-// Whether `world` is `before` with the values of these records written over it.
+// Whether `world` is `before` with the values of these records written over it, and not counted as
+// changes.
 pub spec fn has_loaded(world: World, before: World, bytes: [u8]) -> Bool {
-  world.size == before.size and every word in 0..world.size {
-    world.latest(word) == (saved_value(bytes, word) else before.latest(word))
-  }
+  world.size == before.size
+    and (world.is_as_frozen() or not before.is_as_frozen())
+    and every word in 0..world.size {
+      world.latest(word) == (saved_value(bytes, word) else before.latest(word))
+    }
 }
 
 // Loads the whole records that `bytes` begins with, and returns their size. Returns none if one is
@@ -296,6 +299,7 @@ pub simd fn load(bytes: [u8], edit world: World) -> Size? {
   var start: Size = 0
   loop {
     invariant start <= bytes.size
+    invariant if (old world).is_as_frozen() { world.is_as_frozen() }
     invariant whole_size(bytes, blocks)
       == whole_size(bytes[start..], blocks).map(size => start + size)
     invariant every word in 0..world.size {
@@ -327,6 +331,8 @@ inline fn load_record(bytes: [u8], edit world: World) -> Size? {
       world.latest(word) == (first_record(bytes)?.value_of(word) else (old world).latest(word))
     }
   }
+
+  claim if (old world).is_as_frozen() { world.is_as_frozen() }
 
   proof first_record_is_read(bytes)
   header = bytes.le64(0) else return 0

@@ -31,10 +31,26 @@ pub fn recover(manifest: Manifest, rules: Rules) -> World fails DiskError | Dama
       and World.play.calls.size == manifest.last_tick() - manifest.checkpoint_tick()
   }
 
+  // The next changes build on the words as the chain left them, so they take in what replay wrote.
+  claim if succeeds and result.is_original and not manifest.chain.is_empty() {
+    last checkpoint.load(_, loaded, _) returned _
+      and result.snapshot == loaded.snapshot
+      and loaded.is_as_frozen()
+  }
+
   var world = World.new(manifest.word_count, manifest.checkpoint_tick())
-  for saved in manifest.chain { checkpoint.load(saved.file, edit world) }
+  for at, saved in manifest.chain {
+    invariant world.is_as_frozen()
+    invariant at == 0
+      or (last checkpoint.load(_, loaded, _) returned _ and identical(loaded, world))
+
+    checkpoint.load(saved.file, edit world)
+  }
+
+  spec snapshot = world.snapshot
   for at, log in manifest.logs {
     invariant input_log.replay.calls.size == at
+    invariant if world.is_original { world.snapshot == snapshot }
     invariant if world.is_original {
       world.tick
           == (if at == 0 { manifest.checkpoint_tick() } else { manifest.logs[at - 1].last_tick })

@@ -111,7 +111,7 @@ pub fn blocks_for(word_count: Size) -> Size { word_count.ceil_div(block_words) }
 internal fn World.new(size: Size, tick: Size = 0) -> World {
   claim result.size == size and result.tick == tick
   claim every word in 0..size { result.latest(word) == 0 and result.frozen(word) == 0 }
-  claim result.is_original
+  claim result.is_original and result.is_as_frozen()
 
   blocks = blocks_for(size)
   spec zeros = range_list(0, blocks * block_words).map(_ => 0)
@@ -314,6 +314,8 @@ internal inline fn World.restore(edit self, block: Size, places: u64, saved_word
       }
   }
 
+  claim if (old self).is_as_frozen() { @is_as_frozen() }
+
   @history[block] = used
   restore_block(
     edit @copies.chunk(block, block_words),
@@ -396,6 +398,12 @@ pub spec fn World.latest(self, word: Int) -> Int { @copies[word][@tags[word] % 2
 
 internal spec fn World.all_latest(self) -> [Int] {
   range_list(0, @copies.size).map(word => @latest(word))
+}
+
+internal spec fn World.is_as_frozen(self) -> Bool {
+  opaque
+
+  every word in 0..@copies.size { @frozen(word) == @latest(word) }
 }
 
 // Whether this is the original world that `before` was, with the same snapshot, some ticks later.
