@@ -25,6 +25,8 @@ internal type Saver {
   batch: Batch,
   health: Health = :healthy,
 }
+  // File numbers only go up, so an abandoned file's isn't given out again.
+  claim every method { @next_file_number >= old @next_file_number }
 
 // After a failure, the root is uncertain and there may be abandoned files. Once those are dealt
 // with, the saver is `retrying` until it has also finished any checkpoint that it had in hand.
