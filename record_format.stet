@@ -2,7 +2,8 @@
 // from the code in records.stet, and is never run.
 
 import ./manifest { Kind }
-import ./world { Snapshot, places_below }
+import ./place_masks { places_below }
+import ./world { Snapshot }
 
 // Whether `bytes` is a checkpoint's records for the blocks in `from..to`. They're all whole, each
 // word in them has the snapshot's value, and no word that the checkpoint needs is left out.

@@ -8,14 +8,14 @@ part proofs/records
 
 import masks
 import ./manifest { Kind }
+import ./place_masks {
+  each_place, every_place, places_are_counted, places_are_ordered, places_below,
+}
 import ./record_format {
-  Record, covers, covers_join, nothing_covers, record_covers, rows_continue, word_at, first_record,
-  number_at, saved_value, whole_size,
+  Record, covers, covers_join, first_record, nothing_covers, number_at, record_covers,
+  rows_continue, saved_value, whole_size, word_at,
 }
-import ./world {
-  Snapshot, World, block_words, blocks_for, each_place, every_place, places_are_counted,
-  places_are_ordered, places_below,
-}
+import ./world { Snapshot, World, block_words, blocks_for }
 
 // The size of a record with every word. `encode` never writes a larger one.
 pub const max_record_size = 8 + 8 * block_words
