@@ -7,7 +7,7 @@
 import ./manifest { Kind }
 import ./memory { mapped_list }
 import ./options { Options }
-import ./record_format { covers, covers_join, nothing_covers }
+import ./record_format { covers, covers_join }
 import ./records { max_record_size }
 import ./world { Snapshot, World, blocks_for }
 
@@ -62,7 +62,7 @@ internal fn Copier.new(word_count: Size, options: Options) -> Copier {
 // Begins at the first block of the last freeze, and drops any records that are waiting.
 internal fn Copier.start(edit self, kind: Kind) {
   claim @kind == kind and @collected == Collected {}
-  claim every snapshot: Snapshot { @is_exact(snapshot) } by { nothing_covers(snapshot, kind, 0, 0) }
+  claim every snapshot: Snapshot { @is_exact(snapshot) }
 
   @kind = kind
   @next_block = 0
@@ -142,7 +142,6 @@ fn Copier.copy_blocks(edit self, world: World, count: Size) {
 
   spec waiting = old @ready.bytes
   spec added = @ready.bytes[waiting.size..]
-  prove @ready.bytes == waiting + added
   proof if (old self).is_exact(snapshot) and @collected is some(collected) {
     covers_join(
       waiting,

@@ -38,10 +38,7 @@ pub proof fn log_reads_back(inputs: [List<u8>], number: Int) {
   claim nth_input(log_of(inputs), number) == inputs[number]
 
   input_splits_off(inputs, number)
-  if number > 0 {
-    log_reads_back(inputs, number - 1)
-    input_splits_off(inputs, number - 1)
-  }
+  if number > 0 { log_reads_back(inputs, number - 1) }
 }
 
 proof fn input_splits_off(inputs: [List<u8>], number: Int) {
@@ -51,9 +48,4 @@ proof fn input_splits_off(inputs: [List<u8>], number: Int) {
     and rest == log_of(inputs[number + 1..])
 
   prove inputs[number..] == [inputs[number]] + inputs[number + 1..]
-
-  logs_join([inputs[number]], inputs[number + 1..])
-  prove log_of(inputs[number..])
-    == leb128.encoding(inputs[number].size) + inputs[number] + log_of(inputs[number + 1..])
-  leb128.reads_back(log_of(inputs[number..]), u64(inputs[number].size))
 }

@@ -49,9 +49,7 @@ pub spec fn places_below(places: u64, place: Int) -> Int {
 }
 
 pub proof fn places_are_counted(places: u64) {
-  claim places_below(places, block_words) == places.count_ones() by {
-    unfold places_below(places, 64) 65
-  }
+  claim places_below(places, block_words) == places.count_ones()
 }
 
 pub proof fn places_are_ordered(places: u64, later: Int) {

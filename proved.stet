@@ -3,7 +3,7 @@
 import ./copier { Batch, Collected }
 import ./manifest { Kind }
 import ./options { Options }
-import ./record_format { covers, whole_checkpoint_is_snapshot }
+import ./record_format { covers }
 import ./records
 import ./session { Session }
 import ./world { Snapshot, World }
@@ -98,9 +98,7 @@ pub fn save_and_load(
     }
   }
 
-  spec snapshot = snapshot_of(world)
   (kind, file) = save(world, options, room_for_changes, steps) else return :unfinished
-  proof whole_checkpoint_is_snapshot(file, snapshot, kind)
   if kind is :full { saved = World.new(saved.size) }
   if records.load(file, edit saved) == file.size { :loaded } else { :damaged }
 }

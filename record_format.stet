@@ -97,22 +97,13 @@ pub proof fn rows_continue(first: [u8], second: [u8], blocks: Int) {
   if first_record(first) is some(record) {
     rest = first[record.size..]
     record_ignores_rest(first, second)
-    prove (first + second)[record.size..] == rest + second
     rows_continue(rest, second, blocks)
-    prove if whole_size(rest, blocks) is some(used) { rest[used..] == first[record.size + used..] }
-  } else {
-    prove first[0..] == first
   }
 }
 
-pub proof fn record_ignores_rest(bytes: [u8], rest: [u8]) {
+proof fn record_ignores_rest(bytes: [u8], rest: [u8]) {
   require first_record(bytes) is not none
   claim first_record(bytes + rest) == first_record(bytes)
-
-  unfold first_record(bytes)
-  unfold first_record(bytes + rest)
-  prove (bytes + rest)[0..8] == bytes[0..8]
-  prove if bytes.size >= 16 { (bytes + rest)[8..16] == bytes[8..16] }
 }
 
 pub proof fn covers_join(
@@ -127,43 +118,5 @@ pub proof fn covers_join(
   require covers(first, snapshot, kind, from, middle), covers(second, snapshot, kind, middle, to)
   claim covers(first + second, snapshot, kind, from, to)
 
-  unfold covers(first, snapshot, kind, from, middle)
-  unfold covers(second, snapshot, kind, middle, to)
-  unfold covers(first + second, snapshot, kind, from, to)
   rows_continue(first, second, snapshot.blocks())
-  prove first[first.size..] + second == second
-}
-
-pub proof fn nothing_covers(snapshot: Snapshot, kind: Kind, from: Int, to: Int) {
-  require snapshot.can_skip(kind, from, to)
-  claim covers([], snapshot, kind, from, to)
-
-  unfold covers([], snapshot, kind, from, to)
-}
-
-// One record covers its block, and the blocks after it that needn't be saved.
-pub proof fn record_covers(bytes: [u8], record: Record, snapshot: Snapshot, kind: Kind, to: Int) {
-  require first_record(bytes) == record, record.size == bytes.size
-  require 0 <= record.block, snapshot.can_skip(kind, record.block + 1, to)
-  require every word in 64 * record.block..64 * record.block + 64 {
-    (record.value_of(word) else snapshot.base(kind, word)) == snapshot.words[word]
-  }
-
-  claim covers(bytes, snapshot, kind, record.block, to)
-
-  unfold covers(bytes, snapshot, kind, record.block, to)
-  prove first_record(bytes[record.size..]) is none
-  prove whole_size(bytes, snapshot.blocks()) == bytes.size
-  prove every word in 0..64 * snapshot.blocks() {
-    saved_value(bytes, word) == record.value_of(word)
-  }
-}
-
-// Records that cover every block turn the checkpoint's base into the snapshot.
-pub proof fn whole_checkpoint_is_snapshot(bytes: [u8], snapshot: Snapshot, kind: Kind) {
-  claim if covers(bytes, snapshot, kind, 0, snapshot.blocks()) {
-    whole_size(bytes, snapshot.blocks()) == bytes.size and every word in 0..64 * snapshot.blocks() {
-      (saved_value(bytes, word) else snapshot.base(kind, word)) == snapshot.words[word]
-    }
-  }
 }

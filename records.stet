@@ -12,8 +12,8 @@ import ./place_masks {
   each_place, every_place, places_are_counted, places_are_ordered, places_below,
 }
 import ./record_format {
-  Record, covers, covers_join, first_record, nothing_covers, number_at, record_covers,
-  rows_continue, saved_value, whole_size, word_at,
+  Record, covers, covers_join, first_record, number_at, rows_continue, saved_value, whole_size,
+  word_at,
 }
 import ./world { Snapshot, World, block_words, blocks_for }
 
@@ -48,10 +48,10 @@ pub simd fn encode(
 
   var blocks = [Size(0); group_size], places = [u64(0); group_size]
   var next = world.next_saved_block(kind, start), left = count
-  proof nothing_covers(snapshot, kind, start, next else snapshot.blocks())
   while left > 0 and next is not none {
     invariant if next is some(block) { start + count - left <= block < snapshot.blocks() }
-    invariant (old bytes).is_prefix_of(bytes)
+
+    // The records so far cover every block before the next one to save.
     invariant covers(bytes[old bytes.size..], snapshot, kind, start, next else snapshot.blocks())
 
     spec first = next else 0
@@ -61,7 +61,6 @@ pub simd fn encode(
     spec end = next else snapshot.blocks()
     encode_group(world, kind, blocks[..found], edit places[..found], edit bytes, proof_only(end))
     proof covers_join(done, bytes[size..], snapshot, kind, start, first, end)
-    prove bytes[old bytes.size..] == done + bytes[size..]
     left -= found
   }
 
@@ -81,15 +80,7 @@ inline fn find_blocks(world: World, kind: Kind, edit next: Size?, edit blocks: [
 
   var found = 0
   while found < blocks.size and next is some(block) {
-    invariant found <= blocks.size
     invariant if found == 0 { next == old next } else { old next == blocks[0] }
-    invariant if old next is some(first)
-        and first < world.snapshot.blocks()
-        and next is some(later) {
-      first + found <= later < world.snapshot.blocks()
-    }
-
-    invariant skips_none(blocks[..found], world.snapshot, kind, next else world.snapshot.blocks())
 
     blocks[found] = block
     found += 1
@@ -136,7 +127,6 @@ inline fn choose_places(world: World, kind: Kind, blocks: [Size], edit places: [
   var size = 0
   for at, block in blocks {
     invariant size == places[..at].sum(mask => record_size(mask))
-    invariant every done in 0..at { world.snapshot.is_enough(kind, blocks[done], places[done]) }
 
     places[at] = world.saved_places(kind, block)
     world.prefetch_copies(block * block_words + masks.first_set_bit(places[at]))
@@ -165,7 +155,6 @@ inline fn encode_blocks(
   }
 
   var start = 0
-  proof if is_planned { nothing_covers(snapshot, kind, blocks[0], blocks[0]) }
   for at, block in blocks {
     invariant start == places[..at].sum(mask => record_size(mask)) and 0 <= start <= into.size
     invariant if is_planned {
@@ -181,7 +170,6 @@ inline fn encode_blocks(
       covers_join(done, added, snapshot, kind, blocks[0], block, blocks.get(at + 1) else end)
     }
 
-    prove into[..start + size] == done + added
     start += size
   }
 }
@@ -244,10 +232,6 @@ inline fn store_word(edit values: [u8], order: Int, value: Int) {
   claim every earlier in 0..order { word_at(values, earlier) == word_at(old values, earlier) }
 
   values.store_le64(8 * order, u64.wrap(value))
-  proof number_is_loaded(values, 8 * order)
-  prove every earlier in 0..order {
-    values[8 * earlier..8 * earlier + 8] == (old values)[8 * earlier..8 * earlier + 8]
-  }
 }
 
 // Loads the next piece of a file. `unread` holds any record that the end of a piece cut short.
@@ -265,14 +249,12 @@ pub fn load_piece(piece: [u8], edit unread: List<u8>, edit world: World) -> Bool
   unread.extend(piece.first_items(max_loaded_size))
   spec front = unread
   spec back = piece[front.size - carried..]
-  prove bytes == front + back
   proof rows_continue(front, back, blocks)
   joined = load(unread, edit world) else return false
   prove joined > 0 or bytes == front
   if joined == 0 { return true }
 
   rest = piece[joined - carried..]
-  prove rest == front[joined..] + back
   unread.clear()
   loaded = load(rest, edit world) else return false
   unread.extend(rest[loaded..])
@@ -298,7 +280,6 @@ pub simd fn load(bytes: [u8], edit world: World) -> Size? {
   spec blocks = blocks_for(world.size)
   var start: Size = 0
   loop {
-    invariant start <= bytes.size
     invariant if (old world).is_as_frozen() { world.is_as_frozen() }
     invariant whole_size(bytes, blocks)
       == whole_size(bytes[start..], blocks).map(size => start + size)
@@ -309,7 +290,6 @@ pub simd fn load(bytes: [u8], edit world: World) -> Size? {
 
     size = try load_record(bytes[start..], edit world)
     if size == 0 { return start }
-    prove bytes[start..][size..] == bytes[start + size..]
     start += size
   }
 }

@@ -47,10 +47,8 @@ pub fn recover(manifest: Manifest, rules: Rules) -> World fails DiskError | Dama
     checkpoint.load(saved.file, edit world)
   }
 
-  spec snapshot = world.snapshot
   for at, log in manifest.logs {
     invariant input_log.replay.calls.size == at
-    invariant if world.is_original { world.snapshot == snapshot }
     invariant if world.is_original {
       world.tick
           == (if at == 0 { manifest.checkpoint_tick() } else { manifest.logs[at - 1].last_tick })

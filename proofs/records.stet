@@ -7,9 +7,7 @@ proof fn first_record_is_read(bytes: [u8]) {
 
   unfold first_record(bytes)
   number_is_loaded(bytes, 0)
-  number_is_loaded(bytes, 8)
   places_are_counted(number_at(bytes, 8))
-  places_are_counted(every_place)
   header_has_parts(number_at(bytes, 0))
 }
 
@@ -29,8 +27,6 @@ proof fn header_has_parts(header: u64) {
 
 proof fn number_is_loaded(bytes: [u8], at: Size) {
   claim number_at(bytes, at) == (bytes.le64(at) else 0)
-
-  if at + 8 <= bytes.size { loads_64(bytes, at) }
 }
 
 proof fn values_are_loaded(values: [u8], places: u64) {
@@ -61,7 +57,6 @@ proof fn header_is_read(bytes: [u8], block: Size, places: u64) {
 
   first_record_is_read(bytes)
   prove (u64(block) | has_mask) == block + (1 << 63) by bits
-  header_has_parts(bytes.load_le64(0))
 }
 
 proof fn block_covers(
@@ -75,6 +70,4 @@ proof fn block_covers(
   require is_record_of(bytes, snapshot, block, places)
   require snapshot.is_enough(kind, block, places), snapshot.can_skip(kind, block + 1, end)
   claim covers(bytes, snapshot, kind, block, end)
-
-  if first_record(bytes) is some(record) { record_covers(bytes, record, snapshot, kind, end) }
 }
