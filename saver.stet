@@ -198,6 +198,19 @@ fn Saver.write_checkpoint_part(edit self) fails DiskError {
       and (every Storage.append(_, _) returned outcome { outcome is :done })
   }
 
+  // A draft that's written either is listed, or stays the same checkpoint's.
+  claim if succeeds and old @draft is some(before) {
+    last Game.collect_records returned is_last
+      and if is_last {
+        @draft is none and @manifest.checkpoint_tick() == before.tick
+      } else {
+        @draft is some(after)
+          and after.kind == before.kind
+          and after.tick == before.tick
+          and after.file.number == before.file.number
+      }
+  }
+
   edit draft = @draft else return
   is_complete = checkpoint.write_part(
     edit draft.file,

@@ -133,6 +133,8 @@ pub fn Session.tick(edit self, input: [u8]) uses tasks {
 pub fn Session.begin_checkpoint(edit self) -> Bool uses tasks {
   // The frozen words stay as they are until their checkpoint is complete.
   claim if old @frozen_tick != old @checkpoint_tick { identical(self, old self) }
+  claim result == (old @frozen_tick == @checkpoint_tick and @checkpoint_tick != @world.tick)
+  claim if result { @frozen_tick == @world.tick }
 
   if @frozen_tick != @checkpoint_tick or @frozen_tick == @world.tick { return false }
   @frozen_tick = @world.tick
@@ -150,12 +152,24 @@ pub fn Session.stop(edit self) uses tasks {
 }
 
 // Returns a word as the last tick left it.
-pub fn Session.get(self, word: Int) -> Int { @world.get(word) }
+pub fn Session.get(self, word: Int) -> Int {
+  claim 0 <= word < @world.size and result == @world.latest(word)
 
-pub fn Session.get_float(self, word: Int) -> F64 { @world.get_float(word) }
+  @world.get(word)
+}
+
+pub fn Session.get_float(self, word: Int) -> F64 {
+  claim 0 <= word < @world.size and identical(result, @world.get_float(word))
+
+  @world.get_float(word)
+}
 
 // Returns the words in `from..to`. To draw a frame, this is quicker than a `get` for each.
-pub fn Session.words(self, from: Int, to: Int) -> List<Int> { @world.words(from, to) }
+pub fn Session.words(self, from: Int, to: Int) -> List<Int> {
+  claim result.size == to - from and every at, value in result { value == @world.latest(from + at) }
+
+  @world.words(from, to)
+}
 
 pub fn Session.status(self) -> Status {
   claim result.durable_tick == @durable_tick and result.checkpoint_tick == @checkpoint_tick
