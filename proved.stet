@@ -6,7 +6,7 @@ import ./options { Options }
 import ./record_format { covers }
 import ./records
 import ./session { Session }
-import ./world { Snapshot, World }
+import ./world { Rules, Snapshot, World }
 
 pub data Write { word: Size, value: Int }
 
@@ -42,6 +42,9 @@ fn write_all(edit world: World, writes: [Write]) {
 
 // A tick function that runs its input as a script, so it may write any values to any words.
 fn scripted_rules(edit world: World, script: [u8]) {
+  claim world.snapshot == old world.snapshot
+  claim world.tick == old world.tick and world.size == old world.size
+
   for command in script.chunks(17) {
     (word, operand) = (Int.wrap(command.load_le64(1)), command.load_le64(9))
     match command[0] {
@@ -51,6 +54,17 @@ fn scripted_rules(edit world: World, script: [u8]) {
       else => world.set_float(word, world.get_float(word) + F64.from_bits(operand))
     }
   }
+}
+
+fn scripted() -> Rules { scripted_rules }
+
+spec fn is_scripted(game: Session) -> Bool { identical(game.rules, scripted()) }
+
+// A real tick with that function meets the condition of the session's claims.
+fn play(edit game: Session, input: [u8]) {
+  claim if is_scripted(game) and old game.world.is_original { game.world.is_original }
+
+  game.tick(input)
 }
 
 // Whatever ticks a game plays after a checkpoint begins, its snapshot is the world as it was then.
@@ -64,12 +78,12 @@ pub fn play_during_checkpoint(take world: World, options: Options, inputs: [List
   var game = session.new(world, scripted_rules, 0, 0, options)
   _ = game.begin_checkpoint()
   for input in inputs {
-    invariant game.is_saving_checkpoint()
+    invariant is_scripted(game) and game.is_saving_checkpoint()
     invariant if start.is_original {
       game.world.is_original and game.world.snapshot.words == start.all_latest()
     }
 
-    game.tick(input)
+    play(edit game, input)
   }
 
   game
@@ -126,27 +140,53 @@ fn save(
   kind = game.take_work().freeze?.kind else panic("a checkpoint has begun")
   var file = List<u8>(), batch = Batch {}
   for step in steps {
-    invariant game.is_saving_checkpoint() and game.copier.kind == kind
-    invariant if is_original {
-      game.world.is_original
-        and game.world.snapshot == snapshot
-        and game.copier.collected is some(collected)
-        and collected.bytes == file
-    }
+    invariant if is_original { is_under_way(game, snapshot, kind, file) }
 
-    match step {
-      :tick(input) => game.tick(input)
-      :collect(count) => {
-        is_last = game.collect_records(count, edit batch)
-        file.extend(batch.bytes)
-        if is_last { return (kind, file) }
-      }
-      :start_over => {
-        game.restart_records(kind)
-        file.clear()
-      }
+    if take_step(edit game, step, kind, edit file, edit batch, proof_only(snapshot)) {
+      return (kind, file)
     }
   }
 
   none
+}
+
+// Returns whether the step collected the last batch.
+fn take_step(
+  edit game: Session,
+  step: Step,
+  kind: Kind,
+  edit file: List<u8>,
+  edit batch: Batch,
+  snapshot: ProofOnly<Snapshot>,
+) -> Bool {
+  claim if is_under_way(old game, snapshot, kind, old file) {
+    is_under_way(game, snapshot, kind, file)
+      and (not result or covers(file, snapshot, kind, 0, snapshot.blocks()))
+  }
+
+  match step {
+    :tick(input) => play(edit game, input)
+    :collect(count) => {
+      is_last = game.collect_records(count, edit batch)
+      file.extend(batch.bytes)
+      return is_last
+    }
+    :start_over => {
+      game.restart_records(kind)
+      file.clear()
+    }
+  }
+
+  false
+}
+
+// Whether the game is saving this snapshot, and `file` has the batches so far.
+spec fn is_under_way(game: Session, snapshot: Snapshot, kind: Kind, file: [u8]) -> Bool {
+  is_scripted(game)
+    and game.is_saving_checkpoint()
+    and game.world.is_original
+    and game.world.snapshot == snapshot
+    and game.copier.kind == kind
+    and game.copier.collected is some(collected)
+    and collected.bytes == file
 }

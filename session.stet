@@ -34,7 +34,7 @@ pub locked port Game = Session
 
 pub port type Session {
   internal readonly world: World,
-  rules: Rules,
+  internal readonly rules: Rules,
   options: Options,
   work: Work = Work {},
   internal readonly copier: Copier,
@@ -88,6 +88,8 @@ pub port type Session {
   }
 
   claim every method except [tick, take_work] { @work.inputs.list == old @work.inputs.list }
+
+  claim every method { identical(@rules, old @rules) }
 
 // Takes over a world whose tick is durable.
 internal fn new(
