@@ -31,3 +31,5 @@
 - Saves from the first version, whose records have no masks, still open. That version refuses a
   checkpoint with masks as damaged.
 - A save that `open` refuses is left as it was.
+- Every NaN that's written with `set_float` reads back as the one standard NaN.
+- `Game.words(n, n)` is empty for any n, even one outside the world.

@@ -101,28 +101,63 @@ that the first ticks don't have to.
 
 ## What's proved
 
-- A word reads back what was last written to it. Writing another word, or beginning a checkpoint,
-  doesn't change it.
-- Whatever words are set after a checkpoint begins, each word that's copied out is as it stood then.
-  The searches for the blocks and words to save skip none that differs from the checkpoint before, or
-  for a full image, none that isn't 0.
-- Asking for a checkpoint does nothing until the saver has reported the one before it complete.
+**Words**
+- A word or a float reads back what was last written to it. Writing another word, beginning a
+  checkpoint or copying one out doesn't change it.
+
+**Checkpoints**
+- A checkpoint freezes the world as it stands at the end of the tick that it's labeled with. Later
+  calls of `Game.tick` leave those words alone, whatever they `set` or `set_float`, until the saver
+  has reported that checkpoint complete.
+- Every word of a batch is in its right place in a whole record, and is as it stood at the freeze.
+  A word is only left out if it's the same as at the freeze before, or for a full image, if it's 0.
+- The batches cover the blocks in order, with no gap and none past the end, whether a tick or the
+  saver copied them, and after starting over. Each gets further, and one is only called the last when
+  no block is left to save.
+- The saver appends each batch once, and lists a checkpoint only after it has collected the last and
+  synced the file. After a failure, it starts both the file and the copying over.
+- Loading a file gives each word in it its saved value and leaves the rest alone, wherever the pieces
+  that are read happen to end. The first changes after a recovery build on what was loaded.
+- proved.stet joins the copying and the loading, with no disk between them: after any mix of real
+  ticks, batches and restarts, a finished checkpoint loads as exactly the world that was frozen.
+
+**Inputs**
+- A tick's input is queued only after the tick function has returned. It stays in order until a log
+  lists it, even if the disk fails, and a log is only listed once its bytes are synced.
+- Each input reads back from a log's bytes in its place. Recovery loads each listed checkpoint once,
+  oldest first, and then plays each later input once and in order, up to the root's last tick.
+
+**The root**
+- A tick or a checkpoint is only reported as saved, by `open` or later, once a root that lists it has
+  been written.
 - The manifest never lists changes without a full image, or logs with a gap in their ticks. Listing
   a checkpoint loses no tick, and listing changes drops no older checkpoint.
 - The saver removes a file only after it has saved a manifest that doesn't list it.
-- Adding inputs to a log succeeds only if the disk has appended the bytes and then synced them.
-  Writing a part of a checkpoint succeeds only if its file was synced after the last append.
+
+### Where the proofs stop
+
+- The claims that span a tick assume that your tick function doesn't put some other `World` in place
+  of the one that it's given. The package gives it no way to get another. That's proved of one tick
+  function, in proved.stet, which writes any words and floats that its input names.
+- The saver's claims are each about one call. Nothing proves that a file holds, after a crash, what
+  several calls appended to it, or that the size and checksum which the root lists are those bytes'.
+- They say what's true if a save or a load succeeds, and not that one on a disk ever does.
+- record_format.stet and log_format.stet say what the bytes mean, so read them as part of the claims.
 
 ## What's only tested
 
-- That the whole package recovers the last durable tick exactly, which takes in gathering those
-  words into batches, the file formats, replay and the order of the saver's steps. It's compared with
-  a plain list after a fault at each disk call, generated runs of crashes and full disks, interleaved
-  threads, and power cuts on real threads with up to 16 million words.
+- That the whole package recovers the last durable tick exactly, which joins those proofs across the
+  disk and a crash, and takes in reading the root back. It's compared with a plain list after a fault
+  at each disk call, generated runs of crashes and full disks, interleaved threads, every checkpoint
+  while the eras' numbers go round twice, and power cuts on real threads with up to 16 million words.
+- That playing a tick calls your tick function once, with that input, and that a panic in it ends the
+  program and leaves nothing of that tick on the disk.
 - That a save from the package's first version opens.
-- The choice between a full image and changes, and that files do get removed once they're not needed.
+- When a checkpoint falls due, the choice between a full image and changes, and that files do get
+  removed once they're not needed.
 - That a damaged save is refused. Checksums are checked on every load.
-- That ticks go on while the disk is slow or down, and that floats keep their bits.
+- That ticks go on while the disk is slow or down.
 
-A word's number is checked at run time, and one outside the world panics. So is the order of the
-ticks that the saver lists in the manifest.
+A word's number is checked at run time, and one outside the world panics, even in the spare end of the
+last block. That's tested for each call that takes one. The order of the ticks that the saver lists in
+the manifest is checked at run time too.
