@@ -74,14 +74,10 @@ pub fn play_during_checkpoint(take world: World, options: Options, inputs: [List
     result.world.is_original and result.world.snapshot.words == world.all_latest()
   }
 
-  spec start = world
   var game = session.new(world, scripted_rules, 0, 0, options)
   _ = game.begin_checkpoint()
   for input in inputs {
     invariant is_scripted(game) and game.is_saving_checkpoint()
-    invariant if start.is_original {
-      game.world.is_original and game.world.snapshot.words == start.all_latest()
-    }
 
     play(edit game, input)
   }
