@@ -112,8 +112,8 @@ that the first ticks don't have to.
 - Every word of a batch is in its right place in a whole record, and is as it stood at the freeze.
   A word is only left out if it's the same as at the freeze before, or for a full image, if it's 0.
 - The batches cover the blocks in order, with no gap and none past the end, whether a tick or the
-  saver copied them, and after starting over. Each gets further, and one is only called the last when
-  no block is left to save.
+  saver copied them, and after starting over. Asking for at least one block always gets further,
+  and a batch is only called the last when no block is left to save.
 - The saver appends each batch once, and lists a checkpoint only after it has collected the last and
   synced the file. After a failure, it starts both the file and the copying over.
 - Loading a file gives each word in it its saved value and leaves the rest alone, wherever the pieces

@@ -73,6 +73,11 @@ internal fn Saver.step(edit self) fails DiskError {
   claim if succeeds { Game.restart_records never called }
   claim before Game.collect_records(_, _) { Game.restart_records never called }
 
+  // Whatever fails, every input that was taken is either listed or still waiting, in order.
+  claim Game.take_work.calls.size <= 1
+  claim Game.take_work called or @keeps_inputs(old self, [])
+  claim every Game.take_work returned work { @keeps_inputs(old self, work.inputs.list) }
+
   @save_work() catch error {
     @abandon_open_files()
     @health = :failed
@@ -84,6 +89,12 @@ internal fn Saver.step(edit self) fails DiskError {
     @health = :healthy
     Game.report_error(none)
   }
+}
+
+spec fn Saver.keeps_inputs(self, before: Saver, taken: [List<u8>]) -> Bool {
+  waiting = before.unlogged.list + taken
+  listed = @manifest.last_tick() - before.manifest.last_tick()
+  (listed == 0 and @unlogged.list == waiting) or (listed == waiting.size and @unlogged.count == 0)
 }
 
 // Returns once the game has stopped or this task is canceled, perhaps with work still to do.
