@@ -13,7 +13,8 @@ import ./options { Options }
 import ./session { Game }
 import ./storage { DiskError, Storage }
 
-internal type Saver {
+// Two savers would append to the same files, so there's no copying one, or the game that holds it.
+internal unique type Saver {
   options: Options,
   // This lists only what's synced, so it's always safe to write as the root.
   manifest: Manifest,
