@@ -1,0 +1,45 @@
+// The root has to be written even on a full disk, so a real disk sets a fixed room aside for it.
+
+import tasks
+import ./session { Game }
+import ./simulated_disk { DiskControl, SimulatedDisk }
+import ./storage { Storage }
+import ./test_game { model, rules, run, word_count }
+import ./zigzag
+
+with Storage, DiskControl = SimulatedDisk.new()
+
+type SmallRoot {}
+
+SmallRoot is Storage {
+  forward read_root, list, read, append, sync, remove
+
+  fn write_root(self, bytes: [u8]) -> Storage.write_root {
+    if bytes.size > 4096 { :failed(:full) } else { Storage.write_root(bytes) }
+  }
+}
+
+test "inputs are logged for as long as a checkpoint doesn't fit, and it's saved once it does" {
+  // The first tick fills the world.
+  inputs = [List.filled_by(256, byte => u8(byte))] + List<List<u8>>.filled(400, [])
+  options = zigzag.Options { checkpoint_interval: 1 }
+  with Storage = SmallRoot {} {
+    with Game = zigzag.open(word_count, rules, options) {
+      DiskControl.set_capacity(1000)
+      run(() => {
+        for input in inputs {
+          Game.tick(input)
+          _ = tasks.sleep(options.retry_delay)
+        }
+
+        expect zigzag.wait_until_durable(inputs.size, 1m) and Game.status().checkpoint_tick == 0
+        DiskControl.set_capacity(none)
+      })
+    }
+
+    with Game = zigzag.open(word_count, rules) {
+      expect Game.status().checkpoint_tick == inputs.size
+      expect Game.words(0, word_count) == model(inputs)
+    }
+  }
+}
