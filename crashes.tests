@@ -32,7 +32,7 @@ fn History.check_recovery(edit self) {
   expect Game.words(0, word_count) == model(@inputs)
 }
 
-type Step = tick(u8) | tick_and_save(u8) | tick_everywhere | save | checkpoint
+type Step = tick(u8) | tick_and_save(u8) | tick_everywhere | save | checkpoint | fail_after(u8)
 
 // Opens the world and takes the steps, and then drops all that's in memory, as a crash would.
 fn History.live(edit self, steps: [Step]) {
@@ -45,6 +45,7 @@ fn History.live(edit self, steps: [Step]) {
         :tick(byte) | :tick_and_save(byte) => @tick([byte])
         :tick_everywhere => @tick([0, 64, 128, 192, 255])
         :checkpoint => _ = Game.begin_checkpoint()
+        :fail_after(calls) => DiskControl.fail_after(calls % 8, :error)
         :save => {}
       }
 
@@ -133,6 +134,22 @@ test "through any run of crashes, the world is the model's at a tick no older th
       DiskControl.set_capacity(life.capacity.map(bytes => Size(bytes)))
       history.live(life.steps)
       if life.ends_in_power_cut { DiskControl.restart() }
+    }
+
+    history.check_ending()
+  }
+}
+
+test "however often the same trouble comes back, the logs don't outgrow the root" (
+  seed: u8,
+  steps: [Step; 4],
+) {
+  with Storage, DiskControl = SimulatedDisk.new(seed) {
+    var history = History {}
+    for _ in 0..manifest.max_logs + 4 {
+      history.live([:tick_everywhere] + steps)
+      DiskControl.restart()
+      expect manifest.load() is some(saved) and saved.logs.size <= manifest.max_logs
     }
 
     history.check_ending()

@@ -9,6 +9,9 @@ import ./storage { DiskError, Storage }
 // since the checkpoint before it, and so depends on that one.
 internal type Kind = full | changes
 
+// This keeps the root small when failures or restarts keep beginning new logs.
+pub const max_logs = 24
+
 pub data Checkpoint { kind: Kind, tick: Size, file: SavedFile }
 
 // A file with the inputs of the ticks after `after_tick`, up to and including `last_tick`.

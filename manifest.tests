@@ -1,3 +1,4 @@
+import ./checkpoint { max_chain_size }
 import ./simulated_disk { SimulatedDisk }
 import ./storage { Storage }
 
@@ -33,6 +34,23 @@ test "a manifest reads back" (manifest: Manifest) {
   expect load() is none
   manifest.save()
   expect load() == manifest
+}
+
+test "the longest chain and the most logs fit in the root, with the largest numbers" {
+  largest = Size.largest()
+  file = SavedFile { number: largest, size: largest, checksum: u32.max_value() }
+  tick = largest - max_logs
+  Manifest {
+    word_count: largest,
+    chain: List.filled_by(max_chain_size, at => {
+      Checkpoint { kind: if at == 0 { :full } else { :changes }, tick, file }
+    }),
+    logs: List.filled_by(max_logs, at => {
+      InputLog { after_tick: tick + at, last_tick: tick + at + 1, file }
+    }),
+  }.save()
+
+  expect Storage.read_root() is :found(root) and root.size <= storage.max_root_size
 }
 
 test "a disk that has files and no root, or some other root, isn't taken for a new one" {

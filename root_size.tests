@@ -15,7 +15,7 @@ SmallRoot is Storage {
   forward read_root, list, read, append, sync, remove
 
   fn write_root(self, bytes: [u8]) -> Storage.write_root {
-    if bytes.size > 4096 { :failed(:full) } else { Storage.write_root(bytes) }
+    if bytes.size > storage.max_root_size { :failed(:full) } else { Storage.write_root(bytes) }
   }
 }
 

@@ -8,7 +8,7 @@ import ./checkpoint
 import ./copier { Batch }
 import ./disk { SavedFile }
 import ./input_log { Inputs }
-import ./manifest { Checkpoint, InputLog, Manifest }
+import ./manifest { Checkpoint, InputLog, Manifest, max_logs }
 import ./options { Options }
 import ./session { Game }
 import ./storage { DiskError, Storage }
@@ -28,6 +28,11 @@ internal unique type Saver {
 }
   // File numbers only go up, so an abandoned file's isn't given out again.
   claim every method { @next_file_number >= old @next_file_number }
+
+  // Whatever fails, the logs don't outgrow the root. An earlier version may have left more of them.
+  claim every method {
+    @manifest.logs.size <= max(old @manifest.logs.size, max_logs)
+  }
 
 // After a failure, the root is uncertain and there may be abandoned files. Once those are dealt
 // with, the saver is `retrying` until it has also finished any checkpoint that it had in hand.

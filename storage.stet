@@ -14,8 +14,11 @@ DiskError is Shown {
   }
 }
 
-// A disk holds one world, as numbered files and a root of a few kilobytes that says which are in
-// use. A call that fails may have taken effect, but it mustn't do so after it has returned.
+// The room that a disk has to keep for its root.
+pub const max_root_size = 4096
+
+// A disk holds one world, as numbered files and a root that says which are in use. A call that
+// fails may have taken effect, but it mustn't do so after it has returned.
 pub port Storage {
   read_root() within forever -> found(List<u8>) | missing | failed(DiskError)
 
