@@ -25,6 +25,9 @@
   is complete.
 - While the disk is failing, inputs wait in memory with no limit, and the saver keeps retrying. A
   checkpoint that doesn't fit on the disk doesn't stop inputs from being logged.
+- The root lists at most 24 logs. Once failures or restarts have begun that many, the next one has
+  the last log copied to a new file, which needs room for both. If that log has gone bad, saving
+  stalls with `broken`. A save from an earlier version may have more, until its next checkpoint.
 - The last save of `keep_saving` is tried once, and after a cancel it has 5 s. If it doesn't finish,
   the call fails with the last durable tick.
 - A disk holds one world, and only one game may have it open. Nothing checks that.

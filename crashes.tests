@@ -156,6 +156,48 @@ test "however often the same trouble comes back, the logs don't outgrow the root
   }
 }
 
+// Each run begins a log, and crashes before its checkpoint is complete.
+fn History.fill_root_with_logs(edit self) {
+  for _ in 0..manifest.max_logs { @live([:tick_everywhere, :save]) }
+  expect manifest.load()?.logs.size == manifest.max_logs
+}
+
+test "a fault at any call, while the last log moves to a new file, loses no tick" {
+  with Storage, DiskControl = SimulatedDisk.new(each(0..3)) {
+    var history = History {}
+    history.fill_root_with_logs()
+    steps: List<Step> = [:fail_after(u8(each(0..8))), :tick_and_save(9)]
+    is_crash_next = each(true, false)
+    history.live(if is_crash_next { steps } else { steps + [:tick_and_save(99)] })
+    expect is_crash_next or history.durable_tick == manifest.max_logs + 2
+    history.check_ending()
+  }
+}
+
+test "a log that has moved leaves no file behind" {
+  var history = History {}
+  history.fill_root_with_logs()
+  with Game = zigzag.open(word_count, rules) {
+    var saver = Game.take_saver()
+    Game.tick([1])
+    saver.step()
+    expect disk.list().size == manifest.max_logs
+  }
+}
+
+test "a log that has gone bad doesn't get a good checksum by moving" {
+  var history = History {}
+  history.fill_root_with_logs()
+  file = manifest.load()?.logs.last()?.file else panic("the root is full of logs")
+  with Game = zigzag.open(word_count, rules) {
+    disk.remove(file.number)
+    expect Storage.append(file.number, List.filled(file.size, u8(0))) is :done
+    expect run(() => Game.tick([1])) fails zigzag.NotSaved { cause: :broken, .. }
+  }
+
+  expect zigzag.open(word_count, rules) fails Damaged.file(file.number)
+}
+
 test "a tick that was recovered from an unsynced root isn't lost by a later power cut" {
   with Storage, DiskControl = SimulatedDisk.new(each(0..16)) {
     var history = History {}

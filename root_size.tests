@@ -1,6 +1,7 @@
 // The root has to be written even on a full disk, so a real disk sets a fixed room aside for it.
 
 import tasks
+import ./manifest
 import ./session { Game }
 import ./simulated_disk { DiskControl, SimulatedDisk }
 import ./storage { Storage }
@@ -33,6 +34,7 @@ test "inputs are logged for as long as a checkpoint doesn't fit, and it's saved 
         }
 
         expect zigzag.wait_until_durable(inputs.size, 1m) and Game.status().checkpoint_tick == 0
+        expect manifest.load()?.logs.size == 1
         DiskControl.set_capacity(none)
       })
     }

@@ -6,7 +6,7 @@
 import tasks
 import ./checkpoint
 import ./copier { Batch }
-import ./disk { SavedFile }
+import ./disk { Damaged, SavedFile }
 import ./input_log { Inputs }
 import ./manifest { Checkpoint, InputLog, Manifest, max_logs }
 import ./options { Options }
@@ -85,7 +85,7 @@ internal fn Saver.step(edit self) fails DiskError {
   claim every Game.take_work returned work { @keeps_inputs(old self, work.inputs.list) }
 
   @save_work() catch error {
-    @abandon_open_files()
+    @restart_draft()
     @health = :failed
     Game.report_error(error)
     fail error
@@ -178,11 +178,15 @@ fn Saver.write_inputs(edit self) fails DiskError {
   }
 
   if @unlogged.count == 0 { return }
-  log = @log_to_extend()
+  is_moving_log = not @may_extend_last_log and @manifest.logs.size >= max_logs
+  log = if is_moving_log { @copy_last_log() } else { @log_to_extend() }
+
+  // A failed append leaves the file's end unknown.
+  @may_extend_last_log = false
   @manifest.record_log(input_log.append(log, @unlogged))
   @unlogged = Inputs.new()
   @may_extend_last_log = true
-  @manifest.save()
+  if is_moving_log { save_and_sweep(@manifest) } else { @manifest.save() }
   report(@manifest)
 }
 
@@ -190,6 +194,15 @@ fn Saver.log_to_extend(edit self) -> InputLog {
   if @may_extend_last_log and @manifest.logs.last() is some(log) { return log }
   tick = @manifest.last_tick()
   InputLog { after_tick: tick, last_tick: tick, file: @new_file() }
+}
+
+// When the root has no room for another log, the last one goes on in a new file.
+fn Saver.copy_last_log(edit self) -> InputLog fails DiskError {
+  log = @manifest.logs.last() else panic("the root is full of logs")
+  logged = log.file.read_whole() catch Damaged(_) { fail DiskError.broken }
+  var file = @new_file()
+  file.add_unsynced(logged)
+  InputLog { ..log, file }
 }
 
 fn Saver.write_checkpoint_part(edit self) fails DiskError {
@@ -245,8 +258,7 @@ fn Saver.write_checkpoint_part(edit self) fails DiskError {
 
 // A failed call leaves a file's end unknown. The draft goes even if it was the log that failed,
 // since it may be what filled the disk.
-fn Saver.abandon_open_files(edit self) {
-  @may_extend_last_log = false
+fn Saver.restart_draft(edit self) {
   file = @new_file()
   edit draft = @draft else return
   draft.file = file
