@@ -67,6 +67,16 @@ test "a checkpoint that doesn't fit is reported, doesn't stop the log, and is sa
   expect Game.status().checkpoint_tick == 2 and Game.status().disk_error is none
 }
 
+test "the last save logs an input whose room an unfinished checkpoint has taken" {
+  var saver = new_saver()
+  for _ in 0..2 { Game.tick([]) }
+  saver.step()
+  DiskControl.set_capacity(DiskControl.used_bytes())
+  Game.tick([1])
+  expect saver.finish() fails :full
+  expect Game.status().durable_tick == 3
+}
+
 test "a tick isn't called durable if its append, its sync or the root's write failed" {
   var saver = new_saver()
   Game.tick([1])
