@@ -5,7 +5,7 @@ import ./test_game { word_count }
 import ./world { World }
 
 with Storage, DiskControl = SimulatedDisk.new()
-with Game = session.new(full_world(), test_game.rules, 0, 0, small_writes)
+with Game = new_game()
 
 const small_writes = Options { checkpoint_interval: 2, blocks_per_write: 2 }
 
@@ -14,6 +14,10 @@ fn full_world() -> World {
   var world = World.new(word_count)
   for block in 0..5 { world.restore(block, u64.max_value(), _ => 0) }
   world
+}
+
+fn new_game() -> session.Session {
+  session.new(full_world(), test_game.rules, 0, 0, small_writes)
 }
 
 fn new_saver() -> Saver { Saver.start(Manifest.new(word_count), small_writes) }
@@ -75,6 +79,27 @@ test "the last save logs an input whose room an unfinished checkpoint has taken"
   Game.tick([1])
   expect saver.finish() fails :full
   expect Game.status().durable_tick == 3
+}
+
+test "if the disk has room for the inputs, a stop loses none, however far a checkpoint has got" {
+  ticks = each(1..=6)
+  steps = each(0..=ticks)
+  input = List.filled(100, u8(1))
+  for spare in 0..5 * records.max_record_size by input.size {
+    with Storage, DiskControl = SimulatedDisk.new(), Game = new_game() {
+      var saver = new_saver()
+      DiskControl.set_capacity(ticks * (1 + input.size) + spare)
+      for tick in 1..=ticks {
+        Game.tick(input)
+        if tick <= steps {
+          saver.step() catch :full {}
+        }
+      }
+
+      saver.finish() catch :full {}
+      expect Game.status().durable_tick == ticks
+    }
+  }
 }
 
 test "a tick isn't called durable if its append, its sync or the root's write failed" {
