@@ -28,8 +28,8 @@
 - The root lists at most 24 logs. Once failures or restarts have begun that many, the next one has
   the last log copied to a new file, which needs room for both. If that log has gone bad, saving
   stalls with `broken`. A save from an earlier version may have more, until its next checkpoint.
-- The last save of `keep_saving` is tried once, and after a cancel it has 5 s. If it doesn't finish,
-  the call fails with the last durable tick.
+- The last save of `keep_saving` is tried once, or twice if it finds the disk full as it begins.
+  After a cancel it has 5 s. If it doesn't finish, the call fails with the last durable tick.
 - A disk holds one world, and only one game may have it open. Nothing checks that.
 - Saves from the first version, whose records have no masks, still open. That version refuses a
   checkpoint with masks as damaged.

@@ -118,6 +118,8 @@ internal fn Saver.run_until_stopped(edit self) {
 
 // Saves all that's waiting, and then a checkpoint of the last tick.
 internal fn Saver.finish(edit self) fails DiskError {
+  // A draft may be holding the room that the last inputs need. It gives that up if this step fails.
+  @step() catch :full {}
   while @has_work() or Game.begin_checkpoint() { @step() }
 }
 
