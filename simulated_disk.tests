@@ -47,6 +47,12 @@ test "an error fails one call, and a power cut all of them until a restart" {
   expect DiskControl.call_count() == 4
 }
 
+test "a fault can be put off for as many calls as a Size holds" {
+  DiskControl.fail_after(0, :power_cut)
+  DiskControl.fail_after(Size.largest(), :power_cut)
+  expect Storage.list() is :files([])
+}
+
 test "a second sync doesn't bring back what a failed one lost" {
   expect Storage.append(1, [1]) is :done
   DiskControl.fail_after(0, :error)
