@@ -126,6 +126,8 @@ pub SimulatedDisk is Storage {
 
 pub SimulatedDisk is DiskControl {
   fn fail_after(edit self, calls: Size, fault: Fault) {
+    claim never panics
+
     @planned = PlannedFault { call: @calls + calls + 1, fault }
   }
 
