@@ -30,7 +30,7 @@ pub port DiskControl {
 }
 
 data File { bytes: List<u8> = [], synced_size: Size = 0, was_synced: Bool = false }
-data PlannedFault { call: Size, fault: Fault }
+data PlannedFault { calls_left: Size, fault: Fault }
 
 pub locked type SimulatedDisk {
   rng: random.Rng,
@@ -52,8 +52,12 @@ type Outcome = works | is_hit | has_no_power
 fn SimulatedDisk.begin_call(edit self) -> Outcome {
   @calls += 1
   if not @has_power { return :has_no_power }
-  planned = @planned else return :works
-  if planned.call != @calls { return :works }
+  planned = @planned.take() else return :works
+  if planned.calls_left > 0 {
+    @planned = PlannedFault { ..planned, calls_left: planned.calls_left - 1 }
+    return :works
+  }
+
   @has_power = planned.fault is :error
   :is_hit
 }
@@ -128,7 +132,7 @@ pub SimulatedDisk is DiskControl {
   fn fail_after(edit self, calls: Size, fault: Fault) {
     claim never panics
 
-    @planned = PlannedFault { call: @calls + calls + 1, fault }
+    @planned = PlannedFault { calls_left: calls, fault }
   }
 
   fn restart(edit self) {
