@@ -236,6 +236,22 @@ test "a save with a bad byte or a missing file is refused, and nothing is remove
   history.check_ending()
 }
 
+test "a save whose root has a bad byte or is missing is refused, and nothing is removed" {
+  var history = History {}
+  history.live(script[..8])
+  :found(good) = Storage.read_root() else panic("open writes a root")
+  for at in 0..good.size {
+    var bad = copy good
+    bad[at] ^= 1
+    Storage.read_root.answer_next(:found(bad))
+    expect zigzag.open(word_count, rules) fails Damaged.root
+  }
+
+  Storage.read_root.answer_next(:missing)
+  expect zigzag.open(word_count, rules) fails Damaged.root
+  history.check_ending()
+}
+
 const race_inputs: List<List<u8>> = [
   [1, 70, 130, 255],
   [200],

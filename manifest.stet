@@ -95,6 +95,12 @@ pub fn Manifest.save(self) fails DiskError {
 
 // Returns none if nothing was ever saved to the disk.
 pub fn load() -> Manifest? fails DiskError | Damaged {
+  claim if succeeds and result is none {
+    last Storage.read_root returned :missing and last Storage.list returned :files([])
+  }
+
+  claim never uses Storage except [Storage.read_root, Storage.list]
+
   root = disk.read_root() else {
     // A root is written before any file. Taking this disk for a new one would erase its world.
     if not disk.list().is_empty() { fail Damaged.root }

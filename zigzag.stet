@@ -57,6 +57,21 @@ pub fn open(word_count: Size, take rules: Rules, options: Options = Options {}) 
       and (result.status().durable_tick == root.last_tick() or not result.world.is_original)
   }
 
+  // That root is the one that was found, and the game has the world that was recovered from it.
+  claim before Manifest.save(root) {
+    last manifest.load returned found
+      and root == (found else Manifest.new(word_count))
+      and recovery.recover(root) returned _
+  }
+
+  claim if succeeds {
+    last recovery.recover returned loaded and identical(result.world, loaded)
+  }
+
+  // Nothing is changed unless the whole save has been recovered.
+  claim never uses storage.Storage except [manifest.load, storage.Storage.read, Saver.start]
+  claim before Saver.start(root, _) { recovery.recover(root) returned _ }
+
   saved = manifest.load() else Manifest.new(word_count)
   if saved.word_count != word_count {
     fail WrongSize { saved: saved.word_count, wanted: word_count }
