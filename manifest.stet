@@ -51,8 +51,16 @@ pub fn Manifest.needs(self, number: Size) -> Bool {
     or @logs.any(log => log.file.number == number)
 }
 
+// The claims say this in their own words, so that a slip in `needs` can't change them too.
+pub spec fn Manifest.can_do_without(self, number: Int) -> Bool {
+  (every checkpoint in @chain { checkpoint.file.number != number })
+    and (every log in @logs { log.file.number != number })
+}
+
 // Returns a number above those of all the files that are needed.
 pub fn Manifest.unused_file_number(self) -> Size {
+  claim every number: Int { number < result or @can_do_without(number) }
+
   numbers = @chain.map(checkpoint => checkpoint.file.number) + @logs.map(log => log.file.number)
   (numbers.max() else 0) + 1
 }

@@ -41,6 +41,10 @@ type Health = healthy | failed | retrying
 // Takes over a disk. The root that was read may not be durable yet, if the last run ended while
 // writing it, so it's written again.
 internal fn Saver.start(take manifest: Manifest, options: Options) -> Saver fails DiskError {
+  claim before Storage.remove(number) {
+    last Manifest.save(root) returned _ and root.can_do_without(number)
+  }
+
   save_and_sweep(manifest)
   next_file_number = manifest.unused_file_number()
   batch = Batch.new(manifest.word_count, options)
@@ -277,8 +281,7 @@ fn save_and_sweep(manifest: Manifest) fails DiskError {
   claim before Storage.remove(number) {
     Storage.write_root returned :done
       and Manifest.save(manifest) returned _
-      and (every checkpoint in manifest.chain { checkpoint.file.number != number })
-      and (every log in manifest.logs { log.file.number != number })
+      and manifest.can_do_without(number)
   }
 
   manifest.save()

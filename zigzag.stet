@@ -104,6 +104,17 @@ pub fn keep_saving() fails NotSaved uses Game, storage.Storage, tasks {
     last Game.status returned status and durable_tick == status.durable_tick
   }
 
+  // A file is only removed while the disk's latest root doesn't list it.
+  claim before storage.Storage.remove(number) {
+    last Manifest.save(root) returned _ and root.can_do_without(number)
+  }
+
+  // Only a step takes inputs from the game or adds to a file, so a step's claims cover all of that.
+  claim never uses Game.take_work except [Saver.step]
+  claim never uses Game.collect_records except [Saver.step]
+  claim never uses Game.restart_records except [Saver.step]
+  claim never uses storage.Storage.append except [Saver.step]
+
   var saver = Game.take_saver()
   saver.run_until_stopped()
   as_cleanup(() => saver.finish()) catch cause {
