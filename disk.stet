@@ -23,6 +23,7 @@ pub data SavedFile { number: Size, size: Size = 0, checksum: u32 = 0 }
 pub fn SavedFile.add(edit self, bytes: [u8]) fails DiskError {
   claim before Storage.sync(_) { Storage.append(old @number, bytes) returned :done }
   claim if succeeds { Storage.sync(@number) returned :done } else { self == old self }
+  claim if succeeds { self == (old self).followed_by(bytes) }
 
   append(@number, bytes)
   match Storage.sync(@number) {
@@ -36,8 +37,16 @@ pub fn SavedFile.add(edit self, bytes: [u8]) fails DiskError {
 
 // Appends bytes that the next `add` will sync. The root mustn't list the file until then.
 pub fn SavedFile.add_unsynced(edit self, bytes: [u8]) fails DiskError {
+  claim if succeeds {
+    Storage.append(@number, bytes) returned :done and self == (old self).followed_by(bytes)
+  }
+
   append(@number, bytes)
   @count(bytes)
+}
+
+pub spec fn SavedFile.followed_by(self, bytes: [u8]) -> SavedFile {
+  SavedFile { ..self, size: @size + bytes.size, checksum: crc.crc32c(@checksum, bytes) }
 }
 
 fn append(number: Size, bytes: [u8]) fails DiskError {
@@ -54,7 +63,7 @@ fn SavedFile.count(edit self, bytes: [u8]) {
 }
 
 pub fn SavedFile.read_whole(self) -> List<u8> fails DiskError | Damaged {
-  claim if succeeds { crc.crc32c(0, result) == @checksum }
+  claim if succeeds { result.size == @size and crc.crc32c(0, result) == @checksum }
   claim every contents: List<u8> {
     if succeeds and @holds(contents) { result == contents }
   }

@@ -45,7 +45,7 @@ pub fn append(log: InputLog, inputs: Inputs) -> InputLog fails DiskError {
       and Storage.sync(log.file.number) returned :done
       and result.after_tick == log.after_tick
       and result.last_tick == log.last_tick + inputs.list.size
-      and result.file.number == log.file.number
+      and result.file == log.file.followed_by(log_of(inputs.list))
   }
 
   var file = log.file

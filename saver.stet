@@ -63,6 +63,9 @@ internal fn Saver.step(edit self) fails DiskError {
   claim never uses Game.take_work except [Saver.collect_work]
   claim never uses Manifest.record_log except [Saver.write_inputs]
 
+  // Every root has the ticks that were listed before this step.
+  claim before Manifest.save(root) { root.last_tick() >= (old @manifest).last_tick() }
+
   // A checkpoint is only listed once its last batch has been collected, and its file synced.
   claim before Manifest.record_checkpoint(_, listed) {
     last Game.collect_records returned true
@@ -175,6 +178,25 @@ fn Saver.write_inputs(edit self) fails DiskError {
   claim before Manifest.record_log(_, listed) {
     last input_log.append returned log and log == listed
   }
+
+  // They follow all that the last log has, or begin an empty file. Only a log whose appends have
+  // all succeeded goes on in the same file.
+  claim before input_log.append(log, _) {
+    if log.after_tick == log.last_tick {
+      log.file.size == 0 and log.file.checksum == 0
+    } else {
+      (old @manifest).logs.last() is some(listed)
+        and log.after_tick == listed.after_tick
+        and log.file.size == listed.file.size
+        and log.file.checksum == listed.file.checksum
+    }
+  }
+
+  claim before input_log.append(log, _) {
+    old @may_extend_last_log or log.file.number >= old @next_file_number
+  }
+
+  claim if input_log.append failed _ { not @may_extend_last_log }
 
   // Even after a failure, they're either all listed or all still waiting.
   claim if @unlogged.count == 0 {

@@ -174,6 +174,7 @@ pub fn Session.words(self, from: Int, to: Int) -> List<Int> {
 }
 
 pub fn Session.status(self) -> Status {
+  claim result.tick == @world.tick
   claim result.durable_tick == @durable_tick and result.checkpoint_tick == @checkpoint_tick
 
   Status {
