@@ -1,3 +1,4 @@
+import sim
 import ./simulated_disk { DiskControl, SimulatedDisk }
 import ./storage { Storage }
 import ./test_game { model, rules, run, word_count }
@@ -60,6 +61,49 @@ test "play goes on when the disk has lost power, and recovery replays what was d
   expect words_after_restart(rules) == model([[1]])
 }
 
+test "a paused game's last tick becomes durable after an error, with no more ticks" {
+  with Game = open(word_count, rules) {
+    DiskControl.fail_after(each(0, 1, 2), :error)
+    run(() => {
+      Game.tick([1])
+      expect wait_until_durable(1, 1m)
+    })
+  }
+}
+
+test "a checkpoint that a paused game begins is saved, with no more ticks" {
+  with Game = open(word_count, rules) {
+    run(() => {
+      Game.tick([1])
+      _ = tasks.sleep(1m)
+      expect Game.begin_checkpoint()
+      _ = tasks.sleep(1m)
+      expect Game.status().checkpoint_tick == 1
+    })
+  }
+}
+
+test "a stop and one more call save the ticks after a cancel, and the next run saves as usual" {
+  with Game = open(word_count, rules) {
+    simulate(only: [], () => {
+      _ = tasks.within(1s, () => run(() => {
+        _ = tasks.sleep(1h)
+        Game.tick([1])
+      }))
+    })
+
+    Game.stop()
+    keep_saving()
+    expect Game.status().checkpoint_tick == 1
+    run(() => {
+      _ = tasks.sleep(1m)
+      Game.tick([2])
+    })
+  }
+
+  expect words_after_restart(no_replay) == model([[1], [2]])
+}
+
 test "a second run saves what the first couldn't" {
   with Game = open(word_count, rules) {
     DiskControl.set_capacity(0)
@@ -96,6 +140,24 @@ fn fall(edit state: World, _input: [u8]) { state.set_float(0, state.get_float(0)
 test "a float is saved like any other word" {
   with Game = open(1, fall) { run(() => Game.tick([])) }
   with Game = open(1, fall) { expect Game.get_float(0) == -0.25 }
+}
+
+fn undo_and_redo(edit state: World, input: [u8]) {
+  before = copy state
+  for word in 0..state.size { state.set(word, -1) }
+  state = before
+  rules(edit state, input)
+}
+
+test "a tick function may copy the world, and put the copy back" {
+  inputs: List<List<u8>> = [[1, 70], [200], [70]]
+  with Game = open(word_count, undo_and_redo, Options { checkpoint_interval: 1 }) {
+    run(() => {
+      for input in inputs { Game.tick(input) }
+    })
+  }
+
+  expect words_after_restart(no_replay) == model(inputs)
 }
 
 test "a cancel in the middle of any call of the disk loses nothing" {
