@@ -6,6 +6,17 @@
   Should a spare one be kept?
 - The spec doesn't say whether a world may change its size between runs. `open` refuses that, since
   a replay in a world of another size could end differently.
+- Should a disk be locked while a game has it open? A second `open` during a checkpoint removes that
+  checkpoint's unfinished file. The first game then reports it as saved, and the save is lost. Stopping
+  that needs a lock in `Storage`, which every provider would have to add.
+- Should a checkpoint be saved ahead of inputs that don't fit? Inputs are logged first. So once an
+  outage has left more of them waiting than the disk has room for, nothing is saved until they fit,
+  even at a stop, though a checkpoint alone would. Skipping them could also limit their memory.
+- Should a canceled `keep_saving` wait for `Game.stop`? It doesn't, so it can succeed before the game's
+  last ticks (README.md says what to do). Waiting would hold up the exit of a game that has failed.
+- Should a tick function be able to copy its `World`? It can, which is handy for an undo. But if it
+  binds copies into stored functions and compares those, it sees when checkpoints fell, and its replay
+  differs. Making `World` unique would rule out both.
 
 ## Rules that must always hold
 1. My script reads back what it last wrote, whether or not a save is under way.
@@ -24,13 +35,15 @@
 - A checkpoint that falls due while another is being saved begins at the first tick after that one
   is complete.
 - While the disk is failing, inputs wait in memory with no limit, and the saver keeps retrying. A
-  checkpoint that doesn't fit on the disk doesn't stop inputs from being logged.
+  checkpoint that doesn't fit on the disk doesn't stop inputs from being logged. But the part of a
+  failed append that did reach a log keeps its room until a checkpoint replaces that log.
 - The root lists at most 24 logs. Once failures or restarts have begun that many, the next one has
   the last log copied to a new file, which needs room for both. If that log has gone bad, saving
   stalls with `broken`. A save from an earlier version may have more, until its next checkpoint.
 - The last save of `keep_saving` is tried once, or twice if it finds the disk full as it begins.
   After a cancel it has 5 s. If it doesn't finish, the call fails with the last durable tick.
-- A disk holds one world, and only one game may have it open. Nothing checks that.
+- A disk holds one world, and only one game may have it open. A game can't be copied, but nothing
+  stops a second `open`.
 - Saves from the first version, whose records have no masks, still open. That version refuses a
   checkpoint with masks as damaged.
 - A save that `open` refuses is left as it was.

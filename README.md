@@ -56,8 +56,12 @@ fn main() {
 - Replay needs the same tick function. A clean stop leaves nothing to replay, so change it then.
 - If ticks run back to back, the saver gets few turns and the log can fall some tens of ticks behind.
   To limit that, call `wait_until_durable` on a recent tick.
+- A cancel ends `keep_saving` without waiting for your game's thread. If that may tick or stop
+  afterward, call `Game.stop()` and `keep_saving()` once more. Otherwise those ticks aren't saved, and
+  the late stop ends the next `keep_saving` at once.
+- Don't `open` a disk that another game is still using, even just to look. That can destroy the save.
 - `DiskControl` fills the simulated disk, fails its calls and cuts its power. To save anywhere else,
-  provide the port in storage.stet.
+  provide the port in storage.stet, and keep 4 KB for its root.
 
 demo/main.stet is a garden that survives a power cut:
 
@@ -102,8 +106,8 @@ that the first ticks don't have to.
 ## What's proved
 
 **Words**
-- A word or a float reads back what was last written to it. Writing another word, beginning a
-  checkpoint or copying one out doesn't change it.
+- A word or a float reads back what was last written to it, counting all NaNs as one. Writing another
+  word, beginning a checkpoint or copying one out doesn't change it.
 
 **Checkpoints**
 - A checkpoint freezes the world as it stands at the end of the tick that it's labeled with. Later
@@ -132,15 +136,20 @@ that the first ticks don't have to.
   been written.
 - The manifest never lists changes without a full image, or logs with a gap in their ticks. Listing
   a checkpoint loses no tick, and listing changes drops no older checkpoint.
-- The saver removes a file only after it has saved a manifest that doesn't list it.
+- `open` and the saver remove a file only if the last root was written, and doesn't list it.
+- `open` starts a new world only on a disk with no root and no files. It changes nothing on the disk
+  until the whole save has been recovered, and the game begins with that world.
+- The saver never lets the list of logs grow past 24, whatever fails.
 
 ### Where the proofs stop
 
 - The claims that span a tick assume that your tick function doesn't put some other `World` in place
-  of the one that it's given. The package gives it no way to get another. That's proved of one tick
-  function, in proved.stet, which writes any words and floats that its input names.
+  of the one that it's given. That's proved of one tick function, in proved.stet, which writes any
+  words and floats that its input names. The only other `World` that yours can get is a copy from the
+  same tick, and putting that back is tested.
 - The saver's claims are each about one call. Nothing proves that a file holds, after a crash, what
   several calls appended to it, or that the size and checksum which the root lists are those bytes'.
+  That waiting inputs are kept is proved of each step, and not of the loops that take the steps.
 - They say what's true if a save or a load succeeds, and not that one on a disk ever does.
 - record_format.stet and log_format.stet say what the bytes mean, so read them as part of the claims.
 
@@ -156,7 +165,9 @@ that the first ticks don't have to.
 - When a checkpoint falls due, the choice between a full image and changes, and that files do get
   removed once they're not needed.
 - That a damaged save is refused. Checksums are checked on every load.
-- That ticks go on while the disk is slow or down.
+- That ticks go on while the disk is slow or down, that the saver wakes and retries, and that a stop
+  leaves a checkpoint of the last tick.
+- That the root fits in 4 KB, and that inputs are logged while a checkpoint doesn't fit.
 
 A word's number is checked at run time, and one outside the world panics, even in the spare end of the
 last block. That's tested for each call that takes one. The order of the ticks that the saver lists in

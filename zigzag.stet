@@ -48,6 +48,8 @@ NotSaved is Shown {
 // Recovers the disk's world at its last durable tick, by loading the last complete checkpoint and
 // replaying the logged inputs through `rules`. On an empty disk, it starts a world of zeros. The
 // result provides Game. A save that's refused is left as it was.
+//
+// Careful: this writes to the disk, so it can destroy the save of a game that's still using it.
 pub fn open(word_count: Size, take rules: Rules, options: Options = Options {}) -> Session
     fails DiskError | Damaged | WrongSize uses storage.Storage, tasks {
   // The game begins with the ticks of a root that has just been written.
@@ -90,6 +92,9 @@ pub fn open(word_count: Size, take rules: Rules, options: Options = Options {}) 
 // It ends when `Game.stop` is called or its task is canceled. Before it returns, it saves a
 // checkpoint of the last tick, so that the next `open` has nothing to replay. If that fails, the
 // world is still in memory, and another call tries again.
+//
+// A cancel doesn't wait for the game's thread. If that may have ticked or stopped since, call
+// `Game.stop` and then this once more.
 pub fn keep_saving() fails NotSaved uses Game, storage.Storage, tasks {
   // A tick or a checkpoint is only reported as saved if the latest write of the root succeeded, and
   // lists it.
