@@ -32,6 +32,19 @@ pub fn model(inputs: [List<u8>]) -> List<Int> {
   words
 }
 
+// A plainer game, whose every tick changes the whole world.
+pub fn add_size(edit world: World, input: [u8]) {
+  for word in 0..world.size { world.set(word, world.get(word) + input.size) }
+}
+
+// Opens a save of that game, and returns its tick and the value that all its words have.
+pub fn saved_tick_and_sum(size: Size = 64) -> (Int, Int) {
+  with Game = zigzag.open(size, add_size) {
+    expect Game.words(0, size) == List.filled(size, Game.get(0))
+    (Game.status().tick, Game.get(0))
+  }
+}
+
 // Plays on one thread while another saves, as a program would.
 pub fn run<E: Copy>(play: concurrent fn() fails E) {
   cores.each(2, core => {
