@@ -1,7 +1,9 @@
 // Only one game at a time can change a disk's save.
 
+import cores
 import sim
 import tasks
+import ./disk
 import ./session { Game }
 import ./simulated_disk { DiskControl, SimulatedDisk }
 import ./storage { DiskError, Storage }
@@ -43,4 +45,108 @@ test "a game that's gone, or an open that failed, leaves the disk free" {
   expect zigzag.open(65, add_size) fails zigzag.WrongSize { saved: 64, wanted: 65 }
   expect saved_tick_and_sum() == (1, 1)
   expect saved_tick_and_sum() == (1, 1)
+}
+
+test "of several opens at the same moment, exactly one succeeds" {
+  were_opened = simulate(only: [], () => cores.map([1, 2, 3], _ => {
+    game = zigzag.open(64, add_size) catch DiskError(_) { return false }
+    with Game = take game { _ = tasks.sleep(1h) }
+    true
+  }))
+
+  expect were_opened.count(was_opened => was_opened) == 1
+}
+
+fn all_bytes() -> (List<u8>?, List<(Size, Storage.read)>) {
+  (disk.read_root(), disk.list().map(file => (file, Storage.read(file, 0, 1 << 20))))
+}
+
+// Plays a tick and takes one step of its checkpoint. Returns the disk's error, if there was one.
+fn tick_and_save() -> DiskError? {
+  Game.tick([1])
+  _ = Game.begin_checkpoint()
+  var saver = Game.take_saver()
+  saver.step() catch _ {}
+  Game.park_saver(saver)
+  Game.status().disk_error
+}
+
+// Games are numbered as they're opened.
+data Expected { last_opened: Int = 0, is_in_use: Bool = false, ticks: Int = 0 }
+
+shared port Model = Expected { get, open, play, free }
+
+fn Expected.get(self) -> Expected { self }
+
+fn Expected.open(edit self) -> Int {
+  @is_in_use = true
+  @last_opened += 1
+  @last_opened
+}
+
+fn Expected.play(edit self) { @ticks += 1 }
+
+fn Expected.free(edit self) { @is_in_use = false }
+
+type Action = open_or_play | open_wrong_size | quit | restart
+type Player { actions: List<Action> }
+
+// Waits for this player's next turn with a game. The other actions are taken on the way.
+fn Player.next_turn(edit self) -> Action? {
+  loop {
+    _ = tasks.sleep(1h)
+    action = try @actions.pop()
+    match action {
+      :open_or_play | :quit => return action
+      :open_wrong_size => expect_refusal(1)
+      :restart => {
+        DiskControl.restart()
+        Model.free()
+      }
+    }
+  }
+}
+
+fn expect_refusal(size: Size) {
+  before = all_bytes()
+  if Model.get().is_in_use {
+    expect zigzag.open(size, add_size) fails DiskError(_)
+  } else {
+    expect zigzag.open(size, add_size) fails zigzag.WrongSize { .. }
+  }
+
+  expect all_bytes() == before
+}
+
+fn Player.open_and_play(edit self) {
+  if Model.get().is_in_use { return expect_refusal(192) }
+  with Game = zigzag.open(192, add_size, block_by_block) {
+    game = Model.open()
+    while @next_turn() == :open_or_play {
+      before = all_bytes()
+      if game == Model.get().last_opened {
+        expect tick_and_save() is none
+        Model.play()
+      } else {
+        expect tick_and_save() is not none and all_bytes() == before
+      }
+    }
+
+    if game == Model.get().last_opened { Model.free() }
+  }
+}
+
+test "whatever several games do, only the last to open the disk can change it" (
+  scripts: [[Action; 16]; 3],
+) with Model = Expected {} {
+  expect saved_tick_and_sum(192) == (0, 0)
+  tasks.each_index(3, at => {
+    _ = tasks.sleep(10m * at)
+    var player = Player { actions: copy scripts[at][..] }
+    while player.next_turn() is some(action) {
+      if action is :open_or_play { player.open_and_play() }
+    }
+  })
+
+  expect saved_tick_and_sum(192) == (Model.get().ticks, Model.get().ticks)
 }
