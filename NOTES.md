@@ -6,9 +6,6 @@
   Should a spare one be kept?
 - The spec doesn't say whether a world may change its size between runs. `open` refuses that, since
   a replay in a world of another size could end differently.
-- Should a disk be locked while a game has it open? A second `open` during a checkpoint removes that
-  checkpoint's unfinished file. The first game then reports it as saved, and the save is lost. Stopping
-  that needs a lock in `Storage`, which every provider would have to add.
 - Should a checkpoint be saved ahead of inputs that don't fit? Inputs are logged first. So once an
   outage has left more of them waiting than the disk has room for, nothing is saved until they fit,
   even at a stop, though a checkpoint alone would. Skipping them could also limit their memory.
@@ -27,6 +24,7 @@
 4. An older checkpoint or log is kept until nothing depends on it, and then it's removed.
 5. A damaged save is reported. It's never loaded as some other world.
 6. A tick never waits for the disk.
+7. Only one game at a time can change a disk's save.
 
 ## Other rules
 - A tick is durable once the disk's root lists it. Recovery may reach a later tick than the last one
@@ -42,8 +40,10 @@
   stalls with `broken`. A save from an earlier version may have more, until its next checkpoint.
 - The last save of `keep_saving` is tried once, or twice if it finds the disk full as it begins.
   After a cancel it has 5 s. If it doesn't finish, the call fails with the last durable tick.
-- A disk holds one world, and only one game may have it open. A game can't be copied, but nothing
-  stops a second `open`.
+- A disk holds one world, and a game can't be copied. `in_use` comes before any other error of `open`.
+- After a restart of the simulated disk, a game from before it can go on saving until another opens
+  the disk. An `open` that refuses the save doesn't count. From then on the older game's status has
+  `taken_over`, and its `keep_saving` fails with that at the stop.
 - Saves from the first version, whose records have no masks, still open. That version refuses a
   checkpoint with masks as damaged.
 - A save that `open` refuses is left as it was.

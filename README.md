@@ -59,13 +59,25 @@ fn main() {
 - A cancel ends `keep_saving` without waiting for your game's thread. If that may tick or stop
   afterward, call `Game.stop()` and `keep_saving()` once more. Otherwise those ticks aren't saved, and
   the late stop ends the next `keep_saving` at once.
-- Don't `open` a disk that another game is still using, even just to look. That can destroy the save.
-- `DiskControl` fills the simulated disk, fails its calls and cuts its power. To save anywhere else,
-  provide the port in storage.stet, and keep 4 KB for its root.
+- A game has its disk to itself until it's dropped, as it is when its `with` ends, or the disk
+  restarts. Until then, another `open` fails with `DiskError.in_use` and changes nothing. Let the game
+  go inside the `with Storage` that it was opened in, since that's the disk that it frees.
+- `DiskControl` fills the simulated disk, fails its calls and cuts its power.
 
 demo/main.stet is a garden that survives a power cut:
 
     stet build demo/main.stet -o tmp/demo && tmp/demo
+
+### Providing a disk
+
+To save anywhere else, provide the port in storage.stet, and keep 4 KB for its root. A provider that
+was written for an earlier version has to add these:
+
+- `lock(owner)` gives the disk to that owner, or fails with `in_use` if another has it. It can't wait.
+  The lock mustn't outlast the process or a restart, so use one like the system's lock on a file.
+- `unlock(owner)` frees it, if that owner has it. It can't wait or fail, even on a failing disk.
+- Each call that changes the disk takes an `owner` too. If that one has lost the disk to another, change
+  nothing and fail with `taken_over`. The test and the change have to be one step.
 
 ## How it works
 
@@ -141,6 +153,10 @@ that the first ticks don't have to.
   until the whole save has been recovered, and the game begins with that world.
 - The saver never lets the list of logs grow past 24, whatever fails.
 
+**One game at a time**
+- `open` doesn't read or change the save until the disk has granted its lock, and the game that it
+  returns holds that lock. `keep_saving` never frees a lock or takes one.
+
 ### Where the proofs stop
 
 - The claims that span a tick assume that your tick function doesn't put some other `World` in place
@@ -161,6 +177,8 @@ that the first ticks don't have to.
   while the eras' numbers go round twice, and power cuts on real threads with up to 16 million words.
 - That playing a tick calls your tick function once, with that input, and that a panic in it ends the
   program and leaves nothing of that tick on the disk.
+- That the simulated disk refuses a second game, and one that has lost the disk in a restart, and that
+  the disk is free once a game is gone or an `open` has failed.
 - That a save from the package's first version opens.
 - When a checkpoint falls due, the choice between a full image and changes, and that files do get
   removed once they're not needed.

@@ -6,7 +6,7 @@ import ./manifest { Checkpoint, Kind }
 import ./options { Options }
 import ./record_format { rows_continue, whole_size }
 import ./records { max_record_size }
-import ./storage { DiskError, Storage }
+import ./storage { DiskError, Owner, Storage }
 import ./world { World, blocks_for }
 
 // This keeps the manifest small when there are many checkpoints with few changes.
@@ -31,6 +31,7 @@ pub fn write_part(
   edit file: SavedFile,
   options: Options,
   edit batch: Batch,
+  owner: Owner,
   collect: fn(Size, edit Batch) -> Bool,
 ) -> Bool fails DiskError {
   claim before Storage.append(number, _) { number == old file.number and Storage.sync never called }
@@ -41,12 +42,12 @@ pub fn write_part(
     is_last = collect(min(options.blocks_per_copy, left), edit batch)
     left -= batch.blocks
     if is_last or left <= 0 {
-      file.add(batch.bytes)
+      file.add(batch.bytes, owner)
       return is_last
     }
 
     // Writing between copies also gives a waiting tick time to take the lock.
-    file.add_unsynced(batch.bytes)
+    file.add_unsynced(batch.bytes, owner)
   }
 }
 

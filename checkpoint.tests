@@ -1,6 +1,7 @@
 import ./copier { Copier }
 import ./simulated_disk { DiskControl, SimulatedDisk }
 import ./storage { Storage }
+import ./test_disk { holder }
 
 with Storage, DiskControl = SimulatedDisk.new()
 
@@ -43,6 +44,7 @@ fn Copier.write_part_to(edit self, edit file: SavedFile, world: World) -> Bool {
     edit file,
     small_parts,
     edit spare,
+    holder(),
     (count, edit batch) => @collect(world, count, edit batch),
   )
 }
@@ -110,7 +112,7 @@ test "a record that's cut short, or is for a block outside the world, is damaged
   var record = List<u8>(), file = SavedFile { number: 1 }, world = World.new(word_count)
   record.put_le_i64(block)
   record.grow_to(size, 0)
-  file.add(record)
+  file.add(record, holder())
   expect load(file, edit world) fails Damaged.file(1)
 }
 
@@ -122,7 +124,7 @@ test "a record whose mask has every word loads, wherever the pieces end" {
     for place in 0..64 { bytes.put_le_i64(64 * block + place) }
   }
 
-  file.add(bytes)
+  file.add(bytes, holder())
   load(file, edit world, each(1, 520, 527, 528, 529, 1056, bytes_per_read))
   expect words_of(world) == List.filled_by(4 * 64, word => word)
 }

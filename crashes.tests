@@ -7,7 +7,8 @@ import ./disk { Damaged }
 import ./manifest
 import ./session { Game }
 import ./simulated_disk { DiskControl, Fault, SimulatedDisk }
-import ./storage { DiskError, Storage }
+import ./storage { DiskError, Owner, Storage }
+import ./test_disk { holder }
 import ./test_game { model, rules, run, word_count }
 import ./zigzag
 
@@ -190,8 +191,8 @@ test "a log that has gone bad doesn't get a good checksum by moving" {
   history.fill_root_with_logs()
   file = manifest.load()?.logs.last()?.file else panic("the root is full of logs")
   with Game = zigzag.open(word_count, rules) {
-    disk.remove(file.number)
-    expect Storage.append(file.number, List.filled(file.size, u8(0))) is :done
+    disk.remove(file.number, holder())
+    expect Storage.append(file.number, List.filled(file.size, u8(0)), holder()) is :done
     expect run(() => Game.tick([1])) fails zigzag.NotSaved { cause: :broken, .. }
   }
 
@@ -223,14 +224,16 @@ test "a save with a bad byte or a missing file is refused, and nothing is remove
     for at in 0..good.size by max(1, good.size / 200) {
       var bad = copy good
       bad[at] ^= 1
-      disk.remove(file)
-      expect Storage.append(file, bad) is :done
+      disk.remove(file, holder())
+      expect Storage.append(file, bad, holder()) is :done
+      Storage.unlock(holder())
       expect zigzag.open(word_count, rules) fails Damaged.file(file)
     }
 
-    disk.remove(file)
+    disk.remove(file, holder())
+    Storage.unlock(holder())
     expect zigzag.open(word_count, rules) fails Damaged.file(file)
-    expect Storage.append(file, good) is :done and Storage.sync(file) is :done
+    expect Storage.append(file, good, holder()) is :done and Storage.sync(file, holder()) is :done
   }
 
   history.check_ending()
@@ -304,11 +307,11 @@ test "threads that tick and read at the same time only ever see whole ticks" {
 type SlowSync {}
 
 SlowSync is Storage {
-  forward read_root, write_root, list, read, append, remove
+  forward lock, unlock, read_root, write_root, list, read, append, remove
 
-  fn sync(self, file: Size) -> Storage.sync {
+  fn sync(self, file: Size, owner: Owner) -> Storage.sync {
     _ = tasks.sleep(1h)
-    Storage.sync(file)
+    Storage.sync(file, owner)
   }
 }
 

@@ -1,7 +1,7 @@
 // Checksummed reads and durable writes on top of Storage.
 
 import crc
-import ./storage { DiskError, Storage }
+import ./storage { DiskError, Owner, Storage }
 
 // Saved bytes are missing or have changed. A crash can't cause this, since the root only ever
 // refers to bytes that were synced.
@@ -20,13 +20,13 @@ Damaged is Shown {
 pub data SavedFile { number: Size, size: Size = 0, checksum: u32 = 0 }
 
 // Appends durably. After a failure, the file's end is unknown, so nothing more may be added to it.
-pub fn SavedFile.add(edit self, bytes: [u8]) fails DiskError {
+pub fn SavedFile.add(edit self, bytes: [u8], owner: Owner) fails DiskError {
   claim before Storage.sync(_) { Storage.append(old @number, bytes) returned :done }
   claim if succeeds { Storage.sync(@number) returned :done } else { self == old self }
   claim if succeeds { self == (old self).followed_by(bytes) }
 
-  append(@number, bytes)
-  match Storage.sync(@number) {
+  append(@number, bytes, owner)
+  match Storage.sync(@number, owner) {
     :done => {}
     :failed(error) => fail error
     :timed_out | :canceled | :malformed => fail :interrupted
@@ -36,12 +36,12 @@ pub fn SavedFile.add(edit self, bytes: [u8]) fails DiskError {
 }
 
 // Appends bytes that the next `add` will sync. The root mustn't list the file until then.
-pub fn SavedFile.add_unsynced(edit self, bytes: [u8]) fails DiskError {
+pub fn SavedFile.add_unsynced(edit self, bytes: [u8], owner: Owner) fails DiskError {
   claim if succeeds {
     Storage.append(@number, bytes) returned :done and self == (old self).followed_by(bytes)
   }
 
-  append(@number, bytes)
+  append(@number, bytes, owner)
   @count(bytes)
 }
 
@@ -49,8 +49,8 @@ pub spec fn SavedFile.followed_by(self, bytes: [u8]) -> SavedFile {
   SavedFile { ..self, size: @size + bytes.size, checksum: crc.crc32c(@checksum, bytes) }
 }
 
-fn append(number: Size, bytes: [u8]) fails DiskError {
-  match Storage.append(number, bytes) {
+fn append(number: Size, bytes: [u8], owner: Owner) fails DiskError {
+  match Storage.append(number, bytes, owner) {
     :done => {}
     :failed(error) => fail error
     :timed_out | :canceled | :malformed => fail :interrupted
@@ -114,13 +114,13 @@ pub spec fn SavedFile.holds(self, contents: [u8]) -> Bool {
 
 const checksum_size = 4
 
-pub fn write_root(contents: [u8]) fails DiskError {
+pub fn write_root(contents: [u8], owner: Owner) fails DiskError {
   claim if succeeds { Storage.write_root returned :done }
   claim before Storage.write_root(root) {
     root.size >= checksum_size and root[checksum_size..] == contents
   }
 
-  match Storage.write_root(concat([crc.crc32c(0, contents).le_bytes(), contents])) {
+  match Storage.write_root(concat([crc.crc32c(0, contents).le_bytes(), contents]), owner) {
     :done => {}
     :failed(error) => fail error
     :timed_out | :canceled | :malformed => fail :interrupted
@@ -149,8 +149,8 @@ pub fn list() -> List<Size> fails DiskError {
   }
 }
 
-pub fn remove(number: Size) fails DiskError {
-  match Storage.remove(number) {
+pub fn remove(number: Size, owner: Owner) fails DiskError {
+  match Storage.remove(number, owner) {
     :done => {}
     :failed(error) => fail error
     :timed_out | :canceled | :malformed => fail :interrupted

@@ -5,7 +5,7 @@ import cursor
 import ./disk { Damaged, SavedFile }
 import ./log_format { after_inputs, log_of, nth_input }
 import ./manifest { InputLog }
-import ./storage { DiskError, Storage }
+import ./storage { DiskError, Owner, Storage }
 import ./world { Rules, World }
 
 // The inputs of some ticks in a row, encoded as in a log.
@@ -35,7 +35,7 @@ pub fn Inputs.extend(edit self, later: Inputs) {
 }
 
 // Durably adds the inputs of the ticks that follow the log's last, and returns the longer log.
-pub fn append(log: InputLog, inputs: Inputs) -> InputLog fails DiskError {
+pub fn append(log: InputLog, inputs: Inputs, owner: Owner) -> InputLog fails DiskError {
   claim before Storage.append(number, bytes) {
     number == log.file.number and bytes == log_of(inputs.list) and Storage.append never called
   }
@@ -49,7 +49,7 @@ pub fn append(log: InputLog, inputs: Inputs) -> InputLog fails DiskError {
   }
 
   var file = log.file
-  file.add(inputs.bytes)
+  file.add(inputs.bytes, owner)
   InputLog { after_tick: log.after_tick, last_tick: log.last_tick + inputs.count, file }
 }
 

@@ -3,7 +3,7 @@
 
 import bytes { Bytes }
 import ./disk { Damaged, SavedFile }
-import ./storage { DiskError, Storage }
+import ./storage { DiskError, Owner, Storage }
 
 // A `full` checkpoint has every word that was ever written. One of `changes` has those written
 // since the checkpoint before it, and so depends on that one.
@@ -90,7 +90,7 @@ pub fn Manifest.record_checkpoint(edit self, checkpoint: Checkpoint) {
   @logs.remove_range(0, first_needed)
 }
 
-pub fn Manifest.save(self) fails DiskError {
+pub fn Manifest.save(self, owner: Owner) fails DiskError {
   claim before disk.write_root(contents) { contents == bytes.encode(self) }
   claim if succeeds {
     disk.write_root returned _ and last Storage.write_root returned :done
@@ -98,7 +98,7 @@ pub fn Manifest.save(self) fails DiskError {
 
   claim never uses Storage except [disk.write_root]
 
-  disk.write_root(bytes.encode(self))
+  disk.write_root(bytes.encode(self), owner)
 }
 
 // Returns none if nothing was ever saved to the disk.

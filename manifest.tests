@@ -1,6 +1,7 @@
 import ./checkpoint { max_chain_size }
 import ./simulated_disk { SimulatedDisk }
 import ./storage { Storage }
+import ./test_disk { holder }
 
 with Storage = SimulatedDisk.new()
 
@@ -32,7 +33,7 @@ test "a log that grows is listed once" {
 
 test "a manifest reads back" (manifest: Manifest) {
   expect load() is none
-  manifest.save()
+  manifest.save(holder())
   expect load() == manifest
 }
 
@@ -48,14 +49,14 @@ test "the longest chain and the most logs fit in the root, with the largest numb
     logs: List.filled_by(max_logs, at => {
       InputLog { after_tick: tick + at, last_tick: tick + at + 1, file }
     }),
-  }.save()
+  }.save(holder())
 
   expect Storage.read_root() is :found(root) and root.size <= storage.max_root_size
 }
 
 test "a disk that has files and no root, or some other root, isn't taken for a new one" {
-  expect Storage.append(1, [1]) is :done
+  expect Storage.append(1, [1], holder()) is :done
   expect load() fails Damaged.root
-  disk.write_root("not a manifest")
+  disk.write_root("not a manifest", holder())
   expect load() fails Damaged.root
 }

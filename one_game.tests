@@ -6,7 +6,7 @@ import tasks
 import ./disk
 import ./session { Game }
 import ./simulated_disk { DiskControl, SimulatedDisk }
-import ./storage { DiskError, Storage }
+import ./storage { DiskError, Owner, Storage }
 import ./test_game { add_size, run, saved_tick_and_sum }
 import ./zigzag
 
@@ -17,11 +17,11 @@ const block_by_block = zigzag.Options { blocks_per_copy: 1, blocks_per_write: 1 
 type SlowSync {}
 
 SlowSync is Storage {
-  forward read_root, write_root, list, read, append, remove
+  forward lock, unlock, read_root, write_root, list, read, append, remove
 
-  fn sync(self, file: Size) -> Storage.sync {
+  fn sync(self, file: Size, owner: Owner) -> Storage.sync {
     _ = tasks.sleep(20ms)
-    Storage.sync(file)
+    Storage.sync(file, owner)
   }
 }
 
@@ -32,7 +32,7 @@ test "a second open during a checkpoint is refused, and the save is unharmed" {
       Game.tick([1])
       expect Game.begin_checkpoint()
       _ = tasks.sleep(210ms)
-      expect zigzag.open(4096, add_size) fails DiskError(_)
+      expect zigzag.open(4096, add_size) fails DiskError.in_use
     })
   }
 
@@ -47,9 +47,60 @@ test "a game that's gone, or an open that failed, leaves the disk free" {
   expect saved_tick_and_sum() == (1, 1)
 }
 
+data Quit {}
+type Ending = returns | gives_up | is_canceled | panics
+
+test "the disk is free once its game is gone, however it ended and even if the disk was failing" {
+  ending = each(Ending.all)
+  sim.allow_panics(1)
+  tasks.isolated(() => tasks.limit_waits(1m, () => with Game = zigzag.open(64, add_size) {
+    expect tick_and_save() is none
+    DiskControl.fail_after(0, :power_cut)
+    expect tick_and_save() == :broken
+    expect zigzag.open(64, add_size) fails DiskError.in_use
+    match ending {
+      :returns => {}
+      :gives_up => fail Quit {}
+      // This also uses up the time that cleanups get.
+      :is_canceled => as_cleanup(() => { _ = tasks.sleep(1h) })
+      :panics => panic("a bug in the game")
+    }
+  })) catch _ {}
+
+  // The power is still off, so this gets the lock and then can't read.
+  expect zigzag.open(64, add_size) fails DiskError.broken
+}
+
+test "an open that fails at any call holds nothing" {
+  with Game = zigzag.open(64, add_size) { run(() => Game.tick([1])) }
+  before = DiskControl.call_count()
+  expect saved_tick_and_sum() == (1, 1)
+  for calls in 0..DiskControl.call_count() - before {
+    DiskControl.fail_after(calls, :error)
+    expect zigzag.open(64, add_size) fails DiskError.broken
+    expect saved_tick_and_sum() == (1, 1)
+  }
+}
+
+test "a game from before a restart is told that it has lost the disk, even in the middle of a call" {
+  sim.set_max_delay(0ms)
+  with Storage = SlowSync {}, Game = zigzag.open(4096, add_size, block_by_block) {
+    expect run(() => {
+      Game.tick([1])
+      expect Game.begin_checkpoint()
+      _ = tasks.sleep(210ms)
+      DiskControl.restart()
+      expect saved_tick_and_sum(4096) == (1, 1)
+      Game.tick([1])
+    }) fails zigzag.NotSaved { cause: :taken_over, durable_tick: 1 }
+  }
+
+  expect saved_tick_and_sum(4096) == (1, 1)
+}
+
 test "of several opens at the same moment, exactly one succeeds" {
   were_opened = simulate(only: [], () => cores.map([1, 2, 3], _ => {
-    game = zigzag.open(64, add_size) catch DiskError(_) { return false }
+    game = zigzag.open(64, add_size) catch DiskError.in_use { return false }
     with Game = take game { _ = tasks.sleep(1h) }
     true
   }))
@@ -110,7 +161,7 @@ fn Player.next_turn(edit self) -> Action? {
 fn expect_refusal(size: Size) {
   before = all_bytes()
   if Model.get().is_in_use {
-    expect zigzag.open(size, add_size) fails DiskError(_)
+    expect zigzag.open(size, add_size) fails DiskError.in_use
   } else {
     expect zigzag.open(size, add_size) fails zigzag.WrongSize { .. }
   }
@@ -128,7 +179,7 @@ fn Player.open_and_play(edit self) {
         expect tick_and_save() is none
         Model.play()
       } else {
-        expect tick_and_save() is not none and all_bytes() == before
+        expect tick_and_save() == :taken_over and all_bytes() == before
       }
     }
 

@@ -5,6 +5,7 @@ import ./manifest { Checkpoint, InputLog }
 import ./records
 import ./simulated_disk { SimulatedDisk }
 import ./storage { Storage }
+import ./test_disk { holder }
 import ./test_game
 
 with Storage = SimulatedDisk.new()
@@ -15,7 +16,7 @@ fn write_log(edit manifest: Manifest, number: Size, inputs: [List<u8>]) {
   for input in inputs { encoded.push(input) }
   tick = manifest.last_tick()
   empty = InputLog { after_tick: tick, last_tick: tick, file: SavedFile { number } }
-  manifest.record_log(input_log.append(empty, encoded))
+  manifest.record_log(input_log.append(empty, encoded, holder()))
 }
 
 fn write_checkpoint(edit manifest: Manifest, number: Size, inputs: [List<u8>]) {
@@ -24,7 +25,7 @@ fn write_checkpoint(edit manifest: Manifest, number: Size, inputs: [List<u8>]) {
   _ = world.freeze()
   var bytes = List<u8>(), file = SavedFile { number }
   expect records.encode(world, :full, 0, 5, edit bytes) is none
-  file.add(bytes)
+  file.add(bytes, holder())
   manifest.record_checkpoint(Checkpoint { kind: :full, tick: inputs.size, file })
 }
 
@@ -47,7 +48,7 @@ test "replay reaches the last logged tick, wherever the checkpoint falls in the 
 
 test "a log with fewer inputs than ticks is damaged" {
   var manifest = Manifest.new(test_game.word_count), file = SavedFile { number: 1 }
-  file.add([0])
+  file.add([0], holder())
   manifest.record_log(InputLog { after_tick: 0, last_tick: 2, file })
   expect recover(manifest, test_game.rules) fails Damaged.file(1)
 }

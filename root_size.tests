@@ -4,7 +4,7 @@ import tasks
 import ./manifest
 import ./session { Game }
 import ./simulated_disk { DiskControl, SimulatedDisk }
-import ./storage { Storage }
+import ./storage { Owner, Storage }
 import ./test_game { model, rules, run, word_count }
 import ./zigzag
 
@@ -13,10 +13,14 @@ with Storage, DiskControl = SimulatedDisk.new()
 type SmallRoot {}
 
 SmallRoot is Storage {
-  forward read_root, list, read, append, sync, remove
+  forward lock, unlock, read_root, list, read, append, sync, remove
 
-  fn write_root(self, bytes: [u8]) -> Storage.write_root {
-    if bytes.size > storage.max_root_size { :failed(:full) } else { Storage.write_root(bytes) }
+  fn write_root(self, bytes: [u8], owner: Owner) -> Storage.write_root {
+    if bytes.size > storage.max_root_size {
+      :failed(:full)
+    } else {
+      Storage.write_root(bytes, owner)
+    }
   }
 }
 

@@ -11,11 +11,12 @@ import ./input_log { Inputs }
 import ./manifest { Checkpoint, InputLog, Manifest, max_logs }
 import ./options { Options }
 import ./session { Game }
-import ./storage { DiskError, Storage }
+import ./storage { DiskError, Owner, Storage }
 
 // Two savers would append to the same files, so there's no copying one, or the game that holds it.
 internal unique type Saver {
   options: Options,
+  owner: Owner,
   // This lists only what's synced, so it's always safe to write as the root.
   manifest: Manifest,
   next_file_number: Size,
@@ -26,6 +27,8 @@ internal unique type Saver {
   batch: Batch,
   health: Health = :healthy,
 }
+  claim every method { @owner == old @owner }
+
   // File numbers only go up, so an abandoned file's isn't given out again.
   claim every method { @next_file_number >= old @next_file_number }
 
@@ -40,15 +43,16 @@ type Health = healthy | failed | retrying
 
 // Takes over a disk. The root that was read may not be durable yet, if the last run ended while
 // writing it, so it's written again.
-internal fn Saver.start(take manifest: Manifest, options: Options) -> Saver fails DiskError {
+internal fn Saver.start(take manifest: Manifest, options: Options, owner: Owner) -> Saver
+    fails DiskError {
   claim before Storage.remove(number) {
     last Manifest.save(root) returned _ and root.can_do_without(number)
   }
 
-  save_and_sweep(manifest)
+  save_and_sweep(manifest, owner)
   next_file_number = manifest.unused_file_number()
   batch = Batch.new(manifest.word_count, options)
-  Saver { options, manifest, next_file_number, batch }
+  Saver { options, owner, manifest, next_file_number, batch }
 }
 
 internal fn Saver.has_work(self) -> Bool {
@@ -132,7 +136,7 @@ internal fn Saver.finish(edit self) fails DiskError {
 
 fn Saver.save_work(edit self) fails DiskError {
   if @health is :failed {
-    save_and_sweep(@manifest)
+    save_and_sweep(@manifest, @owner)
     report(@manifest)
     @health = :retrying
   }
@@ -211,10 +215,10 @@ fn Saver.write_inputs(edit self) fails DiskError {
 
   // A failed append leaves the file's end unknown.
   @may_extend_last_log = false
-  @manifest.record_log(input_log.append(log, @unlogged))
+  @manifest.record_log(input_log.append(log, @unlogged, @owner))
   @unlogged = Inputs.new()
   @may_extend_last_log = true
-  if is_moving_log { save_and_sweep(@manifest) } else { @manifest.save() }
+  if is_moving_log { save_and_sweep(@manifest, @owner) } else { @manifest.save(@owner) }
   report(@manifest)
 }
 
@@ -229,7 +233,7 @@ fn Saver.copy_last_log(edit self) -> InputLog fails DiskError {
   log = @manifest.logs.last() else panic("the root is full of logs")
   logged = log.file.read_whole() catch Damaged(_) { fail DiskError.broken }
   var file = @new_file()
-  file.add_unsynced(logged)
+  file.add_unsynced(logged, @owner)
   InputLog { ..log, file }
 }
 
@@ -274,13 +278,14 @@ fn Saver.write_checkpoint_part(edit self) fails DiskError {
     edit draft.file,
     @options,
     edit @batch,
+    @owner,
     (count, edit batch) => { Game.collect_records(count, edit batch) },
   )
 
   if not is_complete { return }
   @manifest.record_checkpoint(draft)
   @draft = none
-  save_and_sweep(@manifest)
+  save_and_sweep(@manifest, @owner)
   report(@manifest)
 }
 
@@ -299,16 +304,16 @@ fn Saver.new_file(edit self) -> SavedFile {
 }
 
 // Makes `manifest` the root, and then removes every file that it doesn't need.
-fn save_and_sweep(manifest: Manifest) fails DiskError {
+fn save_and_sweep(manifest: Manifest, owner: Owner) fails DiskError {
   claim before Storage.remove(number) {
     Storage.write_root returned :done
       and Manifest.save(manifest) returned _
       and manifest.can_do_without(number)
   }
 
-  manifest.save()
+  manifest.save(owner)
   for number in disk.list() {
-    if not manifest.needs(number) { disk.remove(number) }
+    if not manifest.needs(number) { disk.remove(number, owner) }
   }
 }
 

@@ -1,6 +1,7 @@
 import ./manifest { Kind }
 import ./records
 import ./simulated_disk { DiskControl, SimulatedDisk }
+import ./test_disk { holder }
 import ./test_game { word_count }
 import ./world { World }
 
@@ -20,7 +21,9 @@ fn new_game() -> session.Session {
   session.new(full_world(), test_game.rules, 0, 0, small_writes)
 }
 
-fn new_saver() -> Saver { Saver.start(Manifest.new(word_count), small_writes) }
+fn new_saver() -> Saver {
+  Saver.start(Manifest.new(word_count), small_writes, holder())
+}
 
 fn Saver.play_and_save(edit self, inputs: [List<u8>]) {
   for input in inputs { Game.tick(input) }

@@ -7,6 +7,7 @@ import tasks
 import ./checkpoint
 import ./copier { Batch, Collected, Copier }
 import ./input_log { Inputs }
+import ./lock { Lock }
 import ./manifest { Kind }
 import ./options { Options }
 import ./saver { Saver }
@@ -46,6 +47,8 @@ pub port type Session {
   is_stop_requested: Bool = false,
   // The saver is kept here whenever no thread is using it.
   parked_saver: Saver? = none,
+  // The game keeps its disk for as long as it lives. Only those of proofs and tests have none.
+  internal readonly lock: Lock?,
   work_added: tasks.Notify,
   progress_made: tasks.Notify,
 }
@@ -98,6 +101,7 @@ internal fn new(
   checkpoint_tick: Size,
   room_for_changes: Int,
   options: Options,
+  take lock: Lock? = none,
 ) -> Session {
   durable_tick = world.tick
   copier = Copier.new(world.size, options)
@@ -110,6 +114,7 @@ internal fn new(
     frozen_tick: checkpoint_tick,
     checkpoint_tick,
     durable_tick,
+    lock,
     work_added: tasks.Notify.new(),
     progress_made: tasks.Notify.new(),
   }

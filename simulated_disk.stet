@@ -5,7 +5,7 @@
 pub module
 
 import random
-import ./storage { Storage }
+import ./storage { Owner, Storage }
 
 // An `error` fails one call. A `power_cut` also fails every call after it, until `restart`. The
 // call that either one hits may have taken effect, in whole or in part.
@@ -14,10 +14,11 @@ pub type Fault = error | power_cut
 // What a test or a demo can do to the disk from outside.
 pub port DiskControl {
   // Lets `calls` more calls of Storage through, and hits the next with a fault. This replaces any
-  // fault that's still to come.
+  // fault that's still to come. Faults and counts leave out `lock` and `unlock`.
   fail_after(calls: Size, fault: Fault)
 
-  // Cuts the power and brings it back. What wasn't synced may be kept, lost or garbled.
+  // Cuts the power and brings it back, which frees the lock. What wasn't synced may be kept, lost
+  // or garbled. A game that had the disk open can go on saving until another opens it.
   restart()
 
   // Limits the bytes in all the files together. The root has room of its own.
@@ -42,6 +43,9 @@ pub locked type SimulatedDisk {
   calls: Size = 0,
   planned: PlannedFault? = none,
   has_power: Bool = true,
+  holder: Owner? = none,
+  // The owner whose lock a restart freed, for as long as no other has changed the disk.
+  survivor: Owner? = none,
 }
 
 // The seed decides what each fault keeps and loses.
@@ -62,6 +66,12 @@ fn SimulatedDisk.begin_call(edit self) -> Outcome {
   :is_hit
 }
 
+// Returns whether `owner` may change the disk.
+fn SimulatedDisk.admit(edit self, owner: Owner) -> Bool {
+  if @holder == owner { @survivor = none }
+  (@holder else @survivor) == owner
+}
+
 fn SimulatedDisk.total_size(self) -> Size {
   var total = 0
   for _, file in @files { total += file.bytes.size }
@@ -75,12 +85,23 @@ fn File.garble_unsynced(edit self, edit rng: random.Rng) {
 }
 
 pub SimulatedDisk is Storage {
+  fn lock(edit self, owner: Owner) -> Storage.lock {
+    if @holder is not none { return :failed(:in_use) }
+    @holder = owner
+    :done
+  }
+
+  fn unlock(edit self, owner: Owner) {
+    if @holder == owner { @holder = none }
+  }
+
   fn read_root(edit self) -> Storage.read_root {
     if @begin_call() is not :works { return :failed(:broken) }
     :found(@root else return :missing)
   }
 
-  fn write_root(edit self, bytes: [u8]) -> Storage.write_root {
+  fn write_root(edit self, bytes: [u8], owner: Owner) -> Storage.write_root {
+    if not @admit(owner) { return :failed(:taken_over) }
     outcome = @begin_call()
     if outcome is :works or (outcome is :is_hit and @rng.chance(0.5)) { @root = copy bytes }
     if outcome is not :works { return :failed(:broken) }
@@ -99,7 +120,8 @@ pub SimulatedDisk is Storage {
     :found(copy stored.bytes[min(at, stored.bytes.size)..].first_items(size))
   }
 
-  fn append(edit self, file: Size, bytes: [u8]) -> Storage.append {
+  fn append(edit self, file: Size, bytes: [u8], owner: Owner) -> Storage.append {
+    if not @admit(owner) { return :failed(:taken_over) }
     outcome = @begin_call()
     if outcome is :has_no_power { return :failed(:broken) }
     var size = if outcome is :works { bytes.size } else { @rng.below(bytes.size + 1) }
@@ -109,7 +131,8 @@ pub SimulatedDisk is Storage {
     if size < bytes.size { :failed(:full) } else { :done }
   }
 
-  fn sync(edit self, file: Size) -> Storage.sync {
+  fn sync(edit self, file: Size, owner: Owner) -> Storage.sync {
+    if not @admit(owner) { return :failed(:taken_over) }
     outcome = @begin_call()
     edit stored = @files.get(file) else return :failed(:broken)
 
@@ -121,7 +144,8 @@ pub SimulatedDisk is Storage {
     :done
   }
 
-  fn remove(edit self, file: Size) -> Storage.remove {
+  fn remove(edit self, file: Size, owner: Owner) -> Storage.remove {
+    if not @admit(owner) { return :failed(:taken_over) }
     outcome = @begin_call()
     if outcome is :works or (outcome is :is_hit and @rng.chance(0.5)) { @files.swap_remove(file) }
     if outcome is :works { :done } else { :failed(:broken) }
@@ -145,6 +169,7 @@ pub SimulatedDisk is DiskControl {
     if @rng.chance(0.5) { @root = @synced_root } else { @synced_root = @root }
     @planned = none
     @has_power = true
+    @survivor = @holder.take() else @survivor
   }
 
   fn set_capacity(edit self, bytes: Size?) { @capacity = bytes }

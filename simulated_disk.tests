@@ -1,3 +1,5 @@
+import ./test_disk { holder }
+
 with Storage, DiskControl = SimulatedDisk.new()
 
 fn contents(file: Size) -> List<u8> {
@@ -9,8 +11,8 @@ test "a power cut keeps what was synced, and may keep, lose or garble the rest" 
   var seen = Set<List<u8>>()
   for seed in 0..40 {
     with Storage, DiskControl = SimulatedDisk.new(seed) {
-      expect Storage.append(1, [1, 2]) is :done and Storage.sync(1) is :done
-      expect Storage.append(1, [3]) is :done
+      expect Storage.append(1, [1, 2], holder()) is :done and Storage.sync(1, holder()) is :done
+      expect Storage.append(1, [3], holder()) is :done
       DiskControl.restart()
       seen.add(contents(1))
     }
@@ -23,9 +25,9 @@ test "a root whose write failed may be read, and still be undone by a power cut"
   var seen = Set<(Bool, Bool)>()
   for seed in 0..40 {
     with Storage, DiskControl = SimulatedDisk.new(seed) {
-      expect Storage.write_root([1]) is :done
+      expect Storage.write_root([1], holder()) is :done
       DiskControl.fail_after(0, :error)
-      expect Storage.write_root([2]) is :failed(:broken)
+      expect Storage.write_root([2], holder()) is :failed(:broken)
       was_new = Storage.read_root() is :found([2])
       DiskControl.restart()
       expect Storage.read_root() is :found([1] | [2])
@@ -54,23 +56,23 @@ test "a fault can be put off for as many calls as a Size holds" {
 }
 
 test "a second sync doesn't bring back what a failed one lost" {
-  expect Storage.append(1, [1]) is :done
+  expect Storage.append(1, [1], holder()) is :done
   DiskControl.fail_after(0, :error)
-  expect Storage.sync(1) is :failed(:broken) and Storage.sync(1) is :done
+  expect Storage.sync(1, holder()) is :failed(:broken) and Storage.sync(1, holder()) is :done
   expect contents(1) != [1]
 }
 
 test "a full disk takes what fits, and has room again after a removal" {
   DiskControl.set_capacity(2)
-  expect Storage.append(1, [1, 2, 3]) is :failed(:full)
+  expect Storage.append(1, [1, 2, 3], holder()) is :failed(:full)
   expect contents(1) == [1, 2] and DiskControl.used_bytes() == 2
-  expect Storage.write_root([1]) is :done
-  expect Storage.remove(1) is :done and Storage.read(1, 0, 1) is :missing
-  expect Storage.append(2, [4, 5]) is :done
+  expect Storage.write_root([1], holder()) is :done
+  expect Storage.remove(1, holder()) is :done and Storage.read(1, 0, 1) is :missing
+  expect Storage.append(2, [4, 5], holder()) is :done
 }
 
 test "an empty file that was synced survives a power cut" {
-  expect Storage.append(1, []) is :done and Storage.sync(1) is :done
+  expect Storage.append(1, [], holder()) is :done and Storage.sync(1, holder()) is :done
   for _ in 0..10 { DiskControl.restart() }
   expect Storage.list() is :files([1])
 }

@@ -16,6 +16,7 @@ pub module
 import tasks
 import ./checkpoint
 import ./disk
+import ./lock { Lock }
 import ./manifest { Manifest }
 import ./options
 import ./recovery
@@ -49,7 +50,7 @@ NotSaved is Shown {
 // replaying the logged inputs through `rules`. On an empty disk, it starts a world of zeros. The
 // result provides Game. A save that's refused is left as it was.
 //
-// Careful: this writes to the disk, so it can destroy the save of a game that's still using it.
+// The game has the disk to itself until it's dropped, and another `open` fails with `in_use`.
 pub fn open(word_count: Size, take rules: Rules, options: Options = Options {}) -> Session
     fails DiskError | Damaged | WrongSize uses storage.Storage, tasks {
   // The game begins with the ticks of a root that has just been written.
@@ -71,9 +72,26 @@ pub fn open(word_count: Size, take rules: Rules, options: Options = Options {}) 
   }
 
   // Nothing is changed unless the whole save has been recovered.
-  claim never uses storage.Storage except [manifest.load, storage.Storage.read, Saver.start]
+  claim never uses storage.Storage except [
+    Lock.acquire,
+    storage.Storage.unlock,
+    manifest.load,
+    storage.Storage.read,
+    Saver.start,
+  ]
   claim before Saver.start(root, _) { recovery.recover(root) returned _ }
 
+  // The save isn't read or changed until the disk has granted its lock, and the game keeps that.
+  claim before manifest.load { storage.Storage.lock returned :done }
+  claim before Saver.start(_, _, owner) { storage.Storage.lock(owner) returned :done }
+  claim if succeeds {
+    result.lock is some(held)
+      and storage.Storage.lock(held.owner) returned :done
+      and storage.Storage.unlock never called
+  }
+
+  lock = Lock.acquire()
+  owner = lock.owner
   saved = manifest.load() else Manifest.new(word_count)
   if saved.word_count != word_count {
     fail WrongSize { saved: saved.word_count, wanted: word_count }
@@ -81,8 +99,8 @@ pub fn open(word_count: Size, take rules: Rules, options: Options = Options {}) 
 
   recovered = recovery.recover(saved, rules)
   room = checkpoint.room_for_changes(saved.chain, word_count)
-  var game = session.new(recovered, rules, saved.checkpoint_tick(), room, options)
-  game.park_saver(Saver.start(saved, options))
+  var game = session.new(recovered, rules, saved.checkpoint_tick(), room, options, lock)
+  game.park_saver(Saver.start(saved, options, owner))
   game
 }
 
@@ -113,6 +131,11 @@ pub fn keep_saving() fails NotSaved uses Game, storage.Storage, tasks {
   claim before storage.Storage.remove(number) {
     last Manifest.save(root) returned _ and root.can_do_without(number)
   }
+
+  // It never frees the disk, or takes it back from another game.
+  claim never uses storage.Storage.lock
+  claim never uses storage.Storage.unlock
+  claim never uses storage.Owner.new
 
   // Only a step takes inputs from the game or adds to a file, so a step's claims cover all of that.
   claim never uses Game.take_work except [Saver.step]

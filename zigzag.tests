@@ -1,6 +1,7 @@
 import sim
 import ./simulated_disk { DiskControl, SimulatedDisk }
 import ./storage { Storage }
+import ./test_disk { holder }
 import ./test_game { model, rules, run, word_count }
 
 with Storage, DiskControl = SimulatedDisk.new()
@@ -176,9 +177,10 @@ const first_format = embed "samples/first_format/"
 test "a save in the first format opens, and can be built on" {
   for (name, bytes) in first_format {
     if name.to_int() is some(file) {
-      expect Storage.append(file, bytes) is :done and Storage.sync(file) is :done
+      expect Storage.append(file, bytes, holder()) is :done
+        and Storage.sync(file, holder()) is :done
     } else {
-      expect Storage.write_root(bytes) is :done
+      expect Storage.write_root(bytes, holder()) is :done
     }
   }
 

@@ -3,17 +3,17 @@
 import cores
 import ../session { Game }
 import ../simulated_disk { SimulatedDisk }
-import ../storage { Storage }
+import ../storage { Owner, Storage }
 import ../zigzag { World }
 
 type LoggedAppends {}
 
 LoggedAppends is Storage {
-  forward read_root, write_root, list, read, sync, remove
+  forward lock, unlock, read_root, write_root, list, read, sync, remove
 
-  fn append(self, file: Size, bytes: [u8]) -> Storage.append {
+  fn append(self, file: Size, bytes: [u8], owner: Owner) -> Storage.append {
     Log.line("appended {bytes.utf8_lossy()}")
-    Storage.append(file, bytes)
+    Storage.append(file, bytes, owner)
   }
 }
 

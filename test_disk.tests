@@ -1,0 +1,10 @@
+// Lets a test change the disk directly, even behind a game's back.
+
+import ./storage { Owner, Storage }
+
+// Returns the owner that has the disk's lock. If none has, a new one takes it.
+pub fn holder() -> Owner {
+  _ = Storage.lock(Owner.new())
+  granted = Storage.lock.calls.filter(call => call.result is :done)
+  granted.last()?.args.owner else panic("the lock was either free or taken")
+}
