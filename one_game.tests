@@ -98,6 +98,24 @@ test "a game from before a restart is told that it has lost the disk, even in th
   expect saved_tick_and_sum(4096) == (1, 1)
 }
 
+test "a game that plays on through a restart, at any moment, doesn't list what the restart lost" {
+  sim.set_max_delay(0ms)
+  with Storage, DiskControl = SimulatedDisk.new(each(0..4)) {
+    delay = 10ms * each(0..10)
+    with Storage = SlowSync {}, Game = zigzag.open(192, add_size, block_by_block) {
+      run(() => {
+        Game.tick([1])
+        expect Game.begin_checkpoint()
+        _ = tasks.sleep(delay)
+        DiskControl.restart()
+        _ = tasks.sleep(1m)
+      })
+    }
+
+    expect saved_tick_and_sum(192) == (1, 1)
+  }
+}
+
 test "of several opens at the same moment, exactly one succeeds" {
   were_opened = simulate(only: [], () => cores.map([1, 2, 3], _ => {
     game = zigzag.open(64, add_size) catch DiskError.in_use { return false }
