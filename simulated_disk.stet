@@ -46,6 +46,8 @@ pub locked type SimulatedDisk {
   holder: Owner? = none,
   // The owner whose lock a restart freed, for as long as no other has changed the disk.
   survivor: Owner? = none,
+  // The files that a restart caught unsynced. The survivor may have lost bytes from them.
+  torn_files: Set<Size> = Set(),
 }
 
 // The seed decides what each fault keeps and loses.
@@ -68,7 +70,11 @@ fn SimulatedDisk.begin_call(edit self) -> Outcome {
 
 // Returns whether `owner` may change the disk.
 fn SimulatedDisk.admit(edit self, owner: Owner) -> Bool {
-  if @holder == owner { @survivor = none }
+  if @holder == owner {
+    @survivor = none
+    @torn_files.clear()
+  }
+
   (@holder else @survivor) == owner
 }
 
@@ -138,7 +144,7 @@ pub SimulatedDisk is Storage {
 
     // As on Linux, a failed sync loses bytes for good, though the next one succeeds.
     if outcome is :is_hit { stored.garble_unsynced(edit @rng) }
-    if outcome is not :works { return :failed(:broken) }
+    if outcome is not :works or @torn_files.has(file) { return :failed(:broken) }
     stored.synced_size = stored.bytes.size
     stored.was_synced = true
     :done
@@ -160,7 +166,8 @@ pub SimulatedDisk is DiskControl {
   }
 
   fn restart(edit self) {
-    for _, edit file in @files {
+    for number, edit file in @files {
+      if file.synced_size < file.bytes.size { @torn_files.add(number) }
       file.bytes.truncate(file.synced_size + @rng.below(file.bytes.size - file.synced_size + 1))
       if @rng.chance(0.5) { file.garble_unsynced(edit @rng) }
     }
