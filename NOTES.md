@@ -33,8 +33,7 @@
 - A checkpoint that falls due while another is being saved begins at the first tick after that one
   is complete.
 - While the disk is failing, inputs wait in memory with no limit, and the saver keeps retrying. A
-  checkpoint that doesn't fit on the disk doesn't stop inputs from being logged. But the part of a
-  failed append that did reach a log keeps its room until a checkpoint replaces that log.
+  checkpoint that doesn't fit on the disk doesn't stop inputs from being logged.
 - The root lists at most 24 logs. Once failures or restarts have begun that many, the next one has
   the last log copied to a new file, which needs room for both. If that log has gone bad, saving
   stalls with `broken`. A save from an earlier version may have more, until its next checkpoint.

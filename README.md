@@ -78,6 +78,8 @@ was written for an earlier version has to add these:
 - `unlock(owner)` frees it, if that owner has it. It can't wait or fail, even on a failing disk.
 - Each call that changes the disk takes an `owner` too. If that one has lost the disk to another, change
   nothing and fail with `taken_over`. The test and the change have to be one step.
+- `truncate(file, size, owner)` frees the end of a file, even on a full disk. It mustn't put the first
+  `size` bytes at risk, and succeeds with no change if the file is missing or no longer than that.
 
 ## How it works
 
@@ -148,7 +150,8 @@ that the first ticks don't have to.
   been written.
 - The manifest never lists changes without a full image, or logs with a gap in their ticks. Listing
   a checkpoint loses no tick, and listing changes drops no older checkpoint.
-- `open` and the saver remove a file only if the last root was written, and doesn't list it.
+- `open` and the saver remove a file only if the last root was written, and doesn't list it. They only
+  cut a log back to the size that it lists.
 - `open` starts a new world only on a disk with no root and no files. It changes nothing on the disk
   until the whole save has been recovered, and the game begins with that world.
 - The saver never lets the list of logs grow past 24, whatever fails.

@@ -307,7 +307,7 @@ test "threads that tick and read at the same time only ever see whole ticks" {
 type SlowSync {}
 
 SlowSync is Storage {
-  forward lock, unlock, read_root, write_root, list, read, append, remove
+  forward lock, unlock, read_root, write_root, list, read, append, truncate, remove
 
   fn sync(self, file: Size, owner: Owner) -> Storage.sync {
     _ = tasks.sleep(1h)

@@ -45,6 +45,15 @@ pub fn SavedFile.add_unsynced(edit self, bytes: [u8], owner: Owner) fails DiskEr
   @count(bytes)
 }
 
+// Frees whatever a failed append left after the durable part.
+pub fn SavedFile.trim(self, owner: Owner) fails DiskError {
+  match Storage.truncate(@number, @size, owner) {
+    :done => {}
+    :failed(error) => fail error
+    :timed_out | :canceled | :malformed => fail :interrupted
+  }
+}
+
 pub spec fn SavedFile.followed_by(self, bytes: [u8]) -> SavedFile {
   SavedFile { ..self, size: @size + bytes.size, checksum: crc.crc32c(@checksum, bytes) }
 }

@@ -57,6 +57,10 @@ pub spec fn Manifest.can_do_without(self, number: Int) -> Bool {
     and (every log in @logs { log.file.number != number })
 }
 
+pub spec fn Manifest.lists_log_file(self, number: Int, size: Int) -> Bool {
+  any log in @logs { log.file.number == number and log.file.size == size }
+}
+
 // Returns a number above those of all the files that are needed.
 pub fn Manifest.unused_file_number(self) -> Size {
   claim every number: Int { number < result or @can_do_without(number) }

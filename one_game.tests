@@ -17,7 +17,7 @@ const block_by_block = zigzag.Options { blocks_per_copy: 1, blocks_per_write: 1 
 type SlowSync {}
 
 SlowSync is Storage {
-  forward lock, unlock, read_root, write_root, list, read, append, remove
+  forward lock, unlock, read_root, write_root, list, read, append, truncate, remove
 
   fn sync(self, file: Size, owner: Owner) -> Storage.sync {
     _ = tasks.sleep(20ms)

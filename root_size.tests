@@ -13,7 +13,7 @@ with Storage, DiskControl = SimulatedDisk.new()
 type SmallRoot {}
 
 SmallRoot is Storage {
-  forward lock, unlock, read_root, list, read, append, sync, remove
+  forward lock, unlock, read_root, list, read, append, sync, truncate, remove
 
   fn write_root(self, bytes: [u8], owner: Owner) -> Storage.write_root {
     if bytes.size > storage.max_root_size {

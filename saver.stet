@@ -49,6 +49,10 @@ internal fn Saver.start(take manifest: Manifest, options: Options, owner: Owner)
     last Manifest.save(root) returned _ and root.can_do_without(number)
   }
 
+  claim before Storage.truncate(number, size) {
+    last Manifest.save(root) returned _ and root.lists_log_file(number, size)
+  }
+
   save_and_sweep(manifest, owner)
   next_file_number = manifest.unused_file_number()
   batch = Batch.new(manifest.word_count, options)
@@ -303,7 +307,7 @@ fn Saver.new_file(edit self) -> SavedFile {
   SavedFile { number: @next_file_number - 1 }
 }
 
-// Makes `manifest` the root, and then removes every file that it doesn't need.
+// Makes `manifest` the root, and then frees every byte that it doesn't need.
 fn save_and_sweep(manifest: Manifest, owner: Owner) fails DiskError {
   claim before Storage.remove(number) {
     Storage.write_root returned :done
@@ -314,6 +318,12 @@ fn save_and_sweep(manifest: Manifest, owner: Owner) fails DiskError {
   manifest.save(owner)
   for number in disk.list() {
     if not manifest.needs(number) { disk.remove(number, owner) }
+  }
+
+  for log in manifest.logs {
+    // A log that has gone bad mustn't stop the checkpoint that replaces it. If its room turns out
+    // to be needed, that failure brings another sweep.
+    log.file.trim(owner) catch :broken {}
   }
 }
 

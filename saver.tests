@@ -106,6 +106,22 @@ test "if the disk has room for the inputs, a stop loses none, however far a chec
   }
 }
 
+test "what a failed append left in a log is freed, by a retry or by the next run" {
+  var saver = new_saver()
+  saver.play_and_save([[1]])
+  DiskControl.set_capacity(100)
+  log = saver.manifest.logs[0].file
+  expect Storage.append(log.number, List.filled(200, u8(0)), holder()) is :failed(:full)
+  if each(true, false) {
+    saver.health = :failed
+    saver.step()
+  } else {
+    saver = Saver.start(saver.manifest, small_writes, holder())
+  }
+
+  expect DiskControl.used_bytes() == 2 and log.read_whole() == [1, 1]
+}
+
 test "a tick isn't called durable if its append, its sync or the root's write failed" {
   var saver = new_saver()
   Game.tick([1])

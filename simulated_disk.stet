@@ -68,6 +68,10 @@ fn SimulatedDisk.begin_call(edit self) -> Outcome {
   :is_hit
 }
 
+fn SimulatedDisk.takes_effect(edit self, outcome: Outcome) -> Bool {
+  outcome is :works or (outcome is :is_hit and @rng.chance(0.5))
+}
+
 // Returns whether `owner` may change the disk.
 fn SimulatedDisk.admit(edit self, owner: Owner) -> Bool {
   if @holder == owner {
@@ -109,7 +113,7 @@ pub SimulatedDisk is Storage {
   fn write_root(edit self, bytes: [u8], owner: Owner) -> Storage.write_root {
     if not @admit(owner) { return :failed(:taken_over) }
     outcome = @begin_call()
-    if outcome is :works or (outcome is :is_hit and @rng.chance(0.5)) { @root = copy bytes }
+    if @takes_effect(outcome) { @root = copy bytes }
     if outcome is not :works { return :failed(:broken) }
     @synced_root = @root
     :done
@@ -150,10 +154,21 @@ pub SimulatedDisk is Storage {
     :done
   }
 
+  fn truncate(edit self, file: Size, size: Size, owner: Owner) -> Storage.truncate {
+    if not @admit(owner) { return :failed(:taken_over) }
+    outcome = @begin_call()
+    if @takes_effect(outcome) and edit @files.get(file) is some(stored) {
+      stored.bytes.truncate(size)
+      stored.synced_size = min(stored.synced_size, size)
+    }
+
+    if outcome is :works { :done } else { :failed(:broken) }
+  }
+
   fn remove(edit self, file: Size, owner: Owner) -> Storage.remove {
     if not @admit(owner) { return :failed(:taken_over) }
     outcome = @begin_call()
-    if outcome is :works or (outcome is :is_hit and @rng.chance(0.5)) { @files.swap_remove(file) }
+    if @takes_effect(outcome) { @files.swap_remove(file) }
     if outcome is :works { :done } else { :failed(:broken) }
   }
 }

@@ -58,5 +58,9 @@ pub port Storage {
   // Makes a file, and all that's been appended to it, survive a power cut.
   sync(file: Size, owner: Owner) keeps within forever -> done | failed(DiskError)
 
+  // Frees all but the first `size` bytes of a file, even on a full disk. Those stay as they are,
+  // whatever fails. A file that's missing or no longer than that is left alone.
+  truncate(file: Size, size: Size, owner: Owner) keeps within forever -> done | failed(DiskError)
+
   remove(file: Size, owner: Owner) keeps within forever -> done | failed(DiskError)
 }

@@ -132,6 +132,11 @@ pub fn keep_saving() fails NotSaved uses Game, storage.Storage, tasks {
     last Manifest.save(root) returned _ and root.can_do_without(number)
   }
 
+  // A log is only cut back to the size that the latest root gives it.
+  claim before storage.Storage.truncate(number, size) {
+    last Manifest.save(root) returned _ and root.lists_log_file(number, size)
+  }
+
   // It never frees the disk, or takes it back from another game.
   claim never uses storage.Storage.lock
   claim never uses storage.Storage.unlock

@@ -9,7 +9,7 @@ import ../zigzag { World }
 type LoggedAppends {}
 
 LoggedAppends is Storage {
-  forward lock, unlock, read_root, write_root, list, read, sync, remove
+  forward lock, unlock, read_root, write_root, list, read, sync, truncate, remove
 
   fn append(self, file: Size, bytes: [u8], owner: Owner) -> Storage.append {
     Log.line("appended {bytes.utf8_lossy()}")
