@@ -6,9 +6,6 @@
   Should a spare one be kept?
 - The spec doesn't say whether a world may change its size between runs. `open` refuses that, since
   a replay in a world of another size could end differently.
-- Should a checkpoint be saved ahead of inputs that don't fit? Inputs are logged first. So once an
-  outage has left more of them waiting than the disk has room for, nothing is saved until they fit,
-  even at a stop, though a checkpoint alone would. Skipping them could also limit their memory.
 - Should a canceled `keep_saving` wait for `Game.stop`? It doesn't, so it can succeed before the game's
   last ticks (README.md says what to do). Waiting would hold up the exit of a game that has failed.
 - Should a tick function be able to copy its `World`? It can, which is handy for an undo. But if it
@@ -32,13 +29,20 @@
 - The first checkpoint is a full image, and at most 63 of changes follow each full one.
 - A checkpoint that falls due while another is being saved begins at the first tick after that one
   is complete.
-- While the disk is failing, inputs wait in memory with no limit, and the saver keeps retrying. A
-  checkpoint that doesn't fit on the disk doesn't stop inputs from being logged.
+- While nothing at all can be saved, inputs wait in memory with no limit, and the saver keeps
+  retrying. A checkpoint that doesn't fit on the disk doesn't stop inputs from being logged.
+- The waiting inputs are logged all together or not at all. They only count as not fitting once an
+  unfinished checkpoint has given up its room to them.
+- If a checkpoint has already begun when inputs can't be logged, it's finished first. Another follows
+  at once if the inputs after it still can't be.
 - The root lists at most 24 logs. Once failures or restarts have begun that many, the next one has
-  the last log copied to a new file, which needs room for both. If that log has gone bad, saving
-  stalls with `broken`. A save from an earlier version may have more, until its next checkpoint.
-- The last save of `keep_saving` is tried once, or twice if it finds the disk full as it begins.
-  After a cancel it has 5 s. If it doesn't finish, the call fails with the last durable tick.
+  the last log copied to a new file, which needs room for both. A save from an earlier version may
+  have more, until its next checkpoint.
+- That copy is the only time that a running game reads a log, and so can find that it has gone bad.
+  It's bad if it's missing or changed, or if two reads in a row fail.
+- The last save of `keep_saving` tries both the inputs and a checkpoint in their place, and gives up
+  at any other disk error. After a cancel it has 5 s. If it doesn't finish, the call fails with the
+  last durable tick.
 - A disk holds one world, and a game can't be copied. `in_use` comes before any other error of `open`.
 - After a restart of the simulated disk, a game from before it can go on saving until another opens
   the disk. An `open` that refuses the save doesn't count. From then on the older game's status has

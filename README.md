@@ -60,8 +60,8 @@ fn main() {
   afterward, call `Game.stop()` and `keep_saving()` once more. Otherwise those ticks aren't saved, and
   the late stop ends the next `keep_saving` at once.
 - A game has its disk to itself until it's dropped, as it is when its `with` ends, or the disk
-  restarts. Until then, another `open` fails with `DiskError.in_use` and changes nothing. Let the game
-  go inside the `with Storage` that it was opened in, since that's the disk that it frees.
+  restarts. Until then, another `open` fails with `DiskError.in_use` and changes nothing. Provide `Storage`
+  outside the `with Game`, and keep the game inside that, since that's the disk that it frees.
 - `DiskControl` fills the simulated disk, fails its calls and cuts its power.
 
 demo/main.stet is a garden that survives a power cut:
@@ -98,6 +98,10 @@ words that were never written (records.stet).
 The disk's root lists each checkpoint and log that recovery needs, with its size and checksum
 (manifest.stet). Bytes are synced before the root lists them, and files are removed only after it has
 stopped listing them (saver.stet).
+
+If the waiting inputs don't fit, or the log that they must follow has gone bad, the saver saves a
+checkpoint in their place at once. They stay in memory until it's complete, and logging then goes on
+after its tick. If neither fits, it keeps trying both.
 
 ## Speed
 
@@ -140,8 +144,9 @@ that the first ticks don't have to.
   ticks, batches and restarts, a finished checkpoint loads as exactly the world that was frozen.
 
 **Inputs**
-- A tick's input is queued only after the tick function has returned. It stays in order until a log
-  lists it, even if the disk fails, and a log is only listed once its bytes are synced.
+- A tick's input is queued only after the tick function has returned. It stays in order until the
+  manifest lists a log or a checkpoint that reaches its tick, even if the disk fails, and then it's
+  dropped. A log is only listed once its bytes are synced.
 - Each input reads back from a log's bytes in its place. Recovery loads each listed checkpoint once,
   oldest first, and then plays each later input once and in order, up to the root's last tick.
 
@@ -189,6 +194,8 @@ that the first ticks don't have to.
 - That ticks go on while the disk is slow or down, that the saver wakes and retries, and that a stop
   leaves a checkpoint of the last tick.
 - That the root fits in 4 KB, and that inputs are logged while a checkpoint doesn't fit.
+- That a checkpoint does take the place of inputs that can't be logged, that it gets the room of a
+  failed append, and that a crash at any disk call of it loses no durable tick.
 
 A word's number is checked at run time, and one outside the world panics, even in the spare end of the
 last block. That's tested for each call that takes one. The order of the ticks that the saver lists in

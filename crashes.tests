@@ -33,7 +33,14 @@ fn History.check_recovery(edit self) {
   expect Game.words(0, word_count) == model(@inputs)
 }
 
-type Step = tick(u8) | tick_and_save(u8) | tick_everywhere | save | checkpoint | fail_after(u8)
+type Step =
+  | tick(u8)
+  | tick_and_save(u8)
+  | tick_everywhere
+  | large_tick(u8)
+  | save
+  | checkpoint
+  | fail_after(u8)
 
 // Opens the world and takes the steps, and then drops all that's in memory, as a crash would.
 fn History.live(edit self, steps: [Step]) {
@@ -45,6 +52,7 @@ fn History.live(edit self, steps: [Step]) {
       match step {
         :tick(byte) | :tick_and_save(byte) => @tick([byte])
         :tick_everywhere => @tick([0, 64, 128, 192, 255])
+        :large_tick(byte) => @tick(List.filled(1000, byte))
         :checkpoint => _ = Game.begin_checkpoint()
         :fail_after(calls) => DiskControl.fail_after(calls % 8, :error)
         :save => {}
@@ -193,7 +201,10 @@ test "a log that has gone bad doesn't get a good checksum by moving" {
   with Game = zigzag.open(word_count, rules) {
     disk.remove(file.number, holder())
     expect Storage.append(file.number, List.filled(file.size, u8(0)), holder()) is :done
-    expect run(() => Game.tick([1])) fails zigzag.NotSaved { cause: :broken, .. }
+
+    // There's room for a copy of the log, and not for a checkpoint in its place.
+    DiskControl.set_capacity(DiskControl.used_bytes() + 2 * file.size)
+    expect run(() => Game.tick([1])) fails zigzag.NotSaved { cause: :full, durable_tick: 24 }
   }
 
   expect zigzag.open(word_count, rules) fails Damaged.file(file.number)

@@ -3,7 +3,7 @@
 
 import cursor
 import ./disk { Damaged, SavedFile }
-import ./log_format { after_inputs, log_of, nth_input }
+import ./log_format { after_inputs, log_of, log_reads_back, nth_input }
 import ./manifest { InputLog }
 import ./storage { DiskError, Owner, Storage }
 import ./world { Rules, World }
@@ -15,6 +15,7 @@ pub type Inputs {
   pub readonly list: ProofOnly<List<List<u8>>> = proof_only([]),
 }
   claim @count == @list.size and @bytes == log_of(@list)
+  claim every input in @list { input.size <= u64.max_value() }
 
 pub fn Inputs.new() -> Inputs { Inputs {} }
 
@@ -32,6 +33,21 @@ pub fn Inputs.extend(edit self, later: Inputs) {
   @bytes.extend(later.bytes)
   @count += later.count
   @list = proof_only(@list + later.list)
+}
+
+pub fn Inputs.drop_first(edit self, count: Size) {
+  require count <= @count
+  claim @list == (old @list)[count..]
+
+  var reader = cursor.new(@bytes)
+  for dropped in 0..count {
+    invariant after_inputs(@bytes, dropped) == reader.rest
+
+    _ = reader.length_prefixed() catch _ { panic("each input was pushed with its length") }
+  }
+
+  proof log_reads_back(@list, count)
+  self = Inputs { count: @count - count, bytes: copy reader.rest, list: proof_only(@list[count..]) }
 }
 
 // Durably adds the inputs of the ticks that follow the log's last, and returns the longer log.

@@ -32,13 +32,16 @@ pub proof fn logs_join(earlier: [List<u8>], later: [List<u8>]) {
 
 // Each input that's logged reads back, in its place.
 pub proof fn log_reads_back(inputs: [List<u8>], number: Int) {
-  require 0 <= number < inputs.size, every input in inputs { input.size <= u64.max_value() }
+  require 0 <= number <= inputs.size, every input in inputs { input.size <= u64.max_value() }
   decreases number
   claim after_inputs(log_of(inputs), number) == log_of(inputs[number..])
-  claim nth_input(log_of(inputs), number) == inputs[number]
+  claim if number < inputs.size { nth_input(log_of(inputs), number) == inputs[number] }
 
-  input_splits_off(inputs, number)
-  if number > 0 { log_reads_back(inputs, number - 1) }
+  if number < inputs.size { input_splits_off(inputs, number) }
+  if number > 0 {
+    input_splits_off(inputs, number - 1)
+    log_reads_back(inputs, number - 1)
+  }
 }
 
 proof fn input_splits_off(inputs: [List<u8>], number: Int) {

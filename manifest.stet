@@ -79,13 +79,14 @@ pub fn Manifest.record_log(edit self, log: InputLog) {
   @logs.push(log)
 }
 
-// Lists a checkpoint that's all on the disk, and drops what it makes unnecessary.
+// Lists a checkpoint that's all on the disk, and drops what it makes unnecessary. It may be of a
+// tick that the logs haven't reached.
 pub fn Manifest.record_checkpoint(edit self, checkpoint: Checkpoint) {
-  require @checkpoint_tick() < checkpoint.tick <= @last_tick()
+  require @checkpoint_tick() < checkpoint.tick
   require checkpoint.kind is :full or not @chain.is_empty()
 
   // No tick is lost, and changes keep all the checkpoints that they build on.
-  claim @last_tick() == (old self).last_tick()
+  claim @last_tick() == max((old self).last_tick(), checkpoint.tick)
   claim @chain == if checkpoint.kind is :full { [checkpoint] } else { old @chain + [checkpoint] }
 
   if checkpoint.kind is :full { @chain.clear() }

@@ -22,6 +22,12 @@ internal unique type Saver {
   next_file_number: Size,
   unlogged: Inputs = Inputs.new(),
   may_extend_last_log: Bool = false,
+  did_last_read_fail: Bool = false,
+  // The file of a log that has gone bad. No input may follow it, unless it reads back after all.
+  bad_log: Size? = none,
+  // The inputs couldn't be logged, so they wait until a checkpoint is complete or has failed. To
+  // try them again before that would cost the checkpoint its progress.
+  is_replacing_inputs: Bool = false,
   // The checkpoint that's being written.
   draft: Checkpoint? = none,
   batch: Batch,
@@ -38,7 +44,8 @@ internal unique type Saver {
   }
 
 // After a failure, the root is uncertain and there may be abandoned files. Once those are dealt
-// with, the saver is `retrying` until it has also finished any checkpoint that it had in hand.
+// with, the saver is `retrying` until it has also saved the inputs and the checkpoint that it has
+// in hand.
 type Health = healthy | failed | retrying
 
 // Takes over a disk. The root that was read may not be durable yet, if the last run ended while
@@ -64,7 +71,8 @@ internal fn Saver.has_work(self) -> Bool {
 }
 
 // Logs the inputs that are waiting, and then writes part of a checkpoint if one is under way. A
-// failure loses nothing, and the next step tries again.
+// failure loses nothing. If the inputs can't be logged, the next steps save a checkpoint in their
+// place, and if that fails too, the inputs get another turn.
 internal fn Saver.step(edit self) fails DiskError {
   claim never uses Storage.remove except [save_and_sweep]
   claim never uses Game.collect_records except [Saver.write_checkpoint_part]
@@ -94,7 +102,7 @@ internal fn Saver.step(edit self) fails DiskError {
   claim if succeeds { Game.restart_records never called }
   claim before Game.collect_records(_, _) { Game.restart_records never called }
 
-  // Whatever fails, every input that was taken is either listed or still waiting, in order.
+  // Whatever fails, the inputs that wait are exactly those whose ticks aren't listed, in order.
   claim Game.take_work.calls.size <= 1
   claim Game.take_work called or @keeps_inputs(old self, [])
   claim every Game.take_work returned work { @keeps_inputs(old self, work.inputs.list) }
@@ -106,7 +114,7 @@ internal fn Saver.step(edit self) fails DiskError {
     fail error
   }
 
-  if @health is :retrying and @draft is none {
+  if @health is :retrying and @draft is none and @unlogged.count == 0 {
     @health = :healthy
     Game.report_error(none)
   }
@@ -115,7 +123,7 @@ internal fn Saver.step(edit self) fails DiskError {
 spec fn Saver.keeps_inputs(self, before: Saver, taken: [List<u8>]) -> Bool {
   waiting = before.unlogged.list + taken
   listed = @manifest.last_tick() - before.manifest.last_tick()
-  (listed == 0 and @unlogged.list == waiting) or (listed == waiting.size and @unlogged.count == 0)
+  0 <= listed <= waiting.size and @unlogged.list == waiting[listed..]
 }
 
 // Returns once the game has stopped or this task is canceled, perhaps with work still to do.
@@ -126,6 +134,7 @@ internal fn Saver.run_until_stopped(edit self) {
 
     // The step has put its failure in the game's status.
     @step() catch _ {
+      if @is_replacing_inputs { continue }
       _ = work_added.wait_until(@options.retry_delay, () => Game.is_stopped())
     }
   }
@@ -133,21 +142,48 @@ internal fn Saver.run_until_stopped(edit self) {
 
 // Saves all that's waiting, and then a checkpoint of the last tick.
 internal fn Saver.finish(edit self) fails DiskError {
-  // A draft may be holding the room that the last inputs need. It gives that up if this step fails.
-  @step() catch :full {}
-  while @has_work() or Game.begin_checkpoint() { @step() }
+  var may_retry = true
+  while @has_work() or Game.begin_checkpoint() {
+    @step() catch error {
+      if @is_replacing_inputs { continue }
+
+      // A draft may have had the room or the turn that the last inputs need.
+      if error is not :full or not may_retry { fail error }
+      may_retry = false
+    }
+  }
 }
 
 fn Saver.save_work(edit self) fails DiskError {
+  // If anything below fails, the inputs have the next turn.
+  skips_log = replace(edit @is_replacing_inputs, false)
   if @health is :failed {
     save_and_sweep(@manifest, @owner)
     report(@manifest)
     @health = :retrying
   }
 
+  if skips_log { _ = Game.begin_checkpoint() }
   @collect_work()
-  @write_inputs()
+  if not skips_log {
+    @write_inputs() catch error {
+      @is_replacing_inputs = @calls_for_checkpoint(error)
+      fail error
+    }
+  }
+
   @write_checkpoint_part()
+  @is_replacing_inputs = skips_log and @draft is not none
+}
+
+// Whether this failure to log shows that the inputs can't be logged. It doesn't if a draft had
+// taken room, since they may fit once that's given up.
+fn Saver.calls_for_checkpoint(self, error: DiskError) -> Bool {
+  @is_last_log_bad() or (error is :full and (@draft?.file.size else 0) == 0)
+}
+
+fn Saver.is_last_log_bad(self) -> Bool {
+  @manifest.logs.last() is some(log) and @bad_log == log.file.number
 }
 
 fn Saver.collect_work(edit self) {
@@ -214,7 +250,8 @@ fn Saver.write_inputs(edit self) fails DiskError {
   }
 
   if @unlogged.count == 0 { return }
-  is_moving_log = not @may_extend_last_log and @manifest.logs.size >= max_logs
+  is_moving_log =
+    not @may_extend_last_log and (@manifest.logs.size >= max_logs or @is_last_log_bad())
   log = if is_moving_log { @copy_last_log() } else { @log_to_extend() }
 
   // A failed append leaves the file's end unknown.
@@ -234,8 +271,16 @@ fn Saver.log_to_extend(edit self) -> InputLog {
 
 // When the root has no room for another log, the last one goes on in a new file.
 fn Saver.copy_last_log(edit self) -> InputLog fails DiskError {
-  log = @manifest.logs.last() else panic("the root is full of logs")
-  logged = log.file.read_whole() catch Damaged(_) { fail DiskError.broken }
+  log = @manifest.logs.last() else panic("there's a log to move")
+  logged = log.file.read_whole() catch failure {
+    // One error may be a passing one.
+    if failure is Damaged(_) or @did_last_read_fail { @bad_log = log.file.number }
+    @did_last_read_fail = true
+    fail if failure is DiskError(error) { error } else { DiskError.broken }
+  }
+
+  @did_last_read_fail = false
+  @bad_log = none
   var file = @new_file()
   file.add_unsynced(logged, @owner)
   InputLog { ..log, file }
@@ -287,8 +332,10 @@ fn Saver.write_checkpoint_part(edit self) fails DiskError {
   )
 
   if not is_complete { return }
+  last_listed = @manifest.last_tick()
   @manifest.record_checkpoint(draft)
   @draft = none
+  @unlogged.drop_first(@manifest.last_tick() - last_listed)
   save_and_sweep(@manifest, @owner)
   report(@manifest)
 }

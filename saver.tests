@@ -106,6 +106,25 @@ test "if the disk has room for the inputs, a stop loses none, however far a chec
   }
 }
 
+test "inputs wait until the checkpoint in their place is complete, and later ones are then logged" {
+  var saver = new_saver()
+  DiskControl.set_capacity(6 * records.max_record_size)
+  Game.tick(List.filled(10_000, u8(1)))
+  expect saver.step() fails :full
+  for waiting in 1..=2 {
+    saver.step()
+    expect saver.unlogged.count == waiting and Game.status().durable_tick == 0
+    Game.tick([2])
+  }
+
+  saver.step()
+  expect saver.unlogged.count == 2 and Game.status().durable_tick == 1
+  expect Game.status().disk_error == :full and saver.has_work()
+  saver.step()
+  expect Game.status().durable_tick == 3 and Game.status().disk_error is none
+  expect saver.manifest.logs.map(log => log.file.read_whole()) == [[1, 2, 1, 2]]
+}
+
 test "what a failed append left in a log is freed, by a retry or by the next run" {
   var saver = new_saver()
   saver.play_and_save([[1]])

@@ -5,8 +5,8 @@ import ./disk
 import ./manifest
 import ./records { max_record_size }
 import ./session { Game }
-import ./simulated_disk { DiskControl, SimulatedDisk }
-import ./storage { Storage }
+import ./simulated_disk { DiskControl, Fault, SimulatedDisk }
+import ./storage { Owner, Storage }
 import ./test_disk { holder }
 import ./test_game { add_size, model, rules, run, saved_tick_and_sum, word_count }
 import ./zigzag
@@ -63,26 +63,129 @@ test "what a failed append left doesn't keep the room that the checkpoint needs"
   expect saved_tick_and_sum() == (2, 20_001)
 }
 
+test "that checkpoint doesn't wait for the delay between retries" {
+  DiskControl.set_capacity(10_000)
+  with Game = zigzag.open(64, add_size, zigzag.Options { retry_delay: 1h }) {
+    run(() => tick_durably(20_000))
+  }
+}
+
+test "a fault at any call, as a checkpoint replaces an input, leaves exactly one tick's world" {
+  fault = each(Fault.all)
+  calls = each(0..=20)
+  with Storage, DiskControl = SimulatedDisk.new(each(0..4)) {
+    DiskControl.set_capacity(10_000)
+    reported = with Game = zigzag.open(64, add_size) {
+      run_until_power_cut(() => {
+        tick_durably(1)
+        DiskControl.fail_after(calls, fault)
+        tick(20_000)
+        _ = tasks.sleep(3s)
+
+        // The last of these comes too late to hit anything.
+        expect (Game.status().disk_error is none) or (fault is :power_cut and calls < 20)
+      })
+
+      Game.status().durable_tick
+    }
+
+    saved = saved_tick_and_sum()
+    expect saved == (2, 20_001) or (saved == (1, 1) and reported == 1 and fault is :power_cut)
+  }
+}
+
+test "if neither fits, both are tried until one does" {
+  (input_size, room, checkpoint_tick) = each((100, 200, 0), (2000, 600, 1))
+  with Game = zigzag.open(64, add_size) {
+    DiskControl.set_capacity(0)
+    outage = 1s + 10ms * each(0..20)
+    run_until_power_cut(() => {
+      tick(input_size)
+      expect not zigzag.wait_until_durable(1, outage) and Game.status().disk_error == :full
+      expect DiskControl.call_count() < 150
+      DiskControl.set_capacity(room)
+      expect zigzag.wait_until_durable(1, 1s) and Game.status().checkpoint_tick == checkpoint_tick
+    })
+  }
+
+  expect saved_tick_and_sum() == (1, input_size)
+}
+
 fn fill_root_with_logs() {
   for _ in 0..24 {
     with Game = zigzag.open(64, add_size) { run_until_power_cut(() => tick_durably(1)) }
   }
 }
 
-fn remove_last_log() {
-  log = manifest.load()?.logs.last() else panic("the root is full of logs")
-  disk.remove(log.file.number, holder())
+fn last_log() -> Size {
+  manifest.load()?.logs.last()?.file.number else panic("the root is full of logs")
 }
 
 test "a checkpoint takes the place of a log that has gone bad" {
   fill_root_with_logs()
   with Game = zigzag.open(64, add_size) {
-    remove_last_log()
+    disk.remove(last_log(), holder())
     run(() => tick_durably(1))
   }
 
   DiskControl.restart()
   expect saved_tick_and_sum() == (25, 25)
+}
+
+type BadFile { number: Size, goes_bad_at: MonotonicTime }
+
+fn BadFile.is_hit(self, file: Size) -> Bool {
+  file == @number and Clock.monotonic() >= @goes_bad_at
+}
+
+BadFile is Storage {
+  forward lock, unlock, read_root, write_root, list, append, sync, remove
+
+  fn read(self, file: Size, at: Size, size: Size) -> Storage.read {
+    if @is_hit(file) { :failed(:broken) } else { Storage.read(file, at, size) }
+  }
+
+  fn truncate(self, file: Size, size: Size, owner: Owner) -> Storage.truncate {
+    if @is_hit(file) { :failed(:broken) } else { Storage.truncate(file, size, owner) }
+  }
+}
+
+test "a log that only ever gives errors has gone bad too" {
+  fill_root_with_logs()
+  bad_file = BadFile { number: last_log(), goes_bad_at: Clock.monotonic() + 1m }
+  with Storage = bad_file, Game = zigzag.open(64, add_size) {
+    _ = tasks.sleep(1m)
+    run(() => tick_durably(1))
+  }
+
+  expect saved_tick_and_sum() == (25, 25)
+}
+
+test "no input follows a bad log that an earlier checkpoint has only partly replaced" {
+  fill_root_with_logs()
+  with Game = zigzag.open(64, add_size) {
+    var saver = Game.take_saver()
+    expect Game.begin_checkpoint()
+    tick(1)
+    DiskControl.set_capacity(200)
+    expect saver.step() fails :full
+    tick(1)
+    DiskControl.set_capacity(0)
+    expect saver.step() fails :full
+    expect saver.step() fails :full
+    expect Game.status().durable_tick == 25
+
+    disk.remove(last_log(), holder())
+    DiskControl.set_capacity(none)
+    for _ in 0..4 {
+      saver.step() catch :broken {}
+    }
+
+    expect Game.status().durable_tick == 26
+  }
+
+  DiskControl.restart()
+  expect saved_tick_and_sum() == (26, 26)
 }
 
 const image_size = 5 * max_record_size
