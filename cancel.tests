@@ -53,3 +53,17 @@ test "with no stop, a canceled call checkpoints the last tick after a second, an
   expect saved_tick_and_sum() == (3, 3)
   with Game = zigzag.open(64, add_size) { expect Game.status().checkpoint_tick == 3 }
 }
+
+test "wherever a cancel falls, a stop within the second loses no tick" {
+  with Game = zigzag.open(64, add_size, zigzag.Options { checkpoint_interval: 2 }) {
+    simulate(only: [], () => tasks.limit_waits(1ms * Sim.below(100), () => run(() => {
+      for _ in 0..5 {
+        work_for(1ms * Sim.below(40))
+        Game.tick([1])
+      }
+    })))
+  }
+
+  DiskControl.restart()
+  expect saved_tick_and_sum() == (5, 5)
+}

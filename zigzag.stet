@@ -114,6 +114,14 @@ pub fn open(word_count: Size, take rules: Rules, options: Options = Options {}) 
 // A cancel doesn't wait for the game's thread. If that may have ticked or stopped since, call
 // `Game.stop` and then this once more.
 pub fn keep_saving() fails NotSaved uses Game, storage.Storage, tasks {
+  // It only succeeds if the game has stopped, and all its ticks were durable at some time since.
+  claim if succeeds {
+    Game.is_stopped returned true
+      and after Game.is_stopped returned true {
+        any Game.status returned status { status.durable_tick >= status.tick }
+      }
+  }
+
   // A tick or a checkpoint is only reported as saved if the latest write of the root succeeded, and
   // lists it.
   claim before Game.report_saved(durable_tick, checkpoint_tick, _) {

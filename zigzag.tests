@@ -30,7 +30,7 @@ test "a run that ends leaves a checkpoint of its last tick, and nothing to repla
 data Quit {}
 
 test "a run that fails or is canceled still saves" {
-  with Game = open(word_count, rules) {
+  simulate(only: [], () => with Game = open(word_count, rules) {
     expect run(() => {
       Game.tick([1])
       if Game.status().tick == 1 { fail Quit {} }
@@ -41,7 +41,7 @@ test "a run that fails or is canceled still saves" {
       _ = tasks.sleep(1h)
       Game.tick([2])
     }))
-  }
+  })
 
   expect words_after_restart(no_replay) == model([[1], [2]])
 }
