@@ -6,8 +6,6 @@
   Should a spare one be kept?
 - The spec doesn't say whether a world may change its size between runs. `open` refuses that, since
   a replay in a world of another size could end differently.
-- Should a canceled `keep_saving` wait for `Game.stop`? It doesn't, so it can succeed before the game's
-  last ticks (README.md says what to do). Waiting would hold up the exit of a game that has failed.
 - Should a tick function be able to copy its `World`? It can, which is handy for an undo. But if it
   binds copies into stored functions and compares those, it sees when checkpoints fell, and its replay
   differs. Making `World` unique would rule out both.
@@ -22,6 +20,7 @@
 5. A damaged save is reported. It's never loaded as some other world.
 6. A tick never waits for the disk.
 7. Only one game at a time can change a disk's save.
+8. When `keep_saving` succeeds, every tick played before the stop is durable.
 
 ## Other rules
 - A tick is durable once the disk's root lists it. Recovery may reach a later tick than the last one
@@ -41,8 +40,9 @@
 - That copy is the only time that a running game reads a log, and so can find that it has gone bad.
   It's bad if it's missing or changed, or if two reads in a row fail.
 - The last save of `keep_saving` tries both the inputs and a checkpoint in their place, and gives up
-  at any other disk error. After a cancel it has 5 s. If it doesn't finish, the call fails with the
-  last durable tick.
+  at any other disk error. If it doesn't finish, the call fails with the last durable tick.
+- A canceled `keep_saving` has 5 s in all, counting the second that it waits for a stop. If there's no
+  stop and the last save fails too, the failure is `NotStopped`, with the disk's error in it.
 - A disk holds one world, and a game can't be copied. `in_use` comes before any other error of `open`.
 - After a restart of the simulated disk, a game from before it can go on saving until another opens
   the disk. An `open` that refuses the save doesn't count. From then on the older game's status has

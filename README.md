@@ -43,7 +43,7 @@ fn main() {
 | Call | What it does |
 |-|-|
 | `zigzag.open(word_count, rules, options)` | Recovers the disk's world, or starts one of zeros. options.stet lists the options. |
-| `zigzag.keep_saving()` | Saves until `Game.stop()` or a cancel, and then checkpoints the last tick. |
+| `zigzag.keep_saving()` | Saves until `Game.stop()`, and then checkpoints the last tick. |
 | `zigzag.wait_until_durable(tick, timeout)` | Waits until a crash can't lose that tick. |
 | `Game.tick(input)` | Plays one tick. It never waits for the disk. |
 | `Game.get(word)`, `get_float(word)`, `words(from, to)` | Read the world between ticks. |
@@ -56,9 +56,11 @@ fn main() {
 - Replay needs the same tick function. A clean stop leaves nothing to replay, so change it then.
 - If ticks run back to back, the saver gets few turns and the log can fall some tens of ticks behind.
   To limit that, call `wait_until_durable` on a recent tick.
-- A cancel ends `keep_saving` without waiting for your game's thread. If that may tick or stop
-  afterward, call `Game.stop()` and `keep_saving()` once more. Otherwise those ticks aren't saved, and
-  the late stop ends the next `keep_saving` at once.
+- After a cancel, `keep_saving` goes on saving until `Game.stop()`, for up to 1 s. If there's no stop by
+  then, it checkpoints the last tick played, and fails with `NotStopped`, which has the durable tick.
+- If your stop may be later than that second, wait for your game's thread to end, and then call
+  `Game.stop()` and `keep_saving()` once more, outside the canceled task. Otherwise the late ticks
+  aren't saved, and the late stop ends the next `keep_saving` at once.
 - A game has its disk to itself until it's dropped, as it is when its `with` ends, or the disk
   restarts. Until then, another `open` fails with `DiskError.in_use` and changes nothing. Provide `Storage`
   outside the `with Game`, and keep the game inside that, since that's the disk that it frees.
@@ -161,6 +163,10 @@ that the first ticks don't have to.
   until the whole save has been recovered, and the game begins with that world.
 - The saver never lets the list of logs grow past 24, whatever fails.
 
+**Stopping**
+- `keep_saving` only succeeds if it has seen the stop, and after that the game's last tick had a
+  complete checkpoint. When it fails, the tick that it names is the one last reported durable.
+
 **One game at a time**
 - `open` doesn't read or change the save until the disk has granted its lock, and the game that it
   returns holds that lock. `keep_saving` never frees a lock or takes one.
@@ -191,8 +197,8 @@ that the first ticks don't have to.
 - When a checkpoint falls due, the choice between a full image and changes, and that files do get
   removed once they're not needed.
 - That a damaged save is refused. Checksums are checked on every load.
-- That ticks go on while the disk is slow or down, that the saver wakes and retries, and that a stop
-  leaves a checkpoint of the last tick.
+- That ticks go on while the disk is slow or down, and that the saver wakes and retries.
+- That a canceled `keep_saving` goes on for its second, and checkpoints a game that wasn't stopped.
 - That the root fits in 4 KB, and that inputs are logged while a checkpoint doesn't fit.
 - That a checkpoint does take the place of inputs that can't be logged, that it gets the room of a
   failed append, and that a crash at any disk call of it loses no durable tick.

@@ -4,7 +4,7 @@ import sim
 import tasks
 import ./session { Game }
 import ./simulated_disk { DiskControl, SimulatedDisk }
-import ./storage { Storage }
+import ./storage { Owner, Storage }
 import ./test_game { add_size, run, saved_tick_and_sum }
 import ./zigzag
 
@@ -66,4 +66,99 @@ test "wherever a cancel falls, a stop within the second loses no tick" {
 
   DiskControl.restart()
   expect saved_tick_and_sum() == (5, 5)
+}
+
+test "saving goes on during that second" {
+  with Game = zigzag.open(64, add_size) {
+    tasks.limit_waits(1s, () => run(() => {
+      work_for(1500ms)
+      Game.tick([1])
+      work_for(400ms)
+      expect Game.status().durable_tick == 1
+    }))
+  }
+}
+
+test "a stop before the call counts, even if the call is canceled from the start" {
+  with Game = zigzag.open(64, add_size) {
+    play(1)
+    Game.stop()
+    start = Clock.monotonic()
+    tasks.limit_waits(each(0s, 1h), zigzag.keep_saving)
+    expect Game.status().checkpoint_tick == 1 and Clock.monotonic() - start < 1s
+  }
+}
+
+type SlowSync { time: Duration }
+
+SlowSync is Storage {
+  forward lock, unlock, read_root, write_root, list, read, append, truncate, remove
+
+  fn sync(self, file: Size, owner: Owner) -> Storage.sync {
+    if tasks.sleep(@time) is :woke { Storage.sync(file, owner) } else { :canceled }
+  }
+}
+
+test "a stop after the second is left for the next call, whatever the saver was doing" {
+  sim.set_max_delay(0ms)
+  with Storage = SlowSync { time: each(0ms, 700ms) }, Game = zigzag.open(64, add_size) {
+    delay = each(110ms, 1s, 1m)
+    expect tasks.limit_waits(1s, () => run(() => {
+      work_for(1900ms)
+      Game.tick([1])
+      work_for(delay)
+      Game.tick([1])
+    })) fails zigzag.NotStopped { disk_error: none, .. }
+
+    if each(true, false) { Game.stop() }
+    zigzag.keep_saving()
+    expect Game.status().checkpoint_tick == 2
+    run(() => play(100))
+  }
+
+  expect saved_tick_and_sum() == (102, 102)
+}
+
+test "a game that never stops ticking doesn't hold up the last save" {
+  sim.set_max_delay(0ms)
+  with Storage = SlowSync { time: 20ms }, Game = zigzag.open(64, add_size) {
+    start = Clock.monotonic()
+    _ = tasks.all(
+      () => play(1000),
+      () => {
+        expect tasks.limit_waits(1s, zigzag.keep_saving) fails zigzag.NotStopped {
+          disk_error: none,
+          ..,
+        }
+
+        expect Game.status().checkpoint_tick >= 125 and Clock.monotonic() - start < 2200ms
+      },
+    )
+  }
+}
+
+test "the wait for a stop costs a slow disk none of its five seconds" {
+  sim.set_max_delay(0ms)
+  with Storage = SlowSync { time: 2400ms }, Game = zigzag.open(64, add_size) {
+    tasks.limit_waits(1s, () => run(() => {
+      Game.tick([1])
+      work_for(1016ms)
+    }))
+
+    expect Game.status().checkpoint_tick == 1
+  }
+}
+
+test "a disk that hangs ends the call five seconds after the cancel, and both troubles are told" {
+  sim.set_max_delay(0ms)
+  with Storage = SlowSync { time: 1h }, Game = zigzag.open(64, add_size) {
+    play(1)
+    start = Clock.monotonic()
+    expect tasks.limit_waits(1s, zigzag.keep_saving) fails zigzag.NotStopped {
+      durable_tick: 0,
+      disk_error: some(:interrupted),
+    }
+
+    expect Clock.monotonic() - start == 6s
+  }
 }

@@ -13,6 +13,9 @@ import ./options { Options }
 import ./session { Game }
 import ./storage { DiskError, Owner, Storage }
 
+// How long a game has to stop, once its saver is canceled.
+const stop_grace = 1s
+
 // Two savers would append to the same files, so there's no copying one, or the game that holds it.
 internal unique type Saver {
   options: Options,
@@ -126,24 +129,47 @@ spec fn Saver.keeps_inputs(self, before: Saver, taken: [List<u8>]) -> Bool {
   0 <= listed <= waiting.size and @unlogged.list == waiting[listed..]
 }
 
-// Returns once the game has stopped or this task is canceled, perhaps with work still to do.
-internal fn Saver.run_until_stopped(edit self) {
+// Saves until the game has stopped, or until `stop_grace` after this task is canceled. Returns
+// whether the stop came in time. There may be work still to do.
+internal fn Saver.run_until_stopped(edit self) -> Bool {
+  @run(finishes_steps: false)
+  if Game.is_stopped() { return true }
+
+  // A step that's cut short loses its progress, and the last save has little time to make that up.
+  // So a step may run past the limit, and another task watches for the stop.
+  (_, was_stopped) = as_cleanup(
+    () => tasks.all(
+      () => tasks.limit_waits(stop_grace, () => @run(finishes_steps: true)),
+      () => Game.on_work().wait_until(stop_grace, () => Game.is_stopped()),
+    )
+  )
+
+  was_stopped
+}
+
+// Takes steps until the game has stopped or this task is canceled.
+fn Saver.run(edit self, finishes_steps: Bool) {
   work_added = Game.on_work()
   while work_added.wait_until(forever, () => @has_work() or Game.is_stopped()) {
-    if tasks.is_canceled() or Game.is_stopped() { return }
+    if not tasks.may_wait() or Game.is_stopped() { return }
 
     // The step has put its failure in the game's status.
-    @step() catch _ {
+    (if finishes_steps { as_cleanup(() => @step()) } else { @step() }) catch _ {
       if @is_replacing_inputs { continue }
       _ = work_added.wait_until(@options.retry_delay, () => Game.is_stopped())
     }
   }
 }
 
-// Saves all that's waiting, and then a checkpoint of the last tick.
-internal fn Saver.finish(edit self) fails DiskError {
-  var may_retry = true
-  while @has_work() or Game.begin_checkpoint() {
+// Saves all that's waiting, and then a checkpoint of the last tick. A game that hasn't stopped may
+// never run out of ticks, so its last is the one that it has played by now.
+internal fn Saver.finish(edit self, was_stopped: Bool) fails DiskError {
+  var last_tick = Game.status().tick, may_retry = true
+  loop {
+    status = Game.status()
+    if was_stopped { last_tick = status.tick }
+    if status.checkpoint_tick >= last_tick { return }
+    if status.durable_tick >= last_tick { _ = Game.begin_checkpoint() }
     @step() catch error {
       if @is_replacing_inputs { continue }
 

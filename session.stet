@@ -240,12 +240,10 @@ internal fn Session.on_progress(self) -> tasks.Notify { @progress_made }
 
 internal fn Session.is_stopped(self) -> Bool { @is_stop_requested }
 
+internal fn Session.clear_stop(edit self) { @is_stop_requested = false }
+
 internal fn Session.take_saver(edit self) -> Saver {
   @parked_saver.take() else panic("only one call of zigzag.keep_saving may be under way")
 }
 
-// A stop applies to one call of `keep_saving`, so this also ends it.
-internal fn Session.park_saver(edit self, take saver: Saver) {
-  @parked_saver = saver
-  @is_stop_requested = false
-}
+internal fn Session.park_saver(edit self, take saver: Saver) { @parked_saver = saver }

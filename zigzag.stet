@@ -46,6 +46,19 @@ NotSaved is Shown {
   fn text(self) -> LogLine { "saving stopped at tick {@durable_tick}: {@cause}" }
 }
 
+// `keep_saving` was canceled, and `Game.stop` wasn't called within a second. Ticks after
+// `durable_tick` aren't saved. If the last save failed too, `disk_error` says why.
+pub data NotStopped { durable_tick: Size, disk_error: DiskError? = none }
+
+NotStopped is Shown {
+  fn text(self) -> LogLine {
+    match @disk_error {
+      none => "the game wasn't stopped, and tick {@durable_tick} is durable"
+      some(error) => "the game wasn't stopped, {error}, and tick {@durable_tick} is durable"
+    }
+  }
+}
+
 // Recovers the disk's world at its last durable tick, by loading the last complete checkpoint and
 // replaying the logged inputs through `rules`. On an empty disk, it starts a world of zeros. The
 // result provides Game. A save that's refused is left as it was.
@@ -107,18 +120,19 @@ pub fn open(word_count: Size, take rules: Rules, options: Options = Options {}) 
 // Saves the game as it's played, and retries whenever the disk fails. Call it on one thread of its
 // own.
 //
-// It ends when `Game.stop` is called or its task is canceled. Before it returns, it saves a
-// checkpoint of the last tick, so that the next `open` has nothing to replay. If that fails, the
-// world is still in memory, and another call tries again.
+// It ends when `Game.stop` is called, even if that was before this call. Before it returns, it
+// saves a checkpoint of the last tick, so that the next `open` has nothing to replay. If that
+// fails, the world is still in memory, and another call tries again.
 //
-// A cancel doesn't wait for the game's thread. If that may have ticked or stopped since, call
-// `Game.stop` and then this once more.
-pub fn keep_saving() fails NotSaved uses Game, storage.Storage, tasks {
-  // It only succeeds if the game has stopped, and all its ticks were durable at some time since.
+// After a cancel, it goes on saving for up to a second. If there's no stop by then, it checkpoints
+// the last tick played, and fails with NotStopped. A later stop ends the next call, so once the
+// game's thread has ended, call `Game.stop` and then this once more.
+pub fn keep_saving() fails NotSaved | NotStopped uses Game, storage.Storage, tasks {
+  // It only succeeds if the game has stopped, and since then had a checkpoint of its last tick.
   claim if succeeds {
     Game.is_stopped returned true
       and after Game.is_stopped returned true {
-        any Game.status returned status { status.durable_tick >= status.tick }
+        any Game.status returned status { status.checkpoint_tick >= status.tick }
       }
   }
 
@@ -132,6 +146,10 @@ pub fn keep_saving() fails NotSaved uses Game, storage.Storage, tasks {
 
   claim never uses storage.Storage.write_root except [Manifest.save]
   claim if fails NotSaved { durable_tick, .. } {
+    last Game.status returned status and durable_tick == status.durable_tick
+  }
+
+  claim if fails NotStopped { durable_tick, .. } {
     last Game.status returned status and durable_tick == status.durable_tick
   }
 
@@ -157,13 +175,16 @@ pub fn keep_saving() fails NotSaved uses Game, storage.Storage, tasks {
   claim never uses storage.Storage.append except [Saver.step]
 
   var saver = Game.take_saver()
-  saver.run_until_stopped()
-  as_cleanup(() => saver.finish()) catch cause {
-    Game.park_saver(saver)
-    fail NotSaved { cause, durable_tick: Game.status().durable_tick }
-  }
+  was_stopped = saver.run_until_stopped()
+  var disk_error: DiskError? = none
+  as_cleanup(() => saver.finish(was_stopped)) catch error { disk_error = error }
+  durable_tick = Game.status().durable_tick
 
+  // Each stop ends one call. One that came too late for this call is left for the next.
+  if was_stopped { Game.clear_stop() }
   Game.park_saver(saver)
+  if not was_stopped { fail NotStopped { durable_tick, disk_error } }
+  if disk_error is some(cause) { fail NotSaved { cause, durable_tick } }
 }
 
 // Waits until a crash could no longer lose `tick`. Returns false if the time runs out first, or the

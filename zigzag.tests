@@ -165,7 +165,10 @@ test "a cancel in the middle of any call of the disk loses nothing" {
   with Game = open(word_count, rules, Options { checkpoint_interval: 1, blocks_per_write: 2 }) {
     Game.tick([1, 70, 130, 200, 255])
     Game.tick([200])
-    _ = tasks.within(1ms * each(0..60), keep_saving)
+    expect tasks.within(1ms * each(0..60), keep_saving) fails NotStopped {
+      durable_tick: 2,
+      disk_error: none,
+    }
   }
 
   expect words_after_restart(no_replay) == model([[1, 70, 130, 200, 255], [200]])
