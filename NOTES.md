@@ -1,21 +1,19 @@
 # Notes
 
 ## Open questions
-- The spec doesn't say what recovery does when saved bytes have gone bad. An older checkpoint is
-  removed once nothing depends on it, so there's none to fall back on, and `open` refuses the save.
-  Should a spare one be kept?
-- The spec doesn't say whether a world may change its size between runs. `open` refuses that, since
-  a replay in a world of another size could end differently.
-- Should a tick function be able to copy its `World`? It can, which is handy for an undo. But if it
-  binds copies into stored functions and compares those, it sees when checkpoints fell, and its replay
-  differs. Making `World` unique would rule out both.
+- Should the log leave room for a checkpoint? Inputs that fit are always logged, so on a small disk
+  they can fill it before a checkpoint is due, and then neither fits. With 10,000 bytes, 64 words and
+  a steady 100 bytes a tick, saving stops at tick 99. Keeping room would need the disk's free space.
+- Should a newer checkpoint replace one that has begun and can't be saved yet? The older one is finished
+  first, and can take the only room. If a new disk has no room for 1,000 such ticks, and then gets 600
+  bytes, it keeps tick 1 and not tick 1,000. But a newer one may be too large where the older fits.
 
 ## Rules that must always hold
 1. My script reads back what it last wrote, whether or not a save is under way.
 2. A checkpoint holds exactly my world at the end of one tick, whatever is written while it's being
    saved.
-3. After a crash at any moment, I get back exactly the world of the last durable tick. A tick that
-   I was told is durable is never lost.
+3. After a crash at any moment, even while a checkpoint is taking the place of inputs, I get back
+   exactly the world of the last durable tick. A tick that I was told is durable is never lost.
 4. An older checkpoint or log is kept until nothing depends on it, and then it's removed.
 5. A damaged save is reported. It's never loaded as some other world.
 6. A tick never waits for the disk.
@@ -49,6 +47,8 @@
   `taken_over`, and its `keep_saving` fails with that at the stop.
 - Saves from the first version, whose records have no masks, still open. That version refuses a
   checkpoint with masks as damaged.
+- No spare checkpoint is kept against damage. A damaged save is refused.
+- A plain `open` with another size is refused.
 - A save that `open` refuses is left as it was.
 - Every NaN that's written with `set_float` reads back as the one standard NaN.
 - `Game.words(n, n)` is empty for any n, even one outside the world.

@@ -53,6 +53,11 @@ fn main() {
 
 - The tick function can't use a port, so put the time or a random seed in the input or in a word. A
   panic in it ends the program before that input is logged, so recovery doesn't meet it again.
+- The tick function may copy its `World`, as for an undo. But one that compares copies, such as by
+  binding them into stored functions, isn't deterministic. It sees when checkpoints fell, so its replay
+  can differ.
+- Give the disk room for two full images, one more for changes, and the inputs of about two
+  intervals between checkpoints. If the log fills it first, a checkpoint has nowhere to go.
 - Replay needs the same tick function. A clean stop leaves nothing to replay, so change it then.
 - If ticks run back to back, the saver gets few turns and the log can fall some tens of ticks behind.
   To limit that, call `wait_until_durable` on a recent tick.
