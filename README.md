@@ -164,8 +164,8 @@ that the first ticks don't have to.
   a checkpoint loses no tick, and listing changes drops no older checkpoint.
 - `open` and the saver remove a file only if the last root was written, and doesn't list it. They only
   cut a log back to the size that it lists.
-- `open` starts a new world only on a disk with no root and no files. It changes nothing on the disk
-  until the whole save has been recovered, and the game begins with that world.
+- `open` starts a new world only on a disk with no root and no files. It changes nothing in the save
+  until all of it has been recovered, and the game begins with that world.
 - The saver never lets the list of logs grow past 24, whatever fails.
 
 **Stopping**

@@ -46,6 +46,7 @@ pub fn Inputs.drop_first(edit self, count: Size) {
     _ = reader.length_prefixed() catch _ { panic("each input was pushed with its length") }
   }
 
+  // What's left unread is the log of the later inputs.
   proof log_reads_back(@list, count)
   self = Inputs { count: @count - count, bytes: copy reader.rest, list: proof_only(@list[count..]) }
 }
