@@ -43,8 +43,8 @@
   stop and the last save fails too, the failure is `NotStopped`, with the disk's error in it.
 - A disk holds one world, and a game can't be copied. `in_use` comes before any other error of `open`.
 - After a restart of the simulated disk, a game from before it can go on saving until another opens
-  the disk. An `open` that refuses the save doesn't count. From then on the older game's status has
-  `taken_over`, and its `keep_saving` fails with that at the stop.
+  the disk. An `open` that refuses the save doesn't count. If the older game tries to save after that,
+  its status has `taken_over`, and its `keep_saving` fails with that at the stop.
 - Saves from the first version, whose records have no masks, still open. That version refuses a
   checkpoint with masks as damaged.
 - No spare checkpoint is kept against damage. A damaged save is refused.

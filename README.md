@@ -67,8 +67,8 @@ fn main() {
   `Game.stop()` and `keep_saving()` once more, outside the canceled task. Otherwise the late ticks
   aren't saved, and the late stop ends the next `keep_saving` at once.
 - A game has its disk to itself until it's dropped, as it is when its `with` ends, or the disk
-  restarts. Until then, another `open` fails with `DiskError.in_use` and changes nothing. Provide `Storage`
-  outside the `with Game`, and keep the game inside that, since that's the disk that it frees.
+  restarts. Until then, another `open` fails with `DiskError.in_use` and changes nothing. Provide
+  `Storage` outside the `with Game`, and keep the game inside that, since that's the disk it frees.
 - `DiskControl` fills the simulated disk, fails its calls and cuts its power.
 
 demo/main.stet is a garden that survives a power cut:
