@@ -1,12 +1,7 @@
 # Notes
 
 ## Open questions
-- Should the log leave room for a checkpoint? Inputs that fit are always logged, so on a small disk
-  they can fill it before a checkpoint is due, and then neither fits. With 10,000 bytes, 64 words and
-  a steady 100 bytes a tick, saving stops at tick 99. Keeping room would need the disk's free space.
-- Should a newer checkpoint replace one that has begun and can't be saved yet? The older one is finished
-  first, and can take the only room. If a new disk has no room for 1,000 such ticks, and then gets 600
-  bytes, it keeps tick 1 and not tick 1,000. But a newer one may be too large where the older fits.
+None.
 
 ## Rules that must always hold
 1. My script reads back what it last wrote, whether or not a save is under way.
@@ -19,6 +14,9 @@
 6. A tick never waits for the disk.
 7. Only one game at a time can change a disk's save.
 8. When `keep_saving` succeeds, every tick played before the stop is durable.
+9. An input is only ever replayed under the release that played it.
+10. An upgrade keeps every word that both releases have, unless a fix-up changes it.
+11. An upgrade takes effect wholly and once, or not at all, wherever a crash falls.
 
 ## Other rules
 - A tick is durable once the disk's root lists it. Recovery may reach a later tick than the last one
@@ -30,8 +28,10 @@
   retrying. A checkpoint that doesn't fit on the disk doesn't stop inputs from being logged.
 - The waiting inputs are logged all together or not at all. They only count as not fitting once an
   unfinished checkpoint has given up its room to them.
-- If a checkpoint has already begun when inputs can't be logged, it's finished first. Another follows
-  at once if the inputs after it still can't be.
+- The log leaves no room for a checkpoint. Inputs that fit are always logged, so on a small disk they
+  can fill it before a checkpoint is due, and then neither fits.
+- A checkpoint that has begun is finished first, even if it takes the only room from a newer one.
+  Another follows at once if the inputs after it can't be logged.
 - The root lists at most 24 logs. Once failures or restarts have begun that many, the next one has
   the last log copied to a new file, which needs room for both. A save from an earlier version may
   have more, until its next checkpoint.
@@ -41,7 +41,8 @@
   at any other disk error. If it doesn't finish, the call fails with the last durable tick.
 - A canceled `keep_saving` has 5 s in all, counting the second that it waits for a stop. If there's no
   stop and the last save fails too, the failure is `NotStopped`, with the disk's error in it.
-- A disk holds one world, and a game can't be copied. `in_use` comes before any other error of `open`.
+- A disk holds one world, and a game can't be copied. `in_use` comes before any other error of an
+  opening, except a bad list of releases. A wrong release comes before a wrong size.
 - After a restart of the simulated disk, a game from before it can go on saving until another opens
   the disk. An `open` that refuses the save doesn't count. If the older game tries to save after that,
   its status has `taken_over`, and its `keep_saving` fails with that at the stop.
@@ -49,6 +50,17 @@
   checkpoint with masks as damaged.
 - No spare checkpoint is kept against damage. A damaged save is refused.
 - A plain `open` with another size is refused.
-- A save that `open` refuses is left as it was.
+- A save that an opening refuses is left as it was.
+- A variable of one word is a table of 1 row of 1, so it keeps its value if it grows into a larger one.
+  A table may have no rows or no columns. A name is any text, and is compared byte for byte.
+- Every listed release is checked for a repeated name, even one that the save doesn't go through.
+- A save of release 0 is written as it was before there were releases, even if the game lists that
+  release. So earlier versions of the package still open it. They refuse a later release as damaged.
+- An upgrade needs room for one full image beside the old save, less the words that it carries over as 0.
+  If that doesn't fit, the room that it took is freed.
+- A fix-up sees the save's tick in both worlds. If it puts the old `World` in the new one's place, and
+  their variables differ, that's a panic.
+- Only the opening that makes an upgrade reports it. If that one fails after the upgrade has taken
+  effect, the next finds a current save.
 - Every NaN that's written with `set_float` reads back as the one standard NaN.
 - `Game.words(n, n)` is empty for any n, even one outside the world.
