@@ -7,12 +7,15 @@ import tasks
 import ./checkpoint
 import ./copier { Batch, Collected, Copier }
 import ./input_log { Inputs }
+import ./layout
 import ./lock { Lock }
 import ./manifest { Kind }
 import ./options { Options }
 import ./saver { Saver }
 import ./storage { DiskError }
 import ./world { Rules, World }
+
+pub type Table = layout.Table
 
 pub data Status {
   // The last tick that was played.
@@ -157,6 +160,13 @@ pub fn Session.stop(edit self) uses tasks {
   @is_stop_requested = true
   @work_added.wake_all()
 }
+
+// Returns the number of a variable's word, as `World.word` does.
+pub fn Session.word(self, name: Str, row: Int = 0, column: Int = 0) -> Size {
+  @world.word(name, row, column)
+}
+
+pub fn Session.table(self, name: Str) -> Table { @world.table(name) }
 
 // Returns a word as the last tick left it.
 pub fn Session.get(self, word: Int) -> Int {

@@ -6,6 +6,7 @@
 // each write bit away from the latest value, so no word moves.
 
 import masks
+import ./layout { Layout, Table }
 import ./manifest { Kind }
 import ./memory { mapped_list }
 import ./place_masks { each_place, places_below }
@@ -60,6 +61,8 @@ pub type World {
   pub readonly size: Size,
   // The tick that's being played, or between ticks the last one played. The first is 1.
   pub readonly tick: Size,
+  // This has no names if the game has no releases.
+  internal readonly layout: Frozen<Layout>,
   // A word's copies are side by side, so that both are in one cache line.
   copies: List<[Int; 2]>,
   tags: List<u8>,
@@ -106,7 +109,7 @@ pub type Rules = fn(edit World, [u8])
 
 pub fn blocks_for(word_count: Size) -> Size { word_count.ceil_div(block_words) }
 
-internal fn World.new(size: Size, tick: Size = 0) -> World {
+internal fn World.new(size: Size, tick: Size = 0, take layout: Layout = Layout.of([])) -> World {
   claim result.size == size and result.tick == tick
   claim every word in 0..size { result.latest(word) == 0 and result.frozen(word) == 0 }
   claim result.is_original and result.is_as_frozen()
@@ -116,6 +119,7 @@ internal fn World.new(size: Size, tick: Size = 0) -> World {
   World {
     size,
     tick,
+    layout: Frozen.of(layout),
     copies: mapped_list(blocks * block_words, [0, 0], item_size: 16),
     tags: mapped_list(blocks * block_words, blank, item_size: 1),
     is_written: mapped_list(blocks, false, item_size: 1),
@@ -123,6 +127,15 @@ internal fn World.new(size: Size, tick: Size = 0) -> World {
     snapshot: proof_only(Snapshot { words: zeros, earlier: zeros }),
   }
 }
+
+// Returns the number of a variable's word, for `get` and `set`. An unknown name, or a place outside
+// the variable, panics.
+pub fn World.word(self, name: Str, row: Int = 0, column: Int = 0) -> Size {
+  @table(name).word(row, column)
+}
+
+// Looks a name up once, so that a sweep of its rows and columns doesn't have to.
+pub fn World.table(self, name: Str) -> Table { @layout.table(name) }
 
 // Returns the value that was last written to a word.
 pub inline fn World.get(self, word: Int) -> Int {

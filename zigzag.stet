@@ -16,6 +16,7 @@ pub module
 import tasks
 import ./checkpoint
 import ./disk
+import ./layout
 import ./lock { Lock }
 import ./manifest { Manifest }
 import ./options
@@ -27,6 +28,8 @@ import ./world
 
 pub type World = world.World
 pub type Rules = world.Rules
+pub type Variable = layout.Variable
+pub type Table = layout.Table
 pub type Options = options.Options
 pub type Positive = options.Positive
 pub type Damaged = disk.Damaged
