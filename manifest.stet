@@ -17,8 +17,16 @@ pub data Checkpoint { kind: Kind, tick: Size, file: SavedFile }
 // A file with the inputs of the ticks after `after_tick`, up to and including `last_tick`.
 pub data InputLog { after_tick: Size, last_tick: Size, file: SavedFile }
 
+// Marks a save as that of a release after 0. A list of its variables might not fit in the root, so
+// this has their hash.
+pub data ReleaseMark { number: Size, variables_hash: [u8; 32] } where number > 0
+
+ReleaseMark is Bytes
+
 pub type Manifest {
   pub readonly word_count: Size,
+  // The release that played every tick of the logs, and laid out the words. Release 0 has no mark.
+  pub readonly mark: ReleaseMark? = none,
   // The last full checkpoint and those since, oldest first.
   pub readonly chain: List<Checkpoint> = [],
   // The logs that have ticks after the last checkpoint's, oldest first.
@@ -34,9 +42,17 @@ pub type Manifest {
     log.after_tick < log.last_tick and tick_of(@chain) < log.last_tick
   }
 
-Manifest is Bytes
+  claim every method { @mark == old @mark }
 
-pub fn Manifest.new(word_count: Size) -> Manifest { Manifest { word_count } }
+// Any mark follows the rest in the root. Even an empty field would make earlier versions of the
+// package refuse a save of release 0.
+Manifest is Bytes { skip mark }
+
+pub fn Manifest.new(word_count: Size, mark: ReleaseMark? = none) -> Manifest {
+  Manifest { word_count, mark }
+}
+
+pub fn Manifest.release(self) -> Size { @mark?.number else 0 }
 
 pub fn Manifest.checkpoint_tick(self) -> Size { tick_of(@chain) }
 
@@ -96,14 +112,35 @@ pub fn Manifest.record_checkpoint(edit self, checkpoint: Checkpoint) {
 }
 
 pub fn Manifest.save(self, owner: Owner) fails DiskError {
-  claim before disk.write_root(contents) { contents == bytes.encode(self) }
+  claim before disk.write_root(contents) { contents == @encode() }
   claim if succeeds {
     disk.write_root returned _ and last Storage.write_root returned :done
   }
 
   claim never uses Storage except [disk.write_root]
 
-  disk.write_root(bytes.encode(self), owner)
+  disk.write_root(@encode(), owner)
+}
+
+fn Manifest.encode(self) -> List<u8> {
+  claim result == match @mark {
+    none => bytes.encode(self)
+    some(mark) => bytes.encode(self) + bytes.encode(mark)
+  }
+
+  var root = bytes.encode(self)
+  if @mark is some(mark) { root.extend(bytes.encode(mark)) }
+  root
+}
+
+fn decode(root: [u8]) -> Manifest? {
+  var end = 0
+  var manifest = try bytes.try_decode_at<Manifest>(root, edit end)
+  if end < root.size {
+    manifest.mark = try bytes.try_decode<ReleaseMark>(root[end..])
+  }
+
+  manifest
 }
 
 // Returns none if nothing was ever saved to the disk.
@@ -120,5 +157,5 @@ pub fn load() -> Manifest? fails DiskError | Damaged {
     return none
   }
 
-  bytes.try_decode<Manifest>(root) else fail Damaged.root
+  decode(root) else fail Damaged.root
 }

@@ -43,6 +43,7 @@ test "the longest chain and the most logs fit in the root, with the largest numb
   tick = largest - max_logs
   Manifest {
     word_count: largest,
+    mark: ReleaseMark { number: largest, variables_hash: [255; 32] },
     chain: List.filled_by(max_chain_size, at => {
       Checkpoint { kind: if at == 0 { :full } else { :changes }, tick, file }
     }),
@@ -58,5 +59,11 @@ test "a disk that has files and no root, or some other root, isn't taken for a n
   expect Storage.append(1, [1], holder()) is :done
   expect load() fails Damaged.root
   disk.write_root("not a manifest", holder())
+  expect load() fails Damaged.root
+}
+
+test "a root whose mark is cut short isn't taken for release 0's" {
+  root = Manifest.new(1, ReleaseMark { number: 2, variables_hash: [7; 32] }).encode()
+  disk.write_root(root[..each(Manifest.new(1).encode().size + 1..root.size)], holder())
   expect load() fails Damaged.root
 }

@@ -41,6 +41,15 @@ WrongSize is Shown {
   fn text(self) -> LogLine { "the saved world has {@saved} words, and not {@wanted}" }
 }
 
+// The save is from release `saved`, which is later than the game's.
+pub data TooNew { saved: Size }
+
+TooNew is Shown {
+  fn text(self) -> LogLine {
+    "the save is from release {@saved}, which is newer than this game"
+  }
+}
+
 // The disk failed while `keep_saving` was making its last save. Ticks after `durable_tick` may be
 // lost.
 pub data NotSaved { cause: DiskError, durable_tick: Size }
@@ -68,7 +77,7 @@ NotStopped is Shown {
 //
 // The game has the disk to itself until it's dropped, and another `open` fails with `in_use`.
 pub fn open(word_count: Size, take rules: Rules, options: Options = Options {}) -> Session
-    fails DiskError | Damaged | WrongSize uses storage.Storage, tasks {
+    fails DiskError | Damaged | WrongSize | TooNew uses storage.Storage, tasks {
   // The game begins with the ticks of a root that has just been written.
   claim if succeeds {
     last Manifest.save(root) returned _
@@ -86,6 +95,9 @@ pub fn open(word_count: Size, take rules: Rules, options: Options = Options {}) 
   claim if succeeds {
     last recovery.recover returned loaded and identical(result.world, loaded)
   }
+
+  // It never replays the inputs of a later release, or adds its own to them.
+  claim before recovery.recover(root) { root.mark is none }
 
   // Nothing is changed unless the whole save has been recovered.
   claim never uses storage.Storage except [
@@ -109,6 +121,7 @@ pub fn open(word_count: Size, take rules: Rules, options: Options = Options {}) 
   lock = Lock.acquire()
   owner = lock.owner
   saved = manifest.load() else Manifest.new(word_count)
+  if saved.release() > 0 { fail TooNew { saved: saved.release() } }
   if saved.word_count != word_count {
     fail WrongSize { saved: saved.word_count, wanted: word_count }
   }

@@ -122,6 +122,15 @@ test "a world of another size is refused, and left as it was" {
   expect words_after_restart(rules) == model([[1]])
 }
 
+test "a save of any release after 0 is refused as newer, whatever its size" {
+  saved =
+    Manifest.new(each(word_count, 1), manifest.ReleaseMark { number: 1, variables_hash: [0; 32] })
+  saved.save(holder())
+  DiskControl.restart()
+  expect open(word_count, rules) fails TooNew { saved: 1 }
+  expect manifest.load() == saved
+}
+
 fn do_nothing(edit _world: World, _input: [u8]) {}
 
 test "a world that's empty, or never changes, still keeps its tick" {
@@ -189,6 +198,9 @@ test "a save in the first format opens, and can be built on" {
 
   inputs: List<List<u8>> = [[1], [255], [70], [1], [200]]
   expect words_after_restart(rules) == model(inputs)
+
+  // The root was written again just as that version had it.
+  expect Storage.read_root() is :found(root) and first_format.any(((_, bytes)) => bytes == root)
   next: List<u8> = each([], [0, 64, 128, 192, 255])
   with Game = open(word_count, rules) { run(() => Game.tick(next)) }
   expect words_after_restart(no_replay) == model(inputs + [next])
