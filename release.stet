@@ -1,0 +1,65 @@
+// A game's releases, and how a save names one.
+
+import cursor
+import sha256
+import ./layout { Layout, Variable }
+import ./manifest { ReleaseMark }
+import ./world { Rules, World }
+
+// Reads the world of the release before, and changes the new one, which already has the words that
+// both releases share. Like a tick function, it can't use a port.
+pub type FixUp = fn(World, edit World)
+
+pub data Release { number: Size, variables: List<Variable>, rules: Rules, fix_up: FixUp? = none }
+
+pub type BadReleases =
+  | empty
+  | out_of_sequence(release: Size)
+  | repeated_name(release: Size, name: Text)
+
+BadReleases is Shown {
+  fn text(self) -> LogLine {
+    match self {
+      :empty => "the list of releases is empty"
+      :out_of_sequence(release) => "release {release} isn't one more than the one listed before it"
+      :repeated_name(release, name) => "release {release} has two variables named {name}"
+    }
+  }
+}
+
+pub fn check_list(releases: [Release]) fails BadReleases {
+  if releases.is_empty() { fail :empty }
+  for at, release in releases {
+    if release.number != releases[0].number + at { fail :out_of_sequence(release.number) }
+    if repeated_name(release.variables) is some(name) { fail :repeated_name(release.number, name) }
+  }
+}
+
+fn repeated_name(variables: [Variable]) -> Text? {
+  var names = Set<Text>()
+  for variable in variables {
+    if names.has(variable.name) { return variable.name }
+    names.add(variable.name)
+  }
+
+  none
+}
+
+internal fn Release.layout(self) -> Layout { Layout.of(@variables) }
+
+internal fn Release.mark(self) -> ReleaseMark? {
+  if @number == 0 { return none }
+  ReleaseMark { number: @number, variables_hash: hash_of(@variables) }
+}
+
+// Saves hold this hash, so any change to it would refuse them all.
+fn hash_of(variables: [Variable]) -> [u8; 32] {
+  var listing = List<u8>()
+  for variable in variables {
+    cursor.put_length_prefixed(edit listing, variable.name)
+    listing.put_le64(u64(variable.rows))
+    listing.put_le64(u64(variable.columns))
+  }
+
+  sha256.sha256(listing)
+}
