@@ -51,6 +51,20 @@ pub fn write_part(
   }
 }
 
+// Freezes a world that isn't being played, and durably writes its full image to a new file.
+pub fn write_full(edit world: World, number: Size, options: Options, owner: Owner) -> SavedFile
+    fails DiskError {
+  _ = world.freeze()
+  var file = SavedFile { number }, bytes = List<u8>(), next: Size? = 0
+  while next is some(start) {
+    bytes.clear()
+    next = records.encode(world, :full, start, options.blocks_per_write, edit bytes)
+    file.add(bytes, owner)
+  }
+
+  file
+}
+
 // Writes a checkpoint's words over the world's. If this fails, discard the world.
 pub fn load(file: SavedFile, edit world: World, piece_size: Size = bytes_per_read)
     fails DiskError | Damaged {

@@ -52,6 +52,11 @@ pub fn Manifest.new(word_count: Size, mark: ReleaseMark? = none) -> Manifest {
   Manifest { word_count, mark }
 }
 
+// Returns the same tick's manifest under a later release, which lists just a full image.
+pub fn Manifest.upgraded(self, word_count: Size, mark: ReleaseMark?, file: SavedFile) -> Manifest {
+  Manifest { word_count, mark, chain: [Checkpoint { kind: :full, tick: @last_tick(), file }] }
+}
+
 pub fn Manifest.release(self) -> Size { @mark?.number else 0 }
 
 pub fn Manifest.checkpoint_tick(self) -> Size { tick_of(@chain) }

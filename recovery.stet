@@ -3,13 +3,15 @@
 import ./checkpoint
 import ./disk { Damaged }
 import ./input_log
+import ./layout { Layout }
 import ./manifest { Manifest }
 import ./storage { DiskError }
 import ./world { Rules, World }
 
 // Returns the world at the manifest's last tick. Just the blocks that the replay wrote count as
 // changed, so the next checkpoint can build on the same chain.
-pub fn recover(manifest: Manifest, rules: Rules) -> World fails DiskError | Damaged {
+internal fn recover(manifest: Manifest, rules: Rules, take layout: Layout = Layout.of([])) -> World
+    fails DiskError | Damaged {
   // Every checkpoint is loaded once, oldest first, and then every log is replayed likewise.
   claim before checkpoint.load(file, _, _) {
     file == manifest.chain.get(checkpoint.load.calls.size)?.file
@@ -38,7 +40,7 @@ pub fn recover(manifest: Manifest, rules: Rules) -> World fails DiskError | Dama
       and loaded.is_as_frozen()
   }
 
-  var world = World.new(manifest.word_count, manifest.checkpoint_tick())
+  var world = World.new(manifest.word_count, manifest.checkpoint_tick(), layout)
   for at, saved in manifest.chain {
     invariant world.is_as_frozen()
     invariant at == 0

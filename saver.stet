@@ -12,6 +12,7 @@ import ./manifest { Checkpoint, InputLog, Manifest, max_logs }
 import ./options { Options }
 import ./session { Game }
 import ./storage { DiskError, Owner, Storage }
+import ./world { World }
 
 // How long a game has to stop, once its saver is canceled.
 const stop_grace = 1s
@@ -378,6 +379,24 @@ fn Saver.restart_draft(edit self) {
 fn Saver.new_file(edit self) -> SavedFile {
   @next_file_number += 1
   SavedFile { number: @next_file_number - 1 }
+}
+
+// Writes a full image of a world beside a save, which stays the disk's until a root lists the
+// image.
+internal fn write_beside(
+  saved: Manifest,
+  edit world: World,
+  options: Options,
+  owner: Owner,
+) -> SavedFile fails DiskError {
+  // A file that a crash left behind may have the image's number, or its room.
+  save_and_sweep(saved, owner)
+  number = saved.unused_file_number()
+  checkpoint.write_full(edit world, number, options, owner) catch error {
+    // If this fails too, the next opening frees the room.
+    disk.remove(number, owner) catch _ {}
+    fail error
+  }
 }
 
 // Makes `manifest` the root, and then frees every byte that it doesn't need.

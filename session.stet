@@ -40,6 +40,7 @@ pub port type Session {
   internal readonly world: World,
   internal readonly rules: Rules,
   options: Options,
+  old_release: Size?,
   work: Work = Work {},
   internal readonly copier: Copier,
   room_for_changes: Int,
@@ -105,6 +106,7 @@ internal fn new(
   room_for_changes: Int,
   options: Options,
   take lock: Lock? = none,
+  old_release: Size? = none,
 ) -> Session {
   durable_tick = world.tick
   copier = Copier.new(world.size, options)
@@ -112,6 +114,7 @@ internal fn new(
     world,
     rules,
     options,
+    old_release,
     copier,
     room_for_changes,
     frozen_tick: checkpoint_tick,
@@ -199,6 +202,9 @@ pub fn Session.status(self) -> Status {
     disk_error: @disk_error,
   }
 }
+
+// Returns the release that the save was from, if opening this game upgraded it.
+pub fn Session.upgraded_from(self) -> Size? { @old_release }
 
 internal spec fn Session.is_saving_checkpoint(self) -> Bool { @frozen_tick != @checkpoint_tick }
 

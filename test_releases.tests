@@ -1,8 +1,11 @@
-// Three releases of a game for the tests.
+// Three releases of a game for the tests, and a save that the first one left in a crash.
 
 import ./layout { Variable }
 import ./release { Release }
+import ./session { Game, Session }
+import ./simulated_disk { DiskControl }
 import ./world { World }
+import ./zigzag
 
 // This goes by word numbers, so a plain opening can play it too.
 pub fn numbered_rules(edit world: World, input: [u8]) {
@@ -48,4 +51,39 @@ pub fn second() -> Release {
 pub fn third() -> Release {
   variables: List<Variable> = [variable("cents"), variable("units", 1, 3), variable("mana")]
   Release { number: 3, variables, rules: third_rules, fix_up: gold_to_cents }
+}
+
+// Waits until the ticks so far are durable, and any checkpoint that has begun is complete.
+pub fn save() {
+  var saver = Game.take_saver()
+  while saver.has_work() { saver.step() }
+  Game.park_saver(saver)
+}
+
+pub const crashed_words: List<Int> = [12, 15, 3, 6, 9, 12]
+
+// Leaves a checkpoint of tick 2, and tick 3 in a log.
+pub fn play_and_crash(take game: Session) {
+  with Game = take game {
+    for tick in 1..=3 {
+      Game.tick("four")
+      if tick == 2 { expect Game.begin_checkpoint() }
+      save()
+    }
+
+    expect Game.status().checkpoint_tick == 2 and Game.status().durable_tick == 3
+    expect Game.words(0, 6) == crashed_words
+  }
+
+  DiskControl.restart()
+}
+
+pub fn make_crashed_save() { play_and_crash(zigzag.open_releases([first()])) }
+
+pub data Opened { tick: Size, words: List<Int>, upgraded_from: Size? = none }
+
+pub fn opened(releases: [Release]) -> Opened {
+  game = zigzag.open_releases(releases)
+  words = game.words(0, game.world.size)
+  Opened { tick: game.status().tick, words, upgraded_from: game.upgraded_from() }
 }

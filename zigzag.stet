@@ -21,15 +21,20 @@ import ./lock { Lock }
 import ./manifest { Manifest }
 import ./options
 import ./recovery
+import ./release
 import ./saver { Saver }
 import ./session { Game, Session }
 import ./storage { DiskError }
+import ./upgrade
 import ./world
 
 pub type World = world.World
 pub type Rules = world.Rules
 pub type Variable = layout.Variable
 pub type Table = layout.Table
+pub type Release = release.Release
+pub type FixUp = release.FixUp
+pub type BadReleases = release.BadReleases
 pub type Options = options.Options
 pub type Positive = options.Positive
 pub type Damaged = disk.Damaged
@@ -47,6 +52,25 @@ pub data TooNew { saved: Size }
 TooNew is Shown {
   fn text(self) -> LogLine {
     "the save is from release {@saved}, which is newer than this game"
+  }
+}
+
+// The save is from release `saved`, which is earlier than any that the game lists.
+pub data TooOld { saved: Size }
+
+TooOld is Shown {
+  fn text(self) -> LogLine {
+    "the save is from release {@saved}, which is too old for this game"
+  }
+}
+
+// The save's release is listed with variables of other names, order or shapes than it was saved
+// with.
+pub data WrongVariables { release: Size }
+
+WrongVariables is Shown {
+  fn text(self) -> LogLine {
+    "release {@release} was saved with other variables than it lists"
   }
 }
 
@@ -119,17 +143,62 @@ pub fn open(word_count: Size, take rules: Rules, options: Options = Options {}) 
   }
 
   lock = Lock.acquire()
-  owner = lock.owner
   saved = manifest.load() else Manifest.new(word_count)
   if saved.release() > 0 { fail TooNew { saved: saved.release() } }
   if saved.word_count != word_count {
     fail WrongSize { saved: saved.word_count, wanted: word_count }
   }
 
-  recovered = recovery.recover(saved, rules)
-  room = checkpoint.room_for_changes(saved.chain, word_count)
-  var game = session.new(recovered, rules, saved.checkpoint_tick(), room, options, lock)
-  game.park_saver(Saver.start(saved, options, owner))
+  start_game(recovery.recover(saved, rules), rules, saved, options, lock)
+}
+
+// Like `open`, for a game that lists its releases, oldest first. The last is the one that's played.
+//
+// An older release's save is recovered under that release's rules, and then upgraded through each
+// later one. The result is durable by the time this returns. If this fails or a crash ends it, the
+// save is wholly the old release's or wholly the last one's.
+pub fn open_releases(releases: [Release], options: Options = Options {}) -> Session
+    fails DiskError | Damaged | WrongSize | TooNew | TooOld | WrongVariables | BadReleases
+    uses storage.Storage, tasks {
+  release.check_list(releases)
+  played = releases[releases.size - 1]
+  lock = Lock.acquire()
+  saved = manifest.load() else Manifest.new(played.layout().size, played.mark())
+  at = find_release(saved, releases)
+  var state = recovery.recover(saved, releases[at].rules, releases[at].layout())
+  if at == releases.size - 1 { return start_game(state, played.rules, saved, options, lock) }
+
+  for later in releases[at + 1..] { state = upgrade.to_release(state, later) }
+  image = saver.write_beside(saved, edit state, options, lock.owner)
+  upgraded = saved.upgraded(state.size, played.mark(), image)
+  start_game(state, played.rules, upgraded, options, lock, upgraded_from: saved.release())
+}
+
+// Returns the position of the release that made a save.
+fn find_release(saved: Manifest, releases: [Release]) -> Size
+    fails TooNew | TooOld | WrongVariables | WrongSize {
+  at = saved.release() - releases[0].number
+  if at < 0 { fail TooOld { saved: saved.release() } }
+  listed = releases.get(at) else fail TooNew { saved: saved.release() }
+  if saved.mark != listed.mark() { fail WrongVariables { release: listed.number } }
+  wanted = listed.layout().size
+  if saved.word_count != wanted { fail WrongSize { saved: saved.word_count, wanted } }
+  at
+}
+
+// Writes `root`, removes the files that it doesn't list, and begins a game at its last tick.
+fn start_game(
+  take state: World,
+  take rules: Rules,
+  take root: Manifest,
+  options: Options,
+  take lock: Lock,
+  upgraded_from: Size? = none,
+) -> Session fails DiskError {
+  owner = lock.owner
+  room = checkpoint.room_for_changes(root.chain, root.word_count)
+  var game = session.new(state, rules, root.checkpoint_tick(), room, options, lock, upgraded_from)
+  game.park_saver(Saver.start(root, options, owner))
   game
 }
 
