@@ -24,7 +24,7 @@ test "a crashed save is replayed under its own release, upgraded, and played on 
     expect Game.status()
       == Status { tick: 3, durable_tick: 3, checkpoint_tick: 3, disk_error: none }
     expect disk.list() is [image] and not old_files.has(image)
-    expect Game.word("units", 1, 1) == 4 and Game.get(Game.table("units").word(1, 1)) == 12
+    expect Game.table("units").word(1, 1) == 4 and Game.get(4) == 12 and Game.word("gold") == 10
     Game.tick("up")
     save()
   }

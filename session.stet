@@ -164,12 +164,10 @@ pub fn Session.stop(edit self) uses tasks {
   @work_added.wake_all()
 }
 
-// Returns the number of a variable's word, as `World.word` does.
-pub fn Session.word(self, name: Str, row: Int = 0, column: Int = 0) -> Size {
-  @world.word(name, row, column)
-}
-
+// These two find a variable by its name, as World's do.
 pub fn Session.table(self, name: Str) -> Table { @world.table(name) }
+
+pub fn Session.word(self, name: Str) -> Size { @world.word(name) }
 
 // Returns a word as the last tick left it.
 pub fn Session.get(self, word: Int) -> Int {

@@ -13,7 +13,7 @@ pub fn numbered_rules(edit world: World, input: [u8]) {
 }
 
 fn add(edit world: World, amount: Int, name: Str, row: Int = 0, column: Int = 0) {
-  word = world.word(name, row, column)
+  word = world.table(name).word(row, column)
   world.set(word, world.get(word) + amount)
 }
 

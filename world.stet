@@ -128,14 +128,12 @@ internal fn World.new(size: Size, tick: Size = 0, take layout: Layout = Layout.o
   }
 }
 
-// Returns the number of a variable's word, for `get` and `set`. An unknown name, or a place outside
-// the variable, panics.
-pub fn World.word(self, name: Str, row: Int = 0, column: Int = 0) -> Size {
-  @table(name).word(row, column)
-}
-
-// Looks a name up once, so that a sweep of its rows and columns doesn't have to.
+// Finds a variable, whose `word(row, column)` then gives a number for `get` and `set`. An unknown
+// name panics. To sweep a table, call this once, before the loops.
 pub fn World.table(self, name: Str) -> Table { @layout.table(name) }
+
+// Returns the number of a variable's word at row 0, column 0, which may be its only one.
+pub fn World.word(self, name: Str) -> Size { @table(name).word(0, 0) }
 
 // Returns the value that was last written to a word.
 pub inline fn World.get(self, word: Int) -> Int {
