@@ -1,4 +1,4 @@
-// A game's own mistakes: a word outside the world, and a tick function that panics.
+// A game's own mistakes: a word outside the world or its variable, and a script that panics.
 
 import runtime
 import sim
@@ -8,7 +8,8 @@ import ./session { Game }
 import ./simulated_disk { DiskControl, SimulatedDisk }
 import ./storage { Storage }
 import ./test_game { model, rules, run, word_count }
-import ./zigzag { World }
+import ./test_releases { Opened, crashed_words, first, make_crashed_save, opened, second, third }
+import ./zigzag { Release, World }
 
 with Storage, DiskControl = SimulatedDisk.new()
 
@@ -108,4 +109,53 @@ test "a tick that panics leaves neither its input nor its writes, whatever the s
     expect durable_tick <= tick <= inputs.size
     expect Game.words(0, word_count) == model(inputs[..tick])
   }
+}
+
+fn touch_place(edit world: World, _input: [u8], name: Str, row: Int, column: Int) {
+  world.set(world.table(name).word(row, column), 1)
+}
+
+test "an unknown name or a place outside its variable panics, though the world has that word" {
+  make_crashed_save()
+  (name, row, column) = each(
+    ("units", 0, 3),
+    ("units", 3, 0),
+    ("units", 1, -1),
+    ("gems", -1, 0),
+    ("gems", 0, 1),
+    ("units", Int.max_value(), 0),
+    ("mana", 0, 0),
+  )
+  is_in_tick = each(false, true)
+  releases = [first(), Release { ..second(), rules: touch_place(_, _, name, row, column) }]
+  expect opened(releases).upgraded_from == 1
+  message = panic_of(() => with Game = zigzag.open_releases(releases) {
+    if is_in_tick { Game.tick([]) } else { _ = Game.table(name).word(row, column) }
+  })
+
+  expect message is not none
+}
+
+test "a plain opening has no names" {
+  expect panic_of(() => with Game = zigzag.open(word_count, rules) { _ = Game.word("") })
+    is not none
+}
+
+fn fragile_fix_up(_before: World, edit world: World) {
+  world.set(0, 99)
+  panic("a bug in the fix-up")
+}
+
+fn keep_old_world(before: World, edit world: World) { world = before }
+
+test "a fix-up that panics, or puts the old world in the new one's place, keeps the old save" {
+  make_crashed_save()
+  broken = each(
+    Release { ..third(), fix_up: fragile_fix_up },
+    Release { ..third(), fix_up: keep_old_world },
+    Release { ..third(), variables: second().variables.reversed(), fix_up: keep_old_world },
+  )
+  expect panic_of(() => { _ = opened([first(), second(), broken]) }) is some(text)
+    and text.contains("fix-up")
+  expect opened([first()]) == Opened { tick: 3, words: crashed_words }
 }
