@@ -49,3 +49,25 @@ test "inputs are logged for as long as a checkpoint doesn't fit, and it's saved 
     }
   }
 }
+
+fn long_name(number: Int) -> Text { "v{number.zero_pad(39)}" }
+
+fn add_numbers(edit world: zigzag.World, _input: [u8]) {
+  for number in 0..5000 {
+    word = world.word(long_name(number))
+    world.set(word, world.get(word) + number)
+  }
+}
+
+test "5,000 variables with long names are saved, opened and upgraded" {
+  variables = List.filled_by(5000, number => zigzag.Variable { name: long_name(number) })
+  older = zigzag.Release { number: 1, variables, rules: add_numbers }
+  newer = zigzag.Release { ..older, number: 2, variables: variables.reversed() }
+  words = List.filled_by(5000, number => number)
+  with Storage = SmallRoot {} {
+    with Game = zigzag.open_releases([older]) { run(() => Game.tick([])) }
+    expect zigzag.open_releases([older]).words(0, 5000) == words
+    expect zigzag.open_releases([older, newer]).upgraded_from() == 1
+    expect zigzag.open_releases([newer]).words(0, 5000) == words.reversed()
+  }
+}
