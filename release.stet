@@ -2,7 +2,7 @@
 
 import cursor
 import sha256
-import ./layout { Layout, Variable }
+import ./layout { Layout, Variable, has_distinct_names }
 import ./manifest { ReleaseMark }
 import ./world { Rules, World }
 
@@ -28,6 +28,11 @@ BadReleases is Shown {
 }
 
 pub fn check_list(releases: [Release]) fails BadReleases {
+  claim succeeds
+    == (not releases.is_empty() and every at, release in releases {
+      release.number == releases[0].number + at and has_distinct_names(release.variables)
+    })
+
   if releases.is_empty() { fail :empty }
   for at, release in releases {
     if release.number != releases[0].number + at { fail :out_of_sequence(release.number) }
@@ -36,8 +41,14 @@ pub fn check_list(releases: [Release]) fails BadReleases {
 }
 
 fn repeated_name(variables: [Variable]) -> Text? {
+  claim (result is none) == has_distinct_names(variables)
+
   var names = Set<Text>()
-  for variable in variables {
+  for at, variable in variables {
+    invariant every name in names {
+      any earlier in 0..at { variables[earlier].name == name }
+    }
+
     if names.has(variable.name) { return variable.name }
     names.add(variable.name)
   }
