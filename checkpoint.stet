@@ -4,7 +4,7 @@ import ./copier { Batch }
 import ./disk { Damaged, SavedFile }
 import ./manifest { Checkpoint, Kind }
 import ./options { Options }
-import ./record_format { rows_continue, whole_size }
+import ./record_format { covers, covers_join, rows_continue, whole_size }
 import ./records { max_record_size }
 import ./storage { DiskError, Owner, Storage }
 import ./world { World, blocks_for }
@@ -54,16 +54,41 @@ pub fn write_part(
 // Freezes a world that isn't being played, and durably writes its full image to a new file.
 pub fn write_full(edit world: World, number: Size, options: Options, owner: Owner) -> SavedFile
     fails DiskError {
+  // What's appended to the file is exactly an image of the world, and it ends with a sync.
+  claim world.snapshot.words == world.all_latest()
+    and world.all_latest() == (old world).all_latest()
+  claim before Storage.append(appended_to, _) { appended_to == number }
+  claim if succeeds {
+    covers(appended(), world.snapshot, :full, 0, world.snapshot.blocks())
+      and result.number == number
+      and result.size == appended().size
+      and after Storage.append returned _ { Storage.sync(number) returned :done }
+  }
+
   _ = world.freeze()
   var file = SavedFile { number }, bytes = List<u8>(), next: Size? = 0
   while next is some(start) {
+    invariant covers(appended(), world.snapshot, :full, 0, next else world.snapshot.blocks())
+    invariant file.number == number and file.size == appended().size
+
     bytes.clear()
     next = records.encode(world, :full, start, options.blocks_per_write, edit bytes)
+    proof covers_join(
+      appended(),
+      bytes,
+      world.snapshot,
+      :full,
+      0,
+      start,
+      next else world.snapshot.blocks(),
+    )
     file.add(bytes, owner)
   }
 
   file
 }
+
+spec fn appended() -> [u8] { Storage.append.calls.flat_map(call => call.args.bytes) }
 
 // Writes a checkpoint's words over the world's. If this fails, discard the world.
 pub fn load(file: SavedFile, edit world: World, piece_size: Size = bytes_per_read)

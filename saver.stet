@@ -39,6 +39,9 @@ internal unique type Saver {
 }
   claim every method { @owner == old @owner }
 
+  // Inputs are only ever added to a save of the release that the game was opened with.
+  claim every method { @manifest.mark == old @manifest.mark }
+
   // File numbers only go up, so an abandoned file's isn't given out again.
   claim every method { @next_file_number >= old @next_file_number }
 
@@ -85,6 +88,8 @@ internal fn Saver.step(edit self) fails DiskError {
 
   // Every root has the ticks that were listed before this step.
   claim before Manifest.save(root) { root.last_tick() >= (old @manifest).last_tick() }
+
+  claim before Manifest.save(root) { root.mark == old @manifest.mark }
 
   // A checkpoint is only listed once its last batch has been collected, and its file synced.
   claim before Manifest.record_checkpoint(_, listed) {

@@ -160,15 +160,99 @@ pub fn open(word_count: Size, take rules: Rules, options: Options = Options {}) 
 pub fn open_releases(releases: [Release], options: Options = Options {}) -> Session
     fails DiskError | Damaged | WrongSize | TooNew | TooOld | WrongVariables | BadReleases
     uses storage.Storage, tasks {
+  // Inputs are replayed under the release that the save names.
+  claim never uses World.play except [recover_under]
+  claim before recover_under(root, listed) {
+    last manifest.load returned found
+      and (found == root or (found is none and root.chain.is_empty() and root.logs.is_empty()))
+      and releases.any(one => identical(one, listed))
+      and listed.number == root.release()
+      and listed.mark() == root.mark
+  }
+
+  // The game plays the last release, and begins with a root that names it.
+  claim if succeeds {
+    last Manifest.save(root) returned _
+      and releases.last() is some(latest)
+      and root.release() == latest.number
+      and identical(result.rules, latest.rules)
+      and result.status().checkpoint_tick == root.checkpoint_tick()
+  }
+
+  // Each later release is gone through once, in order, before anything on the disk is changed.
+  claim before upgrade.to_release(_, later) {
+    last recovery.recover(found) returned _
+      and later.number == found.release() + upgrade.to_release.calls.size + 1
+      and Manifest.save never called
+  }
+
+  // Each step is given the world that the step before it made.
+  claim before upgrade.to_release(earlier, _) {
+    if upgrade.to_release called {
+      last upgrade.to_release returned made and identical(earlier, made)
+    } else {
+      last recovery.recover returned made and identical(earlier, made)
+    }
+  }
+
+  claim before checkpoint.write_full(written, _) {
+    last upgrade.to_release returned made and identical(written, made)
+  }
+
+  // Every root is either the one that was found, or the last release's, with just a finished image
+  // at the same tick.
+  claim before Manifest.save(root) {
+    last recovery.recover(found) returned _
+      and if root != found {
+        root.release() == releases.last()?.number
+          and root.release() == found.release() + upgrade.to_release.calls.size
+          and root.release() > found.release()
+          and last checkpoint.write_full returned file
+          and root.chain == [manifest.Checkpoint { kind: :full, tick: found.last_tick(), file }]
+          and root.logs.is_empty()
+      }
+  }
+
+  // No byte that the latest root lists is changed.
+  claim before storage.Storage.append(number, _) {
+    last Manifest.save(root) returned _ and root.can_do_without(number)
+  }
+
+  claim before storage.Storage.remove(number) {
+    last Manifest.save(root) returned _ and root.can_do_without(number)
+  }
+
+  claim before storage.Storage.truncate(number, size) {
+    last Manifest.save(root) returned _ and root.lists_log_file(number, size)
+  }
+
+  claim never uses storage.Storage.write_root except [Manifest.save]
+  claim if fails and not fails DiskError { Manifest.save never called }
+
+  // The disk isn't touched unless the list is good, or read until it's locked.
+  claim before storage.Storage.lock(_) { release.check_list returned _ }
+  claim before manifest.load { storage.Storage.lock returned :done }
+  claim if succeeds {
+    result.lock is some(held)
+      and storage.Storage.lock(held.owner) returned :done
+      and storage.Storage.unlock never called
+  }
+
   release.check_list(releases)
   played = releases[releases.size - 1]
   lock = Lock.acquire()
   saved = manifest.load() else Manifest.new(played.layout().size, played.mark())
   at = find_release(saved, releases)
-  var state = recovery.recover(saved, releases[at].rules, releases[at].layout())
+  var state = recover_under(saved, releases[at])
   if at == releases.size - 1 { return start_game(state, played.rules, saved, options, lock) }
 
-  for later in releases[at + 1..] { state = upgrade.to_release(state, later) }
+  for done, later in releases[at + 1..] {
+    invariant upgrade.to_release.calls.size == done
+    invariant done == 0 or (last upgrade.to_release returned made and identical(state, made))
+
+    state = upgrade.to_release(state, later)
+  }
+
   image = saver.write_beside(saved, edit state, options, lock.owner)
   upgraded = saved.upgraded(state.size, played.mark(), image)
   start_game(state, played.rules, upgraded, options, lock, upgraded_from: saved.release())
@@ -184,6 +268,10 @@ fn find_release(saved: Manifest, releases: [Release]) -> Size
   wanted = listed.layout().size
   if saved.word_count != wanted { fail WrongSize { saved: saved.word_count, wanted } }
   at
+}
+
+fn recover_under(saved: Manifest, listed: Release) -> World fails DiskError | Damaged {
+  recovery.recover(saved, listed.rules, listed.layout())
 }
 
 // Writes `root`, removes the files that it doesn't list, and begins a game at its last tick.
