@@ -43,6 +43,7 @@ fn main() {
 | Call | What it does |
 |-|-|
 | `zigzag.open(word_count, rules, options)` | Recovers the disk's world, or starts one of zeros. options.stet lists the options. |
+| `zigzag.open_releases(releases, options)` | The same, for a game that gets patched. See "Patching a game". |
 | `zigzag.keep_saving()` | Saves until `Game.stop()`, and then checkpoints the last tick. |
 | `zigzag.wait_until_durable(tick, timeout)` | Waits until a crash can't lose that tick. |
 | `Game.tick(input)` | Plays one tick. It never waits for the disk. |
@@ -58,7 +59,7 @@ fn main() {
   can differ.
 - Give the disk room for two full images, one more for changes, and the inputs of about two
   intervals between checkpoints. If the log fills it first, a checkpoint has nowhere to go.
-- Replay needs the same tick function. A clean stop leaves nothing to replay, so change it then.
+- Replay needs the same tick function. To change it, or your variables, list your releases as below.
 - If ticks run back to back, the saver gets few turns and the log can fall some tens of ticks behind.
   To limit that, call `wait_until_durable` on a recent tick.
 - After a cancel, `keep_saving` goes on saving until `Game.stop()`, for up to 1 s. If there's no stop by
@@ -74,6 +75,93 @@ fn main() {
 demo/main.stet is a garden that survives a power cut:
 
     stet build demo/main.stet -o tmp/demo && tmp/demo
+
+### Patching a game
+
+List your releases, oldest first, and an older save is upgraded as it's opened. The last is played.
+
+```stet
+import games/zigzag { Release, Variable, World }
+import games/zigzag/session { Game }
+import games/zigzag/simulated_disk { SimulatedDisk }
+import games/zigzag/storage { Storage }
+
+fn launch() -> Release {
+  Release {
+    number: 1,
+    variables: [Variable { name: "gold" }, Variable { name: "units", rows: 2, columns: 2 }],
+    rules: launch_rules,
+  }
+}
+
+fn launch_rules(edit world: World, input: [u8]) {
+  gold = world.word("gold")
+  world.set(gold, world.get(gold) + input.size)
+  units = world.table("units")
+  for row in 0..units.rows { world.set(units.word(row, 1), 50) }
+}
+
+// The patch has more units, and counts money in cents.
+fn patch() -> Release {
+  Release {
+    number: 2,
+    variables: [Variable { name: "units", rows: 3, columns: 3 }, Variable { name: "cents" }],
+    rules: patch_rules,
+    fix_up: gold_to_cents,
+  }
+}
+
+fn patch_rules(edit world: World, input: [u8]) {
+  cents = world.word("cents")
+  world.set(cents, world.get(cents) + 70 * input.size)
+}
+
+fn gold_to_cents(before: World, edit world: World) {
+  world.set(world.word("cents"), 100 * before.get(before.word("gold")))
+}
+
+fn main() {
+  with Storage = SimulatedDisk.new() {
+    with Game = zigzag.open_releases([launch()]) {
+      Game.tick("left")
+      Game.stop()
+      zigzag.keep_saving()  // A real game runs this on a thread of its own, as above.
+    }
+
+    with Game = zigzag.open_releases([launch(), patch()]) {
+      if Game.upgraded_from() is some(release) { Console.print("from {release}") }  // from 1
+      Console.print("{Game.get(Game.word("cents"))}")  // 400
+      Console.print("{Game.get(Game.table("units").word(1, 1))}")  // 50
+    }
+  }
+}
+```
+
+- **A changed tick function can't be noticed, so it needs a new release,** even with the same variables.
+  That goes for anything that it calls. Keep each old release as it was, since it replays its own inputs.
+- Variables lie in the order listed, from word 0, row after row. On a `World` or on `Game`, `word(name)`
+  and `table(name).word(row, column)` give a word's number. An unknown name, or a place outside its
+  variable, panics. For a fast sweep, call `table` once, before the loops.
+- An upgrade recovers the last durable tick under the save's own release, and then goes through each
+  later one. A word whose name, row and column are in both releases keeps its bits, new words are 0 and
+  the rest are dropped. Then the new release's fix-up runs. The tick's number doesn't change.
+- In a fix-up, ask each world for its own word numbers. The same name may lie elsewhere in the other.
+- Once the opening succeeds, the upgrade is durable and the old files are gone. If the disk is full or a
+  fix-up panics, the older game can still open the save. After any other disk error or a crash, the save
+  is wholly the old release's or wholly the last one's.
+- An empty disk starts at the last release, all zeros, with no fix-up.
+- A plain `open` saves as release 0, as earlier versions did. To carry such a save on, list a release 0
+  that names its words. Only its size is checked, so begin a new game at release 1.
+
+A save that's refused is left as it was:
+
+| Error | Why |
+|-|-|
+| `BadReleases` | The list is `empty`, is `out_of_sequence` or has a `repeated_name`. The disk isn't touched. |
+| `TooNew { saved }` | The save's release is after the last listed, or for a plain `open`, after 0. |
+| `TooOld { saved }` | It's before the first listed. |
+| `WrongVariables { release }` | It's listed with other names, order or shapes than it was saved with. |
+| `WrongSize { saved, wanted }` | It's release 0, and has another number of words. |
 
 ### Providing a disk
 
@@ -110,6 +198,10 @@ If the waiting inputs don't fit, or the log that they must follow has gone bad, 
 checkpoint in their place at once. They stay in memory until it's complete, and logging then goes on
 after its tick. If neither fits, it keeps trying both.
 
+The root also has the save's release, and a SHA-256 hash of its variables (release.stet). An upgrade is
+made in memory (upgrade.stet), and written as a full image beside the old save. One write of the root
+then lists that image and the new release in place of all the rest.
+
 ## Speed
 
 bench/entities.stet plays 3,500 ticks of 160,000 writes each in a world of 16 million words, cuts the
@@ -127,6 +219,13 @@ takes 0.2 to 0.3 ms. Beginning a checkpoint pauses for 0.05 ms, where a plain co
 
 A word takes just over 17 bytes of memory. `open` has the system map all of it, using every core, so
 that the first ticks don't have to.
+
+test/large_upgrade.stet grows a full table of 1,000,000 rows from 16 columns to 18. That opening takes
+0.27 s, and memory peaks at 717 MB, counting the simulated disk. Two releases' worlds are in memory at a
+time, and each release on the way takes one pass over the words.
+
+In bench/sweep.stet, a tick that changes all of 10,000 rows of 16 takes 0.14 ms by row and column, and
+0.12 ms by word number. At 1,000,000 rows, both take about 20 ms.
 
 ## What's proved
 
@@ -176,6 +275,21 @@ that the first ticks don't have to.
 - `open` doesn't read or change the save until the disk has granted its lock, and the game that it
   returns holds that lock. `keep_saving` never frees a lock or takes one.
 
+**Releases**
+- A list is accepted exactly if it isn't empty, its numbers go up by one and no release repeats a name.
+  `open_releases` checks that first, and has the disk's lock before it reads the save.
+- Variables lie in the order listed, from word 0, and no two share a word.
+- A save's inputs are only replayed under the listed release whose number and hash its root has, and by a
+  plain `open` only if that's release 0. The game then has the last release's tick function and a root
+  that names that release, and the saver's steps never write a root that names another.
+- Before a release's fix-up, or if it has none, each of its words has the value that the same name, row
+  and column had in the release before, or else 0. What a fix-up then does is only tested.
+- An upgrade passes the recovered world through each later release once, in order, before it changes the
+  disk. A refusal changes nothing.
+- Each root that `open_releases` writes is either the one that it found, or the last release's, with the
+  same tick, no log and just a synced full image of that last world. It never appends to or removes a
+  file that the latest root lists.
+
 ### Where the proofs stop
 
 - The claims that span a tick assume that your tick function doesn't put some other `World` in place
@@ -198,7 +312,10 @@ that the first ticks don't have to.
   program and leaves nothing of that tick on the disk.
 - That the simulated disk refuses a second game, and one that has lost the disk in a restart, and that
   the disk is free once a game is gone or an `open` has failed.
-- That a save from the package's first version opens.
+- That a save from the package's first version opens, and that release 0's root still has that format.
+- That an upgrade is whole or absent after a fault at each disk call, a cancel or a run of failed tries,
+  and that the old files do go. That the root's release reads back, which error a refusal gets, and that
+  other variables give another hash.
 - When a checkpoint falls due, the choice between a full image and changes, and that files do get
   removed once they're not needed.
 - That a damaged save is refused. Checksums are checked on every load.
@@ -209,5 +326,6 @@ that the first ticks don't have to.
   failed append, and that a crash at any disk call of it loses no durable tick.
 
 A word's number is checked at run time, and one outside the world panics, even in the spare end of the
-last block. That's tested for each call that takes one. The order of the ticks that the saver lists in
-the manifest is checked at run time too.
+last block. That's tested for each call that takes one. Also checked at run time are a name, a row and a
+column, that a fix-up leaves the new release's variables in place, and the order of the ticks that the
+saver lists in the manifest.
