@@ -1,3 +1,4 @@
+import codec
 import ./checkpoint { max_chain_size }
 import ./simulated_disk { SimulatedDisk }
 import ./storage { Storage }
@@ -66,4 +67,9 @@ test "a root whose mark is cut short isn't taken for release 0's" {
   root = Manifest.new(1, ReleaseMark { number: 2, variables_hash: [7; 32] }).encode()
   disk.write_root(root[..each(Manifest.new(1).encode().size + 1..root.size)], holder())
   expect load() fails Damaged.root
+}
+
+test "a root with a mark stays as saves have it" {
+  root = Manifest.new(6, ReleaseMark { number: 2, variables_hash: [7; 32] }).encode()
+  expect codec.hex(root) == "838477398962c360066082766bf8c7025820" + "07".repeat(32)
 }
