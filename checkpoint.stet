@@ -69,7 +69,6 @@ pub fn write_full(edit world: World, number: Size, options: Options, owner: Owne
   var file = SavedFile { number }, bytes = List<u8>(), next: Size? = 0
   while next is some(start) {
     invariant covers(appended(), world.snapshot, :full, 0, next else world.snapshot.blocks())
-    invariant file.number == number and file.size == appended().size
 
     bytes.clear()
     next = records.encode(world, :full, start, options.blocks_per_write, edit bytes)

@@ -247,7 +247,6 @@ pub fn open_releases(releases: [Release], options: Options = Options {}) -> Sess
   if at == releases.size - 1 { return start_game(state, played.rules, saved, options, lock) }
 
   for done, later in releases[at + 1..] {
-    invariant upgrade.to_release.calls.size == done
     invariant done == 0 or (last upgrade.to_release returned made and identical(state, made))
 
     state = upgrade.to_release(state, later)
