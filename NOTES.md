@@ -55,7 +55,7 @@ None.
   A table may have no rows or no columns. A name is any text, and is compared byte for byte.
 - Every listed release is checked for a repeated name, even one that the save doesn't go through.
 - A save of release 0 is written as it was before there were releases, even if the game lists that
-  release. So earlier versions of the package still open it. They refuse a later release as damaged.
+  release. So the package from before then still opens it. It refuses a later release as damaged.
 - An upgrade needs room for one full image beside the old save, less the words that it carries over as 0.
   If that doesn't fit, the room that it took is freed.
 - A fix-up sees the save's tick in both worlds. If it puts the old `World` in the new one's place, and
