@@ -1,7 +1,11 @@
 # Notes
 
 ## Open questions
-None.
+- What should become of a retired release's save that has inputs after its last checkpoint, as a crash
+  usually leaves it? The ticket says that a retired release's save is upgraded as usual, but only the
+  missing tick function can replay those inputs. To drop them would break rule 3, and to play them under
+  another release would break rule 9. So for now that save is refused with `NeedsRules`, and left as it
+  was. Should a game be able to ask for the last checkpoint instead, and lose the later ticks?
 
 ## Rules that must always hold
 1. My script reads back what it last wrote, whether or not a save is under way.
@@ -17,6 +21,7 @@ None.
 9. An input is only ever replayed under the release that played it.
 10. An upgrade keeps every word that both releases have, unless a fix-up changes it.
 11. An upgrade takes effect wholly and once, or not at all, wherever a crash falls.
+12. The release that's played always has a tick function.
 
 ## Other rules
 - A tick is durable once the disk's root lists it. Recovery may reach a later tick than the last one
@@ -42,7 +47,8 @@ None.
 - A canceled `keep_saving` has 5 s in all, counting the second that it waits for a stop. If there's no
   stop and the last save fails too, the failure is `NotStopped`, with the disk's error in it.
 - A disk holds one world, and a game can't be copied. `in_use` comes before any other error of an
-  opening, except a bad list of releases. A wrong release comes before a wrong size.
+  opening, except a bad list of releases. A wrong release comes before a wrong size, and both come
+  before `NeedsRules`.
 - After a restart of the simulated disk, a game from before it can go on saving until another opens
   the disk. An `open` that refuses the save doesn't count. If the older game tries to save after that,
   its status has `taken_over`, and its `keep_saving` fails with that at the stop.
@@ -54,6 +60,12 @@ None.
 - A variable of one word is a table of 1 row of 1, so it keeps its value if it grows into a larger one.
   A table may have no rows or no columns. A name is any text, and is compared byte for byte.
 - Every listed release is checked for a repeated name, even one that the save doesn't go through.
+- Any release but the last may be retired, which means listed without a tick function. Its saves are
+  checked and upgraded like any others, unless they have inputs to replay, and its fix-up still runs.
+- A save doesn't record whether a release was retired, so a later game may list its tick function again.
+- A list whose last release is retired is `last_retired`, unless it's also bad for another reason.
+- `NeedsRules` goes by the root alone, so it's given even if the save's files are damaged too, and even if
+  the inputs are empty or changed no word.
 - A save of release 0 is written as it was before there were releases, even if the game lists that
   release. So the package from before then still opens it. It refuses a later release as damaged.
 - An upgrade needs room for one full image beside the old save, less the words that it carries over as 0.
