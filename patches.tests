@@ -6,15 +6,14 @@ import ./manifest
 import ./session { Game, Status }
 import ./simulated_disk { DiskControl, SimulatedDisk }
 import ./storage { DiskError, Storage }
+import ./test_disk { count_changes }
 import ./test_releases {
   Opened, crashed_words, first, make_crashed_save, numbered_rules, opened, play_and_crash, save,
-  second, third, variable,
+  second, second_words, third, variable,
 }
 import ./zigzag { BadReleases, Release, TooNew, TooOld, WrongSize, WrongVariables, open_releases }
 
 with Storage, DiskControl = SimulatedDisk.new()
-
-const second_words: List<Int> = [3, 6, 0, 9, 12, 0, 0, 0, 0, 0, 12]
 
 test "a crashed save is replayed under its own release, upgraded, and played on under the new one" {
   make_crashed_save()
@@ -79,13 +78,6 @@ test "only release 0's size is checked, even if it was saved with names" {
   play_and_crash(open_releases([zeroth(first().variables)]))
   expect opened([zeroth([variable("all", 3, 2)])]) == Opened { tick: 3, words: crashed_words }
   expect zigzag.open(6, numbered_rules).words(0, 6) == crashed_words
-}
-
-fn count_changes() -> Int {
-  Storage.write_root.calls.size
-    + Storage.append.calls.size
-    + Storage.truncate.calls.size
-    + Storage.remove.calls.size
 }
 
 test "a save that's too old, or has other variables, is refused and left as it was" {

@@ -10,8 +10,10 @@ import ./world { Rules, World }
 
 // Returns the world at the manifest's last tick. Just the blocks that the replay wrote count as
 // changed, so the next checkpoint can build on the same chain.
-internal fn recover(manifest: Manifest, rules: Rules, take layout: Layout = Layout.of([])) -> World
+internal fn recover(manifest: Manifest, rules: Rules?, take layout: Layout = Layout.of([])) -> World
     fails DiskError | Damaged {
+  proved require rules is not none or manifest.logs.is_empty()
+
   // Every checkpoint is loaded once, oldest first, and then every log is replayed likewise.
   claim before checkpoint.load(file, _, _) {
     file == manifest.chain.get(checkpoint.load.calls.size)?.file
@@ -49,6 +51,7 @@ internal fn recover(manifest: Manifest, rules: Rules, take layout: Layout = Layo
     checkpoint.load(saved.file, edit world)
   }
 
+  replay_rules = rules else return world
   for at, log in manifest.logs {
     invariant input_log.replay.calls.size == at
     invariant if world.is_original {
@@ -58,7 +61,7 @@ internal fn recover(manifest: Manifest, rules: Rules, take layout: Layout = Layo
         and World.play.calls.size == world.tick - manifest.checkpoint_tick()
     }
 
-    input_log.replay(log, rules, edit world)
+    input_log.replay(log, replay_rules, edit world)
   }
 
   world

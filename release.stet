@@ -10,12 +10,19 @@ import ./world { Rules, World }
 // both releases share. Like a tick function, it can't use a port.
 pub type FixUp = fn(World, edit World)
 
-pub data Release { number: Size, variables: List<Variable>, rules: Rules, fix_up: FixUp? = none }
+// A release with no `rules` is retired. It can't be played, or replay its saves' inputs.
+pub data Release {
+  number: Size,
+  variables: List<Variable>,
+  rules: Rules? = none,
+  fix_up: FixUp? = none,
+}
 
 pub type BadReleases =
   | empty
   | out_of_sequence(release: Size)
   | repeated_name(release: Size, name: Text)
+  | last_retired(release: Size)
 
 BadReleases is Shown {
   fn text(self) -> LogLine {
@@ -23,13 +30,15 @@ BadReleases is Shown {
       :empty => "the list of releases is empty"
       :out_of_sequence(release) => "release {release} isn't one more than the one listed before it"
       :repeated_name(release, name) => "release {release} has two variables named {name}"
+      :last_retired(release) => "release {release} is listed last, but has no tick function to play"
     }
   }
 }
 
-pub fn check_list(releases: [Release]) fails BadReleases {
+// Returns the tick function to play, which is the last release's.
+pub fn check_list(releases: [Release]) -> Rules fails BadReleases {
   claim succeeds
-    == (not releases.is_empty() and every at, release in releases {
+    == (releases.last()?.rules is not none and every at, release in releases {
       release.number == releases[0].number + at and has_distinct_names(release.variables)
     })
 
@@ -38,6 +47,9 @@ pub fn check_list(releases: [Release]) fails BadReleases {
     if release.number != releases[0].number + at { fail :out_of_sequence(release.number) }
     if repeated_name(release.variables) is some(name) { fail :repeated_name(release.number, name) }
   }
+
+  played = releases[releases.size - 1]
+  played.rules else fail :last_retired(played.number)
 }
 
 fn repeated_name(variables: [Variable]) -> Text? {

@@ -1,4 +1,4 @@
-// Lets a test change the disk directly, even behind a game's back.
+// Lets a test count the disk's changes, or make them directly, even behind a game's back.
 
 import ./storage { Owner, Storage }
 
@@ -7,4 +7,11 @@ pub fn holder() -> Owner {
   _ = Storage.lock(Owner.new())
   granted = Storage.lock.calls.filter(call => call.result is :done)
   granted.last()?.args.owner else panic("the lock was either free or taken")
+}
+
+pub fn count_changes() -> Int {
+  Storage.write_root.calls.size
+    + Storage.append.calls.size
+    + Storage.truncate.calls.size
+    + Storage.remove.calls.size
 }

@@ -53,6 +53,8 @@ pub fn third() -> Release {
   Release { number: 3, variables, rules: third_rules, fix_up: gold_to_cents }
 }
 
+pub fn retired(take release: Release) -> Release { Release { ..release, rules: none } }
+
 // Waits until the ticks so far are durable, and any checkpoint that has begun is complete.
 pub fn save() {
   var saver = Game.take_saver()
@@ -61,6 +63,9 @@ pub fn save() {
 }
 
 pub const crashed_words: List<Int> = [12, 15, 3, 6, 9, 12]
+
+// Those words, carried over to the second release.
+pub const second_words: List<Int> = [3, 6, 0, 9, 12, 0, 0, 0, 0, 0, 12]
 
 // Leaves a checkpoint of tick 2, and tick 3 in a log.
 pub fn play_and_crash(take game: Session) {

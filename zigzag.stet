@@ -74,6 +74,16 @@ WrongVariables is Shown {
   }
 }
 
+// The save's release is retired, but the save has inputs after its last checkpoint, which only that
+// release's tick function can replay. A game that lists the function can open it.
+pub data NeedsRules { release: Size }
+
+NeedsRules is Shown {
+  fn text(self) -> LogLine {
+    "the save has inputs to replay, and this game has no tick function for release {@release}"
+  }
+}
+
 // The disk failed while `keep_saving` was making its last save. Ticks after `durable_tick` may be
 // lost.
 pub data NotSaved { cause: DiskError, durable_tick: Size }
@@ -157,8 +167,10 @@ pub fn open(word_count: Size, take rules: Rules, options: Options = Options {}) 
 // An older release's save is recovered under that release's rules, and then upgraded through each
 // later one. The result is durable by the time this returns. If this fails or a crash ends it, the
 // save is wholly the old release's or wholly the last one's.
+//
+// Any release but the last may be retired. Its save is refused if it has inputs to replay.
 pub fn open_releases(releases: [Release], options: Options = Options {}) -> Session
-    fails DiskError | Damaged | WrongSize | TooNew | TooOld | WrongVariables | BadReleases
+    fails DiskError | Damaged | WrongSize | TooNew | TooOld | WrongVariables | NeedsRules | BadReleases
     uses storage.Storage, tasks {
   // Inputs are replayed under the release that the save names.
   claim never uses World.play except [recover_under]
@@ -175,7 +187,8 @@ pub fn open_releases(releases: [Release], options: Options = Options {}) -> Sess
     last Manifest.save(root) returned _
       and releases.last() is some(latest)
       and root.release() == latest.number
-      and identical(result.rules, latest.rules)
+      and latest.rules is some(latest_rules)
+      and identical(result.rules, latest_rules)
       and result.status().checkpoint_tick == root.checkpoint_tick()
   }
 
@@ -238,13 +251,13 @@ pub fn open_releases(releases: [Release], options: Options = Options {}) -> Sess
       and storage.Storage.unlock never called
   }
 
-  release.check_list(releases)
+  rules = release.check_list(releases)
   played = releases[releases.size - 1]
   lock = Lock.acquire()
   saved = manifest.load() else Manifest.new(played.layout().size, played.mark())
   at = find_release(saved, releases)
   var state = recover_under(saved, releases[at])
-  if at == releases.size - 1 { return start_game(state, played.rules, saved, options, lock) }
+  if at == releases.size - 1 { return start_game(state, rules, saved, options, lock) }
 
   for done, later in releases[at + 1..] {
     invariant done == 0 or (last upgrade.to_release returned made and identical(state, made))
@@ -254,7 +267,7 @@ pub fn open_releases(releases: [Release], options: Options = Options {}) -> Sess
 
   image = saver.write_beside(saved, edit state, options, lock.owner)
   upgraded = saved.upgraded(state.size, played.mark(), image)
-  start_game(state, played.rules, upgraded, options, lock, upgraded_from: saved.release())
+  start_game(state, rules, upgraded, options, lock, upgraded_from: saved.release())
 }
 
 // Returns the position of the release that made a save.
@@ -269,7 +282,12 @@ fn find_release(saved: Manifest, releases: [Release]) -> Size
   at
 }
 
-fn recover_under(saved: Manifest, listed: Release) -> World fails DiskError | Damaged {
+fn recover_under(saved: Manifest, listed: Release) -> World fails DiskError | Damaged | NeedsRules {
+  // To go on from the checkpoint would lose durable ticks.
+  if listed.rules is none and not saved.logs.is_empty() {
+    fail NeedsRules { release: listed.number }
+  }
+
   recovery.recover(saved, listed.rules, listed.layout())
 }
 
