@@ -1,15 +1,15 @@
 // Opening a disk with releases that have no tick function.
 
 import ./session { Game, Session }
-import ./simulated_disk { DiskControl, SimulatedDisk }
-import ./storage { Storage }
+import ./simulated_disk { DiskControl, Fault, SimulatedDisk }
+import ./storage { DiskError, Storage }
 import ./test_disk { count_changes }
 import ./test_releases {
   Opened, crashed_words, first, make_crashed_save, numbered_rules, opened, retired, second,
   second_words, third, variable,
 }
 import ./zigzag {
-  BadReleases, NeedsRules, Release, World, WrongSize, WrongVariables, open_releases,
+  BadReleases, NeedsRules, NotSaved, Release, World, WrongSize, WrongVariables, open_releases,
 }
 
 with Storage, DiskControl = SimulatedDisk.new()
@@ -110,4 +110,85 @@ test "a retired release's save with inputs to replay is refused, until its tick 
   expect opened([retired(first()), second()]) fails NeedsRules { release: 1 }
   expect count_changes() == changes
   expect opened([first(), second()]) == Opened { tick: 3, words: second_words, upgraded_from: 1 }
+}
+
+test "it's upgraded once the older game has opened it and stopped, even with no more ticks" {
+  make_crashed_save()
+  with Game = open_releases([first()]) { stop_and_save() }
+  expect opened([retired(first()), second()])
+    == Opened { tick: 3, words: second_words, upgraded_from: 1 }
+}
+
+test "a crashed save passes through a retired release, and needs no earlier one's tick function" {
+  make_crashed_save()
+  expect opened([Release { number: 0, variables: [] }, first(), retired(second()), third()])
+    == Opened { tick: 3, words: [1207, 3, 6, 0, 0], upgraded_from: 1 }
+}
+
+type Step = tick(u8) | checkpoint | save | stop
+type FewCalls = Int where 0 <= it < 24
+
+// Plays release 1 until a power cut. A seed always leaves the same disk.
+fn play_first(steps: [Step], fault: (FewCalls, Fault)?) {
+  with Game = open_releases([first()]) {
+    if fault is some((calls, kind)) { DiskControl.fail_after(calls, kind) }
+    var saver = Game.take_saver()
+    for step in steps {
+      match step {
+        :tick(size) => Game.tick(List.filled(Size(size), u8(0)))
+        :checkpoint => _ = Game.begin_checkpoint()
+        :save => saver.step() catch _ {}
+        :stop => {
+          Game.park_saver(saver)
+          stop_and_save() catch NotSaved(_) {}
+          saver = Game.take_saver()
+        }
+      }
+    }
+  }
+
+  DiskControl.restart()
+}
+
+test "however a game ended, retiring releases gives the same world, or keeps the save for later" (
+  seed: u8,
+  steps: List<Step>,
+  fault: (FewCalls, Fault)?,
+  retires_second: Bool,
+) {
+  releases = [first(), second(), third()]
+  var expected = Opened { tick: 0, words: [] }, has_inputs = false
+  with Storage, DiskControl = SimulatedDisk.new(seed) {
+    play_first(steps, fault)
+    status = open_releases([first()]).status()
+    has_inputs = status.checkpoint_tick < status.tick
+    expected = opened(releases)
+  }
+
+  with Storage, DiskControl = SimulatedDisk.new(seed) {
+    play_first(steps, fault)
+    trimmed = [retired(first()), if retires_second { retired(second()) } else { second() }, third()]
+    if has_inputs { expect opened(trimmed) fails NeedsRules { release: 1 } }
+    expect opened(if has_inputs { releases } else { trimmed }) == expected
+  }
+}
+
+test "a fault at any call of a retired release's upgrade leaves a save that the same list opens" {
+  releases = [retired(first()), retired(second()), third()]
+  make_stopped_save()
+  start = DiskControl.call_count()
+  _ = opened(releases)
+  fault = each(Fault.all)
+  for calls in 0..DiskControl.call_count() - start {
+    for seed in 0..8 {
+      with Storage, DiskControl = SimulatedDisk.new(calls * 8 + seed) {
+        make_stopped_save()
+        DiskControl.fail_after(calls, fault)
+        expect opened(releases) fails DiskError.broken
+        DiskControl.restart()
+        found = opened(releases)
+        expect found.tick == 3 and found.words == [1207, 3, 6, 0, 0]
+      }
+    }
+  }
 }
