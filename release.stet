@@ -37,10 +37,16 @@ BadReleases is Shown {
 
 // Returns the tick function to play, which is the last release's.
 pub fn check_list(releases: [Release]) -> Rules fails BadReleases {
-  claim succeeds
-    == (releases.last()?.rules is not none and every at, release in releases {
-      release.number == releases[0].number + at and has_distinct_names(release.variables)
-    })
+  spec is_well_formed = not releases.is_empty() and every at, release in releases {
+    release.number == releases[0].number + at and has_distinct_names(release.variables)
+  }
+
+  claim succeeds == (is_well_formed and releases.last()?.rules is not none)
+  claim if succeeds {
+    releases.last()?.rules is some(rules) and identical(result, rules)
+  }
+
+  claim if fails :last_retired(number) { is_well_formed and releases.last()?.number == number }
 
   if releases.is_empty() { fail :empty }
   for at, release in releases {

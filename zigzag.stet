@@ -16,6 +16,7 @@ pub module
 import tasks
 import ./checkpoint
 import ./disk
+import ./input_log
 import ./layout
 import ./lock { Lock }
 import ./manifest { Manifest }
@@ -180,6 +181,19 @@ pub fn open_releases(releases: [Release], options: Options = Options {}) -> Sess
       and releases.any(one => identical(one, listed))
       and listed.number == root.release()
       and listed.mark() == root.mark
+  }
+
+  // Whatever is retired, no game begins without all the ticks that the save has logged.
+  claim if succeeds {
+    last manifest.load returned found and input_log.replay.calls.size == (found?.logs.size else 0)
+  }
+
+  // A save only needs rules if its own release is retired, and its last tick has no checkpoint.
+  claim if fails NeedsRules { release: number } {
+    last manifest.load returned some(found)
+      and found.release() == number
+      and found.checkpoint_tick() < found.last_tick()
+      and releases.any(one => one.number == number and one.rules is none)
   }
 
   // The game plays the last release, and begins with a root that names it.
