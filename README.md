@@ -138,7 +138,8 @@ fn main() {
 ```
 
 - **A changed tick function can't be noticed, so it needs a new release,** even with the same variables.
-  That goes for anything that it calls. Keep each old release as it was, since it replays its own inputs.
+  That goes for anything that it calls. Keep each old release as it was, since it replays its own inputs,
+  or else retire it as below.
 - Variables lie in the order listed, from word 0, row after row. On a `World` or on `Game`, `word(name)`
   and `table(name).word(row, column)` give a word's number. An unknown name, or a place outside its
   variable, panics. For a fast sweep, call `table` once, before the loops.
@@ -157,11 +158,54 @@ A save that's refused is left as it was:
 
 | Error | Why |
 |-|-|
-| `BadReleases` | The list is `empty`, is `out_of_sequence` or has a `repeated_name`. The disk isn't touched. |
+| `BadReleases` | The list is `empty`, is `out_of_sequence`, has a `repeated_name` or is `last_retired`. The disk isn't touched. |
 | `TooNew { saved }` | The save's release is after the last listed, or for a plain `open`, after 0. |
 | `TooOld { saved }` | It's before the first listed. |
 | `WrongVariables { release }` | It's listed with other names, order or shapes than it was saved with. |
 | `WrongSize { saved, wanted }` | It's release 0, and has another number of words. |
+| `NeedsRules { release }` | Its release is retired, and it has inputs to replay. |
+
+### Retiring a release
+
+To delete an old tick function, list its release without `rules`. Any release but the last may be retired.
+
+```stet
+import games/zigzag { Release, Variable, World }
+import games/zigzag/session { Game }
+import games/zigzag/simulated_disk { SimulatedDisk }
+import games/zigzag/storage { Storage }
+
+fn earn(edit world: World, input: [u8]) {
+  gold = world.word("gold")
+  world.set(gold, world.get(gold) + input.size)
+}
+
+fn main() {
+  gold = Variable { name: "gold" }
+  with Storage = SimulatedDisk.new() {
+    with Game = zigzag.open_releases([Release { number: 1, variables: [gold], rules: earn }]) {
+      Game.tick("left")
+      Game.stop()
+      zigzag.keep_saving()
+    }
+
+    retired = Release { number: 1, variables: [gold] }
+    patch = Release { number: 2, variables: [Variable { name: "gems" }, gold], rules: earn }
+    with Game = zigzag.open_releases([retired, patch]) {
+      if Game.upgraded_from() is some(release) { Console.print("from {release}") }  // from 1
+      Console.print("{Game.get(Game.word("gold"))}")  // 4
+    }
+  }
+}
+```
+
+- Keep its number, its variables and any fix-up. They're checked and used as before.
+- **A retired release's save is refused if it has inputs after its last checkpoint,** as it usually does
+  after a crash. Those ticks are durable, and only the deleted function can replay them. A save has none
+  if it was last played until a stop, and `keep_saving` succeeded.
+- That refusal is `NeedsRules`, and it loses nothing. Have the player open the save in the older game and
+  stop it, or list the tick function again in a later version. Only the save's own release needs one.
+- A `Release`'s `rules` is optional, so code that reads that field has to unwrap it to call it.
 
 ### Providing a disk
 
@@ -276,12 +320,15 @@ In bench/sweep.stet, a tick that changes all of 10,000 rows of 16 takes 0.14 ms 
   returns holds that lock. `keep_saving` never frees a lock or takes one.
 
 **Releases**
-- A list is accepted exactly if it isn't empty, its numbers go up by one and no release repeats a name.
+- A list is accepted exactly if it isn't empty, its numbers go up by one, no release repeats a name and
+  the last has a tick function. It's only called `last_retired` if that's all that's wrong with it.
   `open_releases` checks that first, and has the disk's lock before it reads the save.
 - Variables lie in the order listed, from word 0, and no two share a word.
 - A save's inputs are only replayed under the listed release whose number and hash its root has, and by a
   plain `open` only if that's release 0. The game then has the last release's tick function and a root
   that names that release, and the saver's steps never write a root that names another.
+- Whatever is retired, an opening only succeeds once it has replayed every log that the root lists. It
+  only fails with `NeedsRules` if the save's own release is retired, and its last tick has no checkpoint.
 - Before a release's fix-up, or if it has none, each of its words has the value that the same name, row
   and column had in the release before, or else 0. What a fix-up then does is only tested.
 - An upgrade passes the recovered world through each later release once, in order, before it changes the
@@ -316,6 +363,7 @@ In bench/sweep.stet, a tick that changes all of 10,000 rows of 16 takes 0.14 ms 
 - That an upgrade is whole or absent after a fault at each disk call, a cancel or a run of failed tries,
   and that the old files do go. That the root's release reads back, which error a refusal gets, and that
   other variables give another hash.
+- That a retired release's save does open after a stop, and gives the same world as with none retired.
 - When a checkpoint falls due, the choice between a full image and changes, and that files do get
   removed once they're not needed.
 - That a damaged save is refused. Checksums are checked on every load.
