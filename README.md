@@ -273,6 +273,12 @@ In bench/sweep.stet, a tick that changes all of 10,000 rows of 16 takes 0.14 ms 
 
 ## What's proved
 
+The steps of saving and loading are proved one by one. **That a save will open again isn't proved,** and
+REVIEWS.md has a case in which it doesn't.
+
+Below, the *root* is the disk's list of the files that recovery needs. A *freeze* is the moment that a
+checkpoint begins, and a *batch* is a part of that checkpoint that's copied out in one go.
+
 **Words**
 - A word or a float reads back what was last written to it, counting all NaNs as one. Writing another
   word, beginning a checkpoint or copying one out doesn't change it.
@@ -295,7 +301,7 @@ In bench/sweep.stet, a tick that changes all of 10,000 rows of 16 takes 0.14 ms 
 
 **Inputs**
 - A tick's input is queued only after the tick function has returned. It stays in order until the
-  manifest lists a log or a checkpoint that reaches its tick, even if the disk fails, and then it's
+  saver lists a log or a checkpoint that reaches its tick, even if the disk fails, and then it's
   dropped. A log is only listed once its bytes are synced.
 - Each input reads back from a log's bytes in its place. Recovery loads each listed checkpoint once,
   oldest first, and then plays each later input once and in order, up to the root's last tick.
@@ -303,17 +309,17 @@ In bench/sweep.stet, a tick that changes all of 10,000 rows of 16 takes 0.14 ms 
 **The root**
 - A tick or a checkpoint is only reported as saved, by `open` or later, once a root that lists it has
   been written.
-- The manifest never lists changes without a full image, or logs with a gap in their ticks. Listing
+- The root never lists changes without a full image, or logs with a gap in their ticks. Listing
   a checkpoint loses no tick, and listing changes drops no older checkpoint.
-- `open` and the saver remove a file only if the last root was written, and doesn't list it. They only
-  cut a log back to the size that it lists.
+- `open` and the saver remove a file only if the last root was written, and doesn't list it. That
+  doesn't protect a checkpoint that's still being written. They only cut a log back to its listed size.
 - `open` starts a new world only on a disk with no root and no files. It changes nothing in the save
   until all of it has been recovered, and the game begins with that world.
 - The saver never lets the list of logs grow past 24, whatever fails.
 
 **Stopping**
-- `keep_saving` only succeeds if it has seen the stop, and after that the game's last tick had a
-  complete checkpoint. When it fails, the tick that it names is the one last reported durable.
+- `keep_saving` only succeeds if it has seen the stop, and the root then lists a checkpoint of the game's
+  last tick. When it fails, the tick that it names is the one last reported durable.
 
 **One game at a time**
 - `open` doesn't read or change the save until the disk has granted its lock, and the game that it
@@ -343,10 +349,13 @@ In bench/sweep.stet, a tick that changes all of 10,000 rows of 16 takes 0.14 ms 
   of the one that it's given. That's proved of one tick function, in proved.stet, which writes any
   words and floats that its input names. The only other `World` that yours can get is a copy from the
   same tick, and putting that back is tested.
-- The saver's claims are each about one call. Nothing proves that a file holds, after a crash, what
-  several calls appended to it, or that the size and checksum which the root lists are those bytes'.
+- The saver's claims are each about one call. Even with no crash, nothing proves that a file still holds
+  what earlier calls appended to it, or matches the size and checksum that the root lists.
   That waiting inputs are kept is proved of each step, and not of the loops that take the steps.
-- They say what's true if a save or a load succeeds, and not that one on a disk ever does.
+- What's said of `open` is proved of that call, and not of `open_releases`. For that one, it's only tested
+  that the recovered world has its own release's variables, which an upgrade goes by, and that the game
+  begins with the recovered or upgraded world, at its tick.
+- The claims say what's true if a save or a load succeeds, and not that one on a disk ever does.
 - record_format.stet and log_format.stet say what the bytes mean, so read them as part of the claims.
 
 ## What's only tested
@@ -376,4 +385,4 @@ In bench/sweep.stet, a tick that changes all of 10,000 rows of 16 takes 0.14 ms 
 A word's number is checked at run time, and one outside the world panics, even in the spare end of the
 last block. That's tested for each call that takes one. Also checked at run time are a name, a row and a
 column, that a fix-up leaves the new release's variables in place, and the order of the ticks that the
-saver lists in the manifest.
+saver lists in the root.
