@@ -56,3 +56,73 @@ Each was tried, and does what README.md or NOTES.md says or allows.
   tables.
 - Roots that are empty, all zeros or all ones, which were refused as damaged.
 - Keeping a `World` from one tick for a later one through a shared value, which doesn't compile.
+
+## 2027-01-08, a second look
+
+This used the package from a separate project, by `stet add`, in built programs with real threads. The code
+hasn't changed since the review above, so its bug is still open.
+
+### Bug 1: saving stops for good on a disk of the size that README.md advises
+
+It takes a world in which most words are never written, such as one with a large table that's mostly
+empty. There's no fault or crash. With default options, on a `SimulatedDisk`:
+
+1. Set the capacity to 200,000 bytes, and open 1,000,000 words. The tick function sets words 0 to 6,399 to
+   the tick's number. Run `keep_saving` on a thread of its own.
+2. Play 10,000 ticks of 9 bytes, slowly enough for the saver to keep up, and stop.
+3. Twice more, open the disk, play 100 ticks and stop.
+
+**The right answer** is that every tick is saved. README.md asks for "room for two full images, one more
+for changes, and the inputs of about two intervals", and says that a full image leaves out the words that
+were never written. This world's full image takes 52,000 bytes, and an interval's inputs take 6,000, so
+that comes to 168,000.
+
+**What it did:** the last checkpoint was at tick 1,800. `keep_saving` failed with "saving stopped at tick
+6200: the disk is full", and 3,800 ticks were lost. Both later runs opened at tick 6,200 and saved nothing.
+It stopped at that tick in four tries of four.
+
+- With a capacity of 1,000,000, saving stopped at tick 12,400. With 3,300,000, it stopped at tick 39,800.
+- With no limit, the save peaked at 3,333,990 bytes, which is 20 times the advised room.
+- The same ticks in a world of 6,400 words, whose full image is the same size, were all saved in 168,000
+  bytes, up to tick 45,000.
+- For a test with no threads, repeat this on step 1's disk: open, play 500 ticks, stop and call
+  `keep_saving`. The fourth call fails as full, and so does each one after it. Nothing past tick 5,500 is
+  ever saved, until the disk is given more room.
+
+### Bug 2: calling `keep_saving` again after it fails never returns
+
+Open one word on a `SimulatedDisk`. Call `Game.tick("x")`, `Game.stop()` and
+`DiskControl.fail_after(0, :error)`. `keep_saving()` then fails with `NotSaved`, as it should. Call it again.
+
+**The right answer** is that it saves tick 1 and returns. Its documentation says that it "ends when
+`Game.stop` is called, even if that was before this call", and that if the last save fails, "another call
+tries again".
+
+**What it did:** it never returned, and the program ended with "Deadlock: every task is waiting for another
+one" and exit code 101. Under a time limit, it failed with "the game wasn't stopped", though it had been.
+Calling `Game.stop()` again first avoids this, but a user is only told to do that after a cancel.
+
+### Gaps, for the owner to decide
+
+- **One stop too many silently loses the whole next run.** Play a tick, stop and save, as in README.md's
+  first example. Call `Game.stop()` again, and then run the same game that way for 100 ticks, 16 ms apart.
+  Both calls of `keep_saving` succeeded, with no disk error, and the next `open` gave tick 1. That follows
+  from the rule that a stop before the call counts, but README.md only warns of it after a cancel.
+- **One old file that can't be removed stops all saving, and `open` too.** With a provider on real files,
+  `remove` kept failing for one file that the root didn't list. Logging stopped, though the disk could
+  still append and sync, and 2,300 ticks were lost, with `NotSaved`. `open` also refused a sound save with
+  "the disk failed" while that file was there. Should a failure to tidy up stop play from being saved?
+
+### What else was tried, with no other bug found
+
+- A provider on real files, written from README.md, over 1,000 runs of a process. About 800 were ended by
+  SIGKILL, SIGTERM or SIGINT, as the game went through 21 releases. Options were drawn from their extremes,
+  and inputs from both sides of 128 and 16,384 bytes. Every opening matched a plain model, had each tick
+  that was reported durable, and had run each fix-up once. `io.File.lock` doesn't compile in a provider's
+  `lock`, since it may wait, but `Disk.lock` does.
+- On those files: a second process, which was refused, a checkpoint cut short, which was refused, and one
+  with bytes added, which opened.
+- Replaying one input of over 2 GB, and 20,000,000 ticks with no checkpoint. Each took about 3 s or less.
+- Ticks back to back, in worlds of 64 to 10,000,000 words, and on one core. The saver was never starved.
+  Ticks of 2 to 20 ms left the log under 60 behind, and far shorter ones up to 6,500, or about 1 ms of play.
+- A second game on its own disk, opened inside the first one's `with`.
