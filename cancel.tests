@@ -4,7 +4,8 @@ import sim
 import tasks
 import ./session { Game }
 import ./simulated_disk { DiskControl, SimulatedDisk }
-import ./storage { Owner, Storage }
+import ./storage { Storage }
+import ./test_disk { SlowSync }
 import ./test_game { add_size, run, saved_tick_and_sum }
 import ./zigzag
 
@@ -86,16 +87,6 @@ test "a stop before the call counts, even if the call is canceled from the start
     start = Clock.monotonic()
     tasks.limit_waits(each(0s, 1h), zigzag.keep_saving)
     expect Game.status().checkpoint_tick == 1 and Clock.monotonic() - start < 1s
-  }
-}
-
-type SlowSync { time: Duration }
-
-SlowSync is Storage {
-  forward lock, unlock, read_root, write_root, list, read, append, truncate, remove
-
-  fn sync(self, file: Size, owner: Owner) -> Storage.sync {
-    if tasks.sleep(@time) is :woke { Storage.sync(file, owner) } else { :canceled }
   }
 }
 

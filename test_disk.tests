@@ -1,5 +1,7 @@
-// Lets a test count the disk's changes, or make them directly, even behind a game's back.
+// Lets a test slow the disk down, count its changes, or make them directly, even behind a game's
+// back.
 
+import tasks
 import ./storage { Owner, Storage }
 
 // Returns the owner that has the disk's lock. If none has, a new one takes it.
@@ -14,4 +16,14 @@ pub fn count_changes() -> Int {
     + Storage.append.calls.size
     + Storage.truncate.calls.size
     + Storage.remove.calls.size
+}
+
+pub data SlowSync { time: Duration }
+
+pub SlowSync is Storage {
+  forward lock, unlock, read_root, write_root, list, read, append, truncate, remove
+
+  fn sync(self, file: Size, owner: Owner) -> Storage.sync {
+    if tasks.sleep(@time) is :woke { Storage.sync(file, owner) } else { :canceled }
+  }
 }

@@ -3,6 +3,7 @@
 
 import cores
 import ./session { Game }
+import ./simulated_disk { DiskControl }
 import ./world { World }
 import ./zigzag
 
@@ -45,6 +46,25 @@ pub fn saved_tick_and_sum(size: Size = 64) -> (Int, Int) {
   }
 }
 
+// A game whose first tick sets each word to its number plus 1. Every tick puts its number in
+// word 0.
+pub fn fill(edit world: World, _input: [u8]) {
+  if world.tick == 1 {
+    for word in 0..world.size { world.set(word, word + 1) }
+  }
+
+  world.set(0, world.tick)
+}
+
+// Opens a save of that game, checks every word, and returns its tick.
+pub fn saved_fill_tick(size: Size) -> Int {
+  with Game = zigzag.open(size, fill) {
+    expect Game.get(0) == Game.status().tick
+    for word in 1..size { expect Game.get(word) == word + 1 }
+    Game.status().tick
+  }
+}
+
 // Plays on one thread while another saves, as a program would.
 pub fn run<E: Copy>(play: concurrent fn() fails E) {
   cores.each(2, core => {
@@ -52,4 +72,20 @@ pub fn run<E: Copy>(play: concurrent fn() fails E) {
     play()
     Game.stop()
   })
+}
+
+pub fn tick(size: Size) { Game.tick(List.filled(size, u8(1))) }
+
+pub fn tick_durably(size: Size) {
+  tick(size)
+  expect zigzag.wait_until_durable(Game.status().tick, 3s)
+}
+
+pub fn run_until_power_cut(play: concurrent fn()) {
+  run(() => {
+    play()
+    DiskControl.fail_after(0, :power_cut)
+  }) catch zigzag.NotSaved(_) {}
+
+  DiskControl.restart()
 }

@@ -8,26 +8,13 @@ import ./session { Game }
 import ./simulated_disk { DiskControl, Fault, SimulatedDisk }
 import ./storage { Owner, Storage }
 import ./test_disk { holder }
-import ./test_game { add_size, model, rules, run, saved_tick_and_sum, word_count }
+import ./test_game {
+  add_size, model, rules, run, run_until_power_cut, saved_tick_and_sum, tick, tick_durably,
+  word_count,
+}
 import ./zigzag
 
 with Storage, DiskControl = SimulatedDisk.new()
-
-fn tick(size: Size) { Game.tick(List.filled(size, u8(1))) }
-
-fn tick_durably(size: Size) {
-  tick(size)
-  expect zigzag.wait_until_durable(Game.status().tick, 3s)
-}
-
-fn run_until_power_cut(play: concurrent fn()) {
-  run(() => {
-    play()
-    DiskControl.fail_after(0, :power_cut)
-  }) catch zigzag.NotSaved(_) {}
-
-  DiskControl.restart()
-}
 
 test "a checkpoint takes the place of more inputs than the disk can hold, and logging goes on" {
   gap = each(0ms, 16ms)
