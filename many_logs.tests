@@ -2,11 +2,14 @@
 
 import sim
 import tasks
+import ./manifest
+import ./recovery
+import ./saver { Saver }
 import ./session { Game }
 import ./simulated_disk { DiskControl, SimulatedDisk }
 import ./storage { Storage }
 import ./test_disk { SlowSync }
-import ./test_game { fill, run, run_until_power_cut, saved_fill_tick, tick_durably }
+import ./test_game { add_size, fill, run, run_until_power_cut, saved_fill_tick, tick_durably }
 import ./zigzag
 
 with Storage, DiskControl = SimulatedDisk.new()
@@ -50,4 +53,51 @@ test "a checkpoint that's played through is whole, after 24 power cuts" {
   }
 
   expect saved_fill_tick(192) == 25
+}
+
+type Event = tick | step | checkpoint | failing_step(u8) | many_errors
+
+fn Saver.step_with_error(edit self, after_calls: Size) {
+  DiskControl.fail_after(after_calls, :error)
+  @step() catch :broken {}
+  DiskControl.fail_after(Size.largest(), :error)
+}
+
+// Reads the save as an opening would. To wait for one would let a later full image hide any harm.
+fn check_save() {
+  saved = manifest.load() else panic("open writes a root")
+  expect saved.last_tick() >= Game.status().durable_tick
+  expect recovery.recover(saved, add_size).words(0, 192) == List.filled(192, saved.last_tick())
+}
+
+fn play_until_power_cut(events: [Event]) {
+  with Game = zigzag.open(192, add_size, block_by_block) {
+    var saver = Game.take_saver()
+    for event in events {
+      match event {
+        :tick => Game.tick([1])
+        :step => saver.step()
+        :checkpoint => if Game.begin_checkpoint() { saver.step() }
+        :failing_step(calls) => saver.step_with_error(calls % 12)
+        :many_errors => for _ in 0..manifest.max_logs {
+          Game.tick([1])
+          saver.step_with_error(0)
+          saver.step()
+        }
+      }
+
+      check_save()
+    }
+  }
+
+  DiskControl.restart()
+}
+
+test "the save is whole after every step of the saver, whatever came before" (
+  seed: u8,
+  runs: [[Event; 16]; 2],
+) {
+  with Storage, DiskControl = SimulatedDisk.new(seed) {
+    for events in runs { play_until_power_cut(events) }
+  }
 }

@@ -99,6 +99,11 @@ internal fn Saver.step(edit self) fails DiskError {
       and number == listed.file.number
   }
 
+  // No root lists a draft yet, but it keeps its file until the game begins another checkpoint.
+  claim before Storage.remove(number) {
+    number != (old @draft)?.file.number or any Game.take_work returned work { work.freeze is not none }
+  }
+
   // After a failure, the draft and the copier start over together. Nothing else restarts the
   // copier.
   claim if fails and @draft is some(draft) {
