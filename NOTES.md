@@ -22,6 +22,8 @@
 10. An upgrade keeps every word that both releases have, unless a fix-up changes it.
 11. An upgrade takes effect wholly and once, or not at all, wherever a crash falls.
 12. The release that's played always has a tick function.
+13. A save that succeeded opens at its last tick, however many errors and crashes came before, unless
+    the disk damages what was synced.
 
 ## Other rules
 - A tick is durable once the disk's root lists it. Recovery may reach a later tick than the last one

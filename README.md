@@ -273,8 +273,7 @@ In bench/sweep.stet, a tick that changes all of 10,000 rows of 16 takes 0.14 ms 
 
 ## What's proved
 
-The steps of saving and loading are proved one by one. **That a save will open again isn't proved,** and
-REVIEWS.md has a case in which it doesn't.
+The steps of saving and loading are proved one by one. **That a save will open again is only tested.**
 
 Below, the *root* is the disk's list of the files that recovery needs. A *freeze* is the moment that a
 checkpoint begins, and a *batch* is a part of that checkpoint that's copied out in one go.
@@ -311,8 +310,9 @@ checkpoint begins, and a *batch* is a part of that checkpoint that's copied out 
   been written.
 - The root never lists changes without a full image, or logs with a gap in their ticks. Listing
   a checkpoint loses no tick, and listing changes drops no older checkpoint.
-- `open` and the saver remove a file only if the last root was written, and doesn't list it. That
-  doesn't protect a checkpoint that's still being written. They only cut a log back to its listed size.
+- `open` and the saver remove a file only if the last root was written, and doesn't list it. No step of
+  the saver removes the file of the checkpoint that it's still writing. They only cut a log back to its
+  listed size.
 - `open` starts a new world only on a disk with no root and no files. It changes nothing in the save
   until all of it has been recovered, and the game begins with that world.
 - The saver never lets the list of logs grow past 24, whatever fails.
@@ -364,6 +364,7 @@ checkpoint begins, and a *batch* is a part of that checkpoint that's copied out 
   disk and a crash, and takes in reading the root back. It's compared with a plain list after a fault
   at each disk call, generated runs of crashes and full disks, interleaved threads, every checkpoint
   while the eras' numbers go round twice, and power cuts on real threads with up to 16 million words.
+- That the save is whole after each step of the saver, even once errors or crashes have begun 24 logs.
 - That playing a tick calls your tick function once, with that input, and that a panic in it ends the
   program and leaves nothing of that tick on the disk.
 - That the simulated disk refuses a second game, and one that has lost the disk in a restart, and that

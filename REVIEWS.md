@@ -2,7 +2,7 @@
 
 ## 2027-01-08, after retired releases
 
-### Bug: the whole save is lost, after `keep_saving` has succeeded
+### Bug (fixed): the whole save is lost, after `keep_saving` has succeeded
 
 It takes 24 logs in the root, a checkpoint that begins while no input is waiting and takes more than
 one write, and a tick while that's being written. With default options, on a `SimulatedDisk`:
@@ -60,7 +60,7 @@ Each was tried, and does what README.md or NOTES.md says or allows.
 ## 2027-01-08, a second look
 
 This used the package from a separate project, by `stet add`, in built programs with real threads. The code
-hasn't changed since the review above, so its bug is still open.
+hadn't changed since the review above.
 
 ### Bug 1: saving stops for good on a disk of the size that README.md advises
 

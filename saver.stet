@@ -101,7 +101,8 @@ internal fn Saver.step(edit self) fails DiskError {
 
   // No root lists a draft yet, but it keeps its file until the game begins another checkpoint.
   claim before Storage.remove(number) {
-    number != (old @draft)?.file.number or any Game.take_work returned work { work.freeze is not none }
+    number != (old @draft)?.file.number
+      or any Game.take_work returned work { work.freeze is not none }
   }
 
   // After a failure, the draft and the copier start over together. Nothing else restarts the
@@ -195,7 +196,7 @@ fn Saver.save_work(edit self) fails DiskError {
   // If anything below fails, the inputs have the next turn.
   skips_log = replace(edit @is_replacing_inputs, false)
   if @health is :failed {
-    save_and_sweep(@manifest, @owner)
+    @save_and_sweep()
     report(@manifest)
     @health = :retrying
   }
@@ -296,7 +297,7 @@ fn Saver.write_inputs(edit self) fails DiskError {
   @manifest.record_log(input_log.append(log, @unlogged, @owner))
   @unlogged = Inputs.new()
   @may_extend_last_log = true
-  if is_moving_log { save_and_sweep(@manifest, @owner) } else { @manifest.save(@owner) }
+  if is_moving_log { @save_and_sweep() } else { @manifest.save(@owner) }
   report(@manifest)
 }
 
@@ -373,7 +374,7 @@ fn Saver.write_checkpoint_part(edit self) fails DiskError {
   @manifest.record_checkpoint(draft)
   @draft = none
   @unlogged.drop_first(@manifest.last_tick() - last_listed)
-  save_and_sweep(@manifest, @owner)
+  @save_and_sweep()
   report(@manifest)
 }
 
@@ -384,6 +385,10 @@ fn Saver.restart_draft(edit self) {
   edit draft = @draft else return
   draft.file = file
   Game.restart_records(draft.kind)
+}
+
+fn Saver.save_and_sweep(self) fails DiskError {
+  save_and_sweep(@manifest, @owner, draft_number: @draft?.file.number)
 }
 
 fn Saver.new_file(edit self) -> SavedFile {
@@ -409,8 +414,8 @@ internal fn write_beside(
   }
 }
 
-// Makes `manifest` the root, and then frees every byte that it doesn't need.
-fn save_and_sweep(manifest: Manifest, owner: Owner) fails DiskError {
+// Makes `manifest` the root, and then frees every byte that neither it nor a draft needs.
+fn save_and_sweep(manifest: Manifest, owner: Owner, draft_number: Size? = none) fails DiskError {
   claim before Storage.remove(number) {
     Storage.write_root returned :done
       and Manifest.save(manifest) returned _
@@ -419,7 +424,7 @@ fn save_and_sweep(manifest: Manifest, owner: Owner) fails DiskError {
 
   manifest.save(owner)
   for number in disk.list() {
-    if not manifest.needs(number) { disk.remove(number, owner) }
+    if not manifest.needs(number) and number != draft_number { disk.remove(number, owner) }
   }
 
   for log in manifest.logs {
