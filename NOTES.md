@@ -24,11 +24,14 @@
 12. The release that's played always has a tick function.
 13. A save that succeeded opens at its last tick, however many errors and crashes came before, unless
     the disk damages what was synced.
+14. While saving keeps up, a working disk of the advised size never fills.
 
 ## Other rules
 - A tick is durable once the disk's root lists it. Recovery may reach a later tick than the last one
   that was reported durable, and whatever `open` returns is durable.
 - The first checkpoint is a full image, and at most 63 of changes follow each full one.
+- A save from an earlier version may have more changes than the advised room allows for. Its next
+  checkpoint is a full image, which needs room beside them all.
 - A checkpoint that falls due while another is being saved begins at the first tick after that one
   is complete.
 - While nothing at all can be saved, inputs wait in memory with no limit, and the saver keeps

@@ -58,7 +58,8 @@ fn main() {
   binding them into stored functions, isn't deterministic. It sees when checkpoints fell, so its replay
   can differ.
 - Give the disk room for two full images, one more for changes, and the inputs of about two
-  intervals between checkpoints. If the log fills it first, a checkpoint has nowhere to go.
+  intervals between checkpoints. A full image takes 8 bytes for each word that was ever written, and up
+  to 16 for each block of 64 that has one, so the empty part of a world needs no room.
 - Replay needs the same tick function. To change it, or your variables, list your releases as below.
 - If ticks run back to back, the saver gets few turns and the log can fall some tens of ticks behind.
   To limit that, call `wait_until_durable` on a recent tick.
@@ -231,8 +232,8 @@ writes outside it. If it gets no turn between two ticks, the second copies a bat
 (copier.stet).
 
 A checkpoint has just the changed words of the changed blocks of 64, unless the changes since the
-last full image could add up to an image of every word (checkpoint.stet). A full image leaves out the
-words that were never written (records.stet).
+last full image could add up to that image's size (checkpoint.stet). A full image leaves out the words
+that were never written (records.stet).
 
 The disk's root lists each checkpoint and log that recovery needs, with its size and checksum
 (manifest.stet). Bytes are synced before the root lists them, and files are removed only after it has
@@ -376,6 +377,8 @@ checkpoint begins, and a *batch* is a part of that checkpoint that's copied out 
 - That a retired release's save does open after a stop, and gives the same world as with none retired.
 - When a checkpoint falls due, the choice between a full image and changes, and that files do get
   removed once they're not needed.
+- That a disk of the advised size is enough, wherever a game writes, and that a few changed words make a
+  small checkpoint.
 - That a damaged save is refused. Checksums are checked on every load.
 - That ticks go on while the disk is slow or down, and that the saver wakes and retries.
 - That a canceled `keep_saving` goes on for its second, and checkpoints a game that wasn't stopped.

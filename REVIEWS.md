@@ -62,7 +62,7 @@ Each was tried, and does what README.md or NOTES.md says or allows.
 This used the package from a separate project, by `stet add`, in built programs with real threads. The code
 hadn't changed since the review above.
 
-### Bug 1: saving stops for good on a disk of the size that README.md advises
+### Bug 1 (fixed): saving stops for good on a disk of the size that README.md advises
 
 It takes a world in which most words are never written, such as one with a large table that's mostly
 empty. There's no fault or crash. With default options, on a `SimulatedDisk`:

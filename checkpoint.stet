@@ -14,15 +14,23 @@ pub const max_chain_size = 64
 
 const bytes_per_read = 512 * max_record_size
 
+// Measuring blocks holds up a tick, so any more than this are taken to have every word.
+const max_measured_blocks = 2048
+
 // Returns the size that the next changes have to stay under. It keeps all of a chain's changes
-// smaller than an image of every word, so that recovery reads at most two such images' worth.
-pub fn room_for_changes(chain: [Checkpoint], word_count: Size) -> Int {
+// smaller than its full image, so that the chain and the next image fit in the room of three.
+pub fn room_for_changes(chain: [Checkpoint]) -> Int {
   if chain.is_empty() or chain.size >= max_chain_size { return 0 }
-  blocks_for(word_count) * max_record_size - chain[1..].sum(checkpoint => checkpoint.file.size)
+  chain[0].file.size - chain[1..].sum(checkpoint => checkpoint.file.size)
 }
 
-pub fn choose_kind(changed_blocks: Size, room: Int) -> Kind {
-  if changed_blocks * max_record_size < room { :changes } else { :full }
+// Chooses for a world that has just been frozen. Changes also take in the words of their blocks
+// that are written while they're being saved, so each block counts for all that it has in a full
+// image. Any word beyond those makes a full image larger too.
+pub fn choose_kind(world: World, changed_blocks: Size, room: Int) -> Kind {
+  fits = changed_blocks * max_record_size < room
+    or (changed_blocks <= max_measured_blocks and records.full_size_of_changed_blocks(world) < room)
+  if fits { :changes } else { :full }
 }
 
 // Durably adds a write's worth of blocks to a checkpoint's file, and returns whether those were its

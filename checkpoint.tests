@@ -13,7 +13,10 @@ fn kind_after(chain_blocks: List<Size>, changed_blocks: Size) -> Kind {
     file: SavedFile { number: at, size: chain_blocks[at] * max_record_size },
   })
 
-  choose_kind(changed_blocks, room_for_changes(chain, word_count: 640))
+  var world = World.new(640)
+  for word in 0..64 * changed_blocks { world.set(word, 1) }
+  expect world.freeze() == changed_blocks
+  choose_kind(world, changed_blocks, room_for_changes(chain))
 }
 
 test kind_after {
@@ -22,6 +25,9 @@ test kind_after {
   [10], 10      => :full
   [10, 4, 4], 1 => :changes
   [10, 4, 4], 2 => :full
+  [3], 2        => :changes
+  [3], 3        => :full
+  [3, 3, 3], 0  => :full
 }
 
 test "a chain of empty checkpoints ends at 64" {
@@ -30,6 +36,15 @@ test "a chain of empty checkpoints ends at 64" {
   expect kind_after(chain_blocks, 0) == :changes
   chain_blocks.push(0)
   expect kind_after(chain_blocks, 0) == :full
+}
+
+test "blocks are measured unless there are too many, and then they count as whole ones" {
+  (blocks, size) = each((2048, 24), (2049, 520))
+  var world = World.new(64 * blocks)
+  for block in 0..blocks { world.set(64 * block, 1) }
+  expect world.freeze() == blocks
+  expect choose_kind(world, blocks, room: blocks * size) == :full
+  expect choose_kind(world, blocks, room: blocks * size + 1) == :changes
 }
 
 const word_count = 300
@@ -61,7 +76,8 @@ test "a chain loads as the world stood at the last freeze, whatever was written 
   var copier = Copier.new(word_count, small_parts)
   for number, writes in rounds {
     expected = words_of(world)
-    kind = choose_kind(world.freeze(), room_for_changes(chain, word_count))
+    changed_blocks = world.freeze()
+    kind = choose_kind(world, changed_blocks, room_for_changes(chain))
     var file = SavedFile { number }
     copier.start(kind)
     loop {

@@ -174,6 +174,18 @@ inline fn encode_blocks(
   }
 }
 
+// Returns the bytes that a full image would take for the blocks that changed before the last
+// freeze.
+pub simd fn full_size_of_changed_blocks(world: World) -> Size {
+  var size = 0, start: Size = 0
+  while world.next_saved_block(:changes, start) is some(block) {
+    size += record_size(world.saved_places(:full, block))
+    start = block + 1
+  }
+
+  size
+}
+
 inline fn header_size(places: u64) -> Size {
   if places == every_place { 8 } else { 16 }
 }

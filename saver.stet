@@ -435,6 +435,6 @@ fn save_and_sweep(manifest: Manifest, owner: Owner, draft_number: Size? = none) 
 }
 
 fn report(saved: Manifest) {
-  room = checkpoint.room_for_changes(saved.chain, saved.word_count)
+  room = checkpoint.room_for_changes(saved.chain)
   Game.report_saved(saved.last_tick(), saved.checkpoint_tick(), room)
 }

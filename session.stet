@@ -151,7 +151,8 @@ pub fn Session.begin_checkpoint(edit self) -> Bool uses tasks {
 
   if @frozen_tick != @checkpoint_tick or @frozen_tick == @world.tick { return false }
   @frozen_tick = @world.tick
-  kind = checkpoint.choose_kind(@world.freeze(), @room_for_changes)
+  changed_blocks = @world.freeze()
+  kind = checkpoint.choose_kind(@world, changed_blocks, @room_for_changes)
   @copier.start(kind)
   @work.freeze = Freeze { tick: @frozen_tick, kind }
   @work_added.wake_all()

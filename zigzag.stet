@@ -315,7 +315,7 @@ fn start_game(
   upgraded_from: Size? = none,
 ) -> Session fails DiskError {
   owner = lock.owner
-  room = checkpoint.room_for_changes(root.chain, root.word_count)
+  room = checkpoint.room_for_changes(root.chain)
   var game = session.new(state, rules, root.checkpoint_tick(), room, options, lock, upgraded_from)
   game.park_saver(Saver.start(root, options, owner))
   game
