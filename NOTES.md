@@ -13,7 +13,7 @@
    saved.
 3. After a crash at any moment, even while a checkpoint is taking the place of inputs, I get back
    exactly the world of the last durable tick. A tick that I was told is durable is never lost.
-4. An older checkpoint or log is kept until nothing depends on it, and then it's removed.
+4. An older checkpoint or log is kept until nothing depends on it, and then it's removed, if it can be.
 5. A damaged save is reported. It's never loaded as some other world.
 6. A tick never waits for the disk.
 7. Only one game at a time can change a disk's save.
@@ -47,6 +47,10 @@
   have more, until its next checkpoint.
 - That copy is the only time that a running game reads a log, and so can find that it has gone bad.
   It's bad if it's missing or changed, or if two reads in a row fail.
+- Every file that couldn't be removed is tried again at each opening, and whenever the disk is full.
+  After a checkpoint or another disk error, they're tried in turn until one fails again.
+- A failed removal is only reported if it's `taken_over`, or a cancel cut it short. A failure to list the
+  files is still a disk error.
 - The last save of `keep_saving` tries both the inputs and a checkpoint in their place, and gives up
   at any other disk error. If it doesn't finish, the call fails with the last durable tick.
 - A canceled `keep_saving` has 5 s in all, counting the second that it waits for a stop. If there's no

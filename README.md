@@ -60,6 +60,8 @@ fn main() {
 - Give the disk room for two full images, one more for changes, and the inputs of about two
   intervals between checkpoints. A full image takes 8 bytes for each word that was ever written, and up
   to 16 for each block of 64 that has one, so the empty part of a world needs no room.
+- An unneeded file that can't be removed isn't a disk error, and stops nothing. It's tried again later,
+  and takes up room until it goes.
 - Replay needs the same tick function. To change it, or your variables, list your releases as below.
 - If ticks run back to back, the saver gets few turns and the log can fall some tens of ticks behind.
   To limit that, call `wait_until_durable` on a recent tick.
@@ -148,9 +150,9 @@ fn main() {
   later one. A word whose name, row and column are in both releases keeps its bits, new words are 0 and
   the rest are dropped. Then the new release's fix-up runs. The tick's number doesn't change.
 - In a fix-up, ask each world for its own word numbers. The same name may lie elsewhere in the other.
-- Once the opening succeeds, the upgrade is durable and the old files are gone. If the disk is full or a
-  fix-up panics, the older game can still open the save. After any other disk error or a crash, the save
-  is wholly the old release's or wholly the last one's.
+- Once the opening succeeds, the upgrade is durable and the old files are gone, unless they can't be
+  removed. If the disk is full or a fix-up panics, the older game can still open the save. After any other
+  disk error or a crash, the save is wholly the old release's or wholly the last one's.
 - An empty disk starts at the last release, all zeros, with no fix-up.
 - A plain `open` saves as release 0, as earlier versions did. To carry such a save on, list a release 0
   that names its words. Only its size is checked, so begin a new game at release 1.
@@ -237,7 +239,7 @@ that were never written (records.stet).
 
 The disk's root lists each checkpoint and log that recovery needs, with its size and checksum
 (manifest.stet). Bytes are synced before the root lists them, and files are removed only after it has
-stopped listing them (saver.stet).
+stopped listing them (saver.stet, sweeper.stet).
 
 If the waiting inputs don't fit, or the log that they must follow has gone bad, the saver saves a
 checkpoint in their place at once. They stay in memory until it's complete, and logging then goes on
@@ -379,6 +381,8 @@ checkpoint begins, and a *batch* is a part of that checkpoint that's copied out 
   removed once they're not needed.
 - That a disk of the advised size is enough, wherever a game writes, and that a few changed words make a
   small checkpoint.
+- That a file which can't be removed stops no save, opening or upgrade, and that its bytes never become
+  part of a save.
 - That a damaged save is refused. Checksums are checked on every load.
 - That ticks go on while the disk is slow or down, and that the saver wakes and retries.
 - That a canceled `keep_saving` goes on for its second, and checkpoints a game that wasn't stopped.

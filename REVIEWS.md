@@ -108,7 +108,7 @@ Calling `Game.stop()` again first avoids this, but a user is only told to do tha
   first example. Call `Game.stop()` again, and then run the same game that way for 100 ticks, 16 ms apart.
   Both calls of `keep_saving` succeeded, with no disk error, and the next `open` gave tick 1. That follows
   from the rule that a stop before the call counts, but README.md only warns of it after a cancel.
-- **One old file that can't be removed stops all saving, and `open` too.** With a provider on real files,
+- **Fixed: one old file that can't be removed stops all saving, and `open` too.** With a provider on real files,
   `remove` kept failing for one file that the root didn't list. Logging stopped, though the disk could
   still append and sync, and 2,300 ticks were lost, with `NotSaved`. `open` also refused a sound save with
   "the disk failed" while that file was there. Should a failure to tidy up stop play from being saved?

@@ -62,7 +62,14 @@ test "a fault at any call of the disk leaves the old release's save or the last 
         DiskControl.fail_after(calls, fault)
         had_succeeded = try_opening(all_three())
         DiskControl.restart()
-        expect if had_succeeded { disk.list().size == 1 } else { calls < upgrade_calls }
+
+        // The last two calls remove the old save's files.
+        if upgrade_calls - 2 <= calls < upgrade_calls {
+          expect had_succeeded
+        } else {
+          expect if had_succeeded { disk.list().size == 1 } else { calls < upgrade_calls }
+        }
+
         check_upgrade_completes(had_succeeded)
       }
     }

@@ -178,13 +178,21 @@ test "a fault at any call of a retired release's upgrade leaves a save that the 
   make_stopped_save()
   start = DiskControl.call_count()
   _ = opened(releases)
+  upgrade_calls = DiskControl.call_count() - start
   fault = each(Fault.all)
-  for calls in 0..DiskControl.call_count() - start {
+  for calls in 0..upgrade_calls {
     for seed in 0..8 {
       with Storage, DiskControl = SimulatedDisk.new(calls * 8 + seed) {
         make_stopped_save()
         DiskControl.fail_after(calls, fault)
-        expect opened(releases) fails DiskError.broken
+
+        // The last call removes the old save's one file.
+        if calls < upgrade_calls - 1 {
+          expect opened(releases) fails DiskError.broken
+        } else {
+          expect opened(releases).upgraded_from == 1
+        }
+
         DiskControl.restart()
         found = opened(releases)
         expect found.tick == 3 and found.words == [1207, 3, 6, 0, 0]

@@ -12,6 +12,7 @@ import ./manifest { Checkpoint, InputLog, Manifest, max_logs }
 import ./options { Options }
 import ./session { Game }
 import ./storage { DiskError, Owner, Storage }
+import ./sweeper { Sweeper }
 import ./world { World }
 
 // How long a game has to stop, once its saver is canceled.
@@ -24,6 +25,7 @@ internal unique type Saver {
   // This lists only what's synced, so it's always safe to write as the root.
   manifest: Manifest,
   next_file_number: Size,
+  sweeper: Sweeper,
   unlogged: Inputs = Inputs.new(),
   may_extend_last_log: Bool = false,
   did_last_read_fail: Bool = false,
@@ -67,10 +69,11 @@ internal fn Saver.start(take manifest: Manifest, options: Options, owner: Owner)
     last Manifest.save(root) returned _ and root.lists_log_file(number, size)
   }
 
-  save_and_sweep(manifest, owner)
-  next_file_number = manifest.unused_file_number()
+  var sweeper = Sweeper.new()
+  sweeper.save_and_sweep(manifest, owner)
+  next_file_number = sweeper.unused_file_number(manifest)
   batch = Batch.new(manifest.word_count, options)
-  Saver { options, owner, manifest, next_file_number, batch }
+  Saver { options, owner, manifest, next_file_number, sweeper, batch }
 }
 
 internal fn Saver.has_work(self) -> Bool {
@@ -81,7 +84,7 @@ internal fn Saver.has_work(self) -> Bool {
 // failure loses nothing. If the inputs can't be logged, the next steps save a checkpoint in their
 // place, and if that fails too, the inputs get another turn.
 internal fn Saver.step(edit self) fails DiskError {
-  claim never uses Storage.remove except [save_and_sweep]
+  claim never uses Storage.remove except [Sweeper.save_and_sweep]
   claim never uses Game.collect_records except [Saver.write_checkpoint_part]
   claim never uses Game.take_work except [Saver.collect_work]
   claim never uses Manifest.record_log except [Saver.write_inputs]
@@ -123,6 +126,8 @@ internal fn Saver.step(edit self) fails DiskError {
   claim every Game.take_work returned work { @keeps_inputs(old self, work.inputs.list) }
 
   @save_work() catch error {
+    // A new sweeper tries every file, even those that wouldn't go before.
+    if error is :full { @sweeper = Sweeper.new() }
     @restart_draft()
     @health = :failed
     Game.report_error(error)
@@ -387,8 +392,8 @@ fn Saver.restart_draft(edit self) {
   Game.restart_records(draft.kind)
 }
 
-fn Saver.save_and_sweep(self) fails DiskError {
-  save_and_sweep(@manifest, @owner, draft_number: @draft?.file.number)
+fn Saver.save_and_sweep(edit self) fails DiskError {
+  @sweeper.save_and_sweep(@manifest, @owner, draft_number: @draft?.file.number)
 }
 
 fn Saver.new_file(edit self) -> SavedFile {
@@ -405,32 +410,13 @@ internal fn write_beside(
   owner: Owner,
 ) -> SavedFile fails DiskError {
   // A file that a crash left behind may have the image's number, or its room.
-  save_and_sweep(saved, owner)
-  number = saved.unused_file_number()
+  var sweeper = Sweeper.new()
+  sweeper.save_and_sweep(saved, owner)
+  number = sweeper.unused_file_number(saved)
   checkpoint.write_full(edit world, number, options, owner) catch error {
     // If this fails too, the next opening frees the room.
     disk.remove(number, owner) catch _ {}
     fail error
-  }
-}
-
-// Makes `manifest` the root, and then frees every byte that neither it nor a draft needs.
-fn save_and_sweep(manifest: Manifest, owner: Owner, draft_number: Size? = none) fails DiskError {
-  claim before Storage.remove(number) {
-    Storage.write_root returned :done
-      and Manifest.save(manifest) returned _
-      and manifest.can_do_without(number)
-  }
-
-  manifest.save(owner)
-  for number in disk.list() {
-    if not manifest.needs(number) and number != draft_number { disk.remove(number, owner) }
-  }
-
-  for log in manifest.logs {
-    // A log that has gone bad mustn't stop the checkpoint that replaces it. If its room turns out
-    // to be needed, that failure brings another sweep.
-    log.file.trim(owner) catch :broken {}
   }
 }
 
