@@ -1,27 +1,14 @@
 // A game's own mistakes: a word outside the world or its variable, and a script that panics.
 
-import runtime
-import sim
-import tasks
 import ./disk
 import ./session { Game }
 import ./simulated_disk { DiskControl, SimulatedDisk }
 import ./storage { Storage }
-import ./test_game { model, rules, run, word_count }
+import ./test_game { model, panic_of, rules, run, word_count }
 import ./test_releases { Opened, crashed_words, first, make_crashed_save, opened, second, third }
 import ./zigzag { Release, World }
 
 with Storage, DiskControl = SimulatedDisk.new()
-
-// Runs a program that may panic, and returns the panic's message if it does.
-fn panic_of<E: Copy>(program: concurrent fn() fails E) -> Text? {
-  sim.allow_panics(1)
-  tasks.isolated(program) catch tasks.StopReport { reason: :panic, .. } {
-    return runtime.last_stop()?.message
-  }
-
-  none
-}
 
 type Access = get | set | get_float | set_float | game_get | game_get_float | game_words
 

@@ -2,6 +2,9 @@
 // on all the ticks before it, so a tick that's lost, repeated or out of order changes the outcome.
 
 import cores
+import runtime
+import sim
+import tasks
 import ./session { Game }
 import ./simulated_disk { DiskControl }
 import ./world { World }
@@ -88,4 +91,14 @@ pub fn run_until_power_cut(play: concurrent fn()) {
   }) catch zigzag.NotSaved(_) {}
 
   DiskControl.restart()
+}
+
+// Runs a program that may panic, and returns the panic's message if it does.
+pub fn panic_of<E: Copy>(program: concurrent fn() fails E) -> Text? {
+  sim.allow_panics(1)
+  tasks.isolated(program) catch tasks.StopReport { reason: :panic, .. } {
+    return runtime.last_stop()?.message
+  }
+
+  none
 }
