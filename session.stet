@@ -96,6 +96,15 @@ pub port type Session {
 
   claim every method except [tick, take_work] { @work.inputs.list == old @work.inputs.list }
 
+  // A stopped game stays stopped, and gets no more ticks to save.
+  claim every method {
+    if old @is_stop_requested {
+      @is_stop_requested
+        and @world.tick == old @world.tick
+        and @work.inputs.count <= old @work.inputs.count
+    }
+  }
+
   claim every method { identical(@rules, old @rules) }
 
 // Takes over a world whose tick is durable.
@@ -130,6 +139,9 @@ internal fn new(
 pub fn Session.tick(edit self, input: [u8]) uses tasks {
   claim World.play.calls.size == 1 and @work.inputs.list == old @work.inputs.list + [input]
   claim if @world.is_original { @world.tick == old @world.tick + 1 }
+
+  // A stopped game's tick function is never called.
+  claim before World.play { not old @is_stop_requested }
 
   // An input that makes the tick function panic is never queued.
   claim before Inputs.push(_, queued) { World.play(input: queued) returned _ }
