@@ -25,6 +25,7 @@
 13. A save that succeeded opens at its last tick, however many errors and crashes came before, unless
     the disk damages what was synced.
 14. While saving keeps up, a working disk of the advised size never fills.
+15. Once saving has succeeded, no tick is played until I resume the game.
 
 ## Other rules
 - A tick is durable once the disk's root lists it. Recovery may reach a later tick than the last one

@@ -44,9 +44,10 @@ fn main() {
 |-|-|
 | `zigzag.open(word_count, rules, options)` | Recovers the disk's world, or starts one of zeros. options.stet lists the options. |
 | `zigzag.open_releases(releases, options)` | The same, for a game that gets patched. See "Patching a game". |
-| `zigzag.keep_saving()` | Saves until `Game.stop()`, and then checkpoints the last tick. |
+| `zigzag.keep_saving()` | Saves until the game is stopped, and then checkpoints the last tick. |
 | `zigzag.wait_until_durable(tick, timeout)` | Waits until a crash can't lose that tick. |
 | `Game.tick(input)` | Plays one tick. It never waits for the disk. |
+| `Game.stop()`, `Game.resume()` | Stop the game after its last tick, and let it play on. |
 | `Game.get(word)`, `get_float(word)`, `words(from, to)` | Read the world between ticks. |
 | `Game.begin_checkpoint()` | Begins a checkpoint now. Otherwise there's one every 600 ticks. |
 | `Game.status()` | Gives the last tick played, durable and checkpointed, and any disk error. |
@@ -65,11 +66,18 @@ fn main() {
 - Replay needs the same tick function. To change it, or your variables, list your releases as below.
 - If ticks run back to back, the saver gets few turns and the log can fall some tens of ticks behind.
   To limit that, call `wait_until_durable` on a recent tick.
+- **A stopped game stays stopped, so one that plays on after a stop now has to call `Game.resume()`.** Until
+  then, a tick panics, another stop changes nothing, and every `keep_saving` makes the last save and
+  returns. So if that save fails, just call it again.
+- Resume after one `keep_saving` has returned, and before you start the thread of the next. Resuming a
+  stopped game while one is under way panics. It does nothing to a game that isn't stopped, such as a
+  newly opened one.
 - After a cancel, `keep_saving` goes on saving until `Game.stop()`, for up to 1 s. If there's no stop by
   then, it checkpoints the last tick played, and fails with `NotStopped`, which has the durable tick.
+  The cancel itself doesn't stop the game.
 - If your stop may be later than that second, wait for your game's thread to end, and then call
   `Game.stop()` and `keep_saving()` once more, outside the canceled task. Otherwise the late ticks
-  aren't saved, and the late stop ends the next `keep_saving` at once.
+  aren't saved. That's safe even if the thread did stop the game. To play on afterward, resume it.
 - A game has its disk to itself until it's dropped, as it is when its `with` ends, or the disk
   restarts. Until then, another `open` fails with `DiskError.in_use` and changes nothing. Provide
   `Storage` outside the `with Game`, and keep the game inside that, since that's the disk it frees.
@@ -323,6 +331,8 @@ checkpoint begins, and a *batch* is a part of that checkpoint that's copied out 
 **Stopping**
 - `keep_saving` only succeeds if it has seen the stop, and the root then lists a checkpoint of the game's
   last tick. When it fails, the tick that it names is the one last reported durable.
+- Only `Game.stop` stops a game, only `Game.resume` undoes that, and `keep_saving` calls neither. A stopped
+  game plays no tick and queues no input, and another stop changes nothing.
 
 **One game at a time**
 - `open` doesn't read or change the save until the disk has granted its lock, and the game that it
@@ -385,6 +395,8 @@ checkpoint begins, and a *batch* is a part of that checkpoint that's copied out 
   part of a save.
 - That a damaged save is refused. Checksums are checked on every load.
 - That ticks go on while the disk is slow or down, and that the saver wakes and retries.
+- That each `keep_saving` of a stopped game returns, that a new game isn't stopped, and that resuming a
+  stopped one during a save panics.
 - That a canceled `keep_saving` goes on for its second, and checkpoints a game that wasn't stopped.
 - That the root fits in 4 KB, and that inputs are logged while a checkpoint doesn't fit.
 - That a checkpoint does take the place of inputs that can't be logged, that it gets the room of a

@@ -89,7 +89,7 @@ It stopped at that tick in four tries of four.
   `keep_saving`. The fourth call fails as full, and so does each one after it. Nothing past tick 5,500 is
   ever saved, until the disk is given more room.
 
-### Bug 2: calling `keep_saving` again after it fails never returns
+### Bug 2 (fixed): calling `keep_saving` again after it fails never returns
 
 Open one word on a `SimulatedDisk`. Call `Game.tick("x")`, `Game.stop()` and
 `DiskControl.fail_after(0, :error)`. `keep_saving()` then fails with `NotSaved`, as it should. Call it again.
@@ -104,7 +104,7 @@ Calling `Game.stop()` again first avoids this, but a user is only told to do tha
 
 ### Gaps, for the owner to decide
 
-- **One stop too many silently loses the whole next run.** Play a tick, stop and save, as in README.md's
+- **Fixed: one stop too many silently loses the whole next run.** Play a tick, stop and save, as in README.md's
   first example. Call `Game.stop()` again, and then run the same game that way for 100 ticks, 16 ms apart.
   Both calls of `keep_saving` succeeded, with no disk error, and the next `open` gave tick 1. That follows
   from the rule that a stop before the call counts, but README.md only warns of it after a cancel.

@@ -31,6 +31,7 @@ test "a canceled run saves the ticks up to its stop, and so does the next run" {
     }))
 
     expect Game.status().durable_tick == 2
+    Game.resume()
     run(() => play(100))
     expect Game.status().durable_tick == 102
   }
@@ -104,6 +105,7 @@ test "a stop after the second is left for the next call, whatever the saver was 
     if each(true, false) { Game.stop() }
     zigzag.keep_saving()
     expect Game.status().checkpoint_tick == 2
+    Game.resume()
     run(() => play(100))
   }
 

@@ -141,6 +141,7 @@ fn play_first(steps: [Step], fault: (FewCalls, Fault)?) {
         :stop => {
           Game.park_saver(saver)
           stop_and_save() catch NotSaved(_) {}
+          Game.resume()
           saver = Game.take_saver()
         }
       }

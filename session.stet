@@ -48,7 +48,7 @@ pub port type Session {
   checkpoint_tick: Size,
   durable_tick: Size,
   disk_error: DiskError? = none,
-  is_stop_requested: Bool = false,
+  has_stopped: Bool = false,
   // The saver is kept here whenever no thread is using it.
   parked_saver: Saver? = none,
   // The game keeps its disk for as long as it lives. Only those of proofs and tests have none.
@@ -96,14 +96,17 @@ pub port type Session {
 
   claim every method except [tick, take_work] { @work.inputs.list == old @work.inputs.list }
 
-  // A stopped game stays stopped, and gets no more ticks to save.
-  claim every method {
-    if old @is_stop_requested {
-      @is_stop_requested
+  // A stopped game stays stopped until it's resumed, and gets no more ticks to save.
+  claim every method except [resume] {
+    if old @has_stopped {
+      @has_stopped
         and @world.tick == old @world.tick
         and @work.inputs.count <= old @work.inputs.count
     }
   }
+
+  // Only a call of `stop` stops it.
+  claim every method except [stop] { old @has_stopped or not @has_stopped }
 
   claim every method { identical(@rules, old @rules) }
 
@@ -135,16 +138,21 @@ internal fn new(
   }
 }
 
-// Plays the next tick, and queues its input to be logged. Begins a checkpoint if one is due.
+// Plays the next tick, and queues its input to be logged. Begins a checkpoint if one is due. It
+// panics if the game is stopped.
 pub fn Session.tick(edit self, input: [u8]) uses tasks {
   claim World.play.calls.size == 1 and @work.inputs.list == old @work.inputs.list + [input]
   claim if @world.is_original { @world.tick == old @world.tick + 1 }
 
   // A stopped game's tick function is never called.
-  claim before World.play { not old @is_stop_requested }
+  claim before World.play { not old @has_stopped }
 
   // An input that makes the tick function panic is never queued.
   claim before Inputs.push(_, queued) { World.play(input: queued) returned _ }
+
+  if @has_stopped {
+    panic("this game is stopped, so call Game.resume before its next tick")
+  }
 
   @world.play(@rules, input)
   if not @has_work() { @work_added.wake_all() }
@@ -171,10 +179,27 @@ pub fn Session.begin_checkpoint(edit self) -> Bool uses tasks {
   true
 }
 
-// Has `zigzag.keep_saving` make its last save and return. Call this after the last tick.
+// Has `zigzag.keep_saving` make its last save and return. Call this after the last tick. The game
+// stays stopped until it's resumed, and another stop changes nothing.
 pub fn Session.stop(edit self) uses tasks {
-  @is_stop_requested = true
+  claim @has_stopped
+  claim if old @has_stopped { identical(self, old self) }
+
+  @has_stopped = true
   @work_added.wake_all()
+}
+
+// Lets a stopped game play on. Call this before starting the next `zigzag.keep_saving`, since it
+// panics while one is under way. It does nothing to a game that isn't stopped.
+pub fn Session.resume(edit self) {
+  claim not @has_stopped
+  claim if old @has_stopped { @parked_saver is not none } else { identical(self, old self) }
+
+  if @has_stopped and @parked_saver is none {
+    panic("a stopped game can't resume while a call of zigzag.keep_saving is under way")
+  }
+
+  @has_stopped = false
 }
 
 // These two find a variable by its name, as World's do.
@@ -265,9 +290,7 @@ internal fn Session.on_work(self) -> tasks.Notify { @work_added }
 
 internal fn Session.on_progress(self) -> tasks.Notify { @progress_made }
 
-internal fn Session.is_stopped(self) -> Bool { @is_stop_requested }
-
-internal fn Session.clear_stop(edit self) { @is_stop_requested = false }
+internal fn Session.is_stopped(self) -> Bool { @has_stopped }
 
 internal fn Session.take_saver(edit self) -> Saver {
   @parked_saver.take() else panic("only one call of zigzag.keep_saving may be under way")

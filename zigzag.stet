@@ -324,13 +324,14 @@ fn start_game(
 // Saves the game as it's played, and retries whenever the disk fails. Call it on one thread of its
 // own.
 //
-// It ends when `Game.stop` is called, even if that was before this call. Before it returns, it
+// It ends once the game is stopped, even if that was before this call. Before it returns, it
 // saves a checkpoint of the last tick, so that the next `open` has nothing to replay. If that
-// fails, the world is still in memory, and another call tries again.
+// fails, the world is still in memory, and another call tries again. The game stays stopped either
+// way, so to play on, call `Game.resume` before starting this again.
 //
 // After a cancel, it goes on saving for up to a second. If there's no stop by then, it checkpoints
-// the last tick played, and fails with NotStopped. A later stop ends the next call, so once the
-// game's thread has ended, call `Game.stop` and then this once more.
+// the last tick played, and fails with NotStopped. To save any later ticks, wait for the
+// game's thread to end, and call `Game.stop` and then this once more.
 pub fn keep_saving() fails NotSaved | NotStopped uses Game, storage.Storage, tasks {
   // It only succeeds if the game has stopped, and since then had a checkpoint of its last tick.
   claim if succeeds {
@@ -367,6 +368,10 @@ pub fn keep_saving() fails NotSaved | NotStopped uses Game, storage.Storage, tas
     last Manifest.save(root) returned _ and root.lists_log_file(number, size)
   }
 
+  // Only the game itself stops or resumes.
+  claim never uses Game.resume
+  claim never uses Game.stop
+
   // It never frees the disk, or takes it back from another game.
   claim never uses storage.Storage.lock
   claim never uses storage.Storage.unlock
@@ -383,9 +388,6 @@ pub fn keep_saving() fails NotSaved | NotStopped uses Game, storage.Storage, tas
   var disk_error: DiskError? = none
   as_cleanup(() => saver.finish(was_stopped)) catch error { disk_error = error }
   durable_tick = Game.status().durable_tick
-
-  // Each stop ends one call. One that came too late for this call is left for the next.
-  if was_stopped { Game.clear_stop() }
   Game.park_saver(saver)
   if not was_stopped { fail NotStopped { durable_tick, disk_error } }
   if disk_error is some(cause) { fail NotSaved { cause, durable_tick } }

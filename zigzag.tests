@@ -96,6 +96,7 @@ test "a stop and one more call save the ticks after a cancel, and the next run s
     Game.stop()
     keep_saving()
     expect Game.status().checkpoint_tick == 1
+    Game.resume()
     run(() => {
       _ = tasks.sleep(1m)
       Game.tick([2])

@@ -31,6 +31,7 @@ fn main() {
     }))
 
     check_all_is_saved()
+    Game.resume()
     start = Clock.monotonic()
     cores.each(2, core => {
       if core == 1 { return zigzag.keep_saving() }
