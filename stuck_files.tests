@@ -192,12 +192,13 @@ test "a game that finds at a removal that it has lost the disk is told so" {
   expect zigzag.open(64, add_size) fails DiskError.taken_over
 }
 
-test "a cancel at any moment leaves no unneeded file behind the last save" {
-  with Game = zigzag.open(64, add_size) { run(() => Game.tick([1])) }
-  with Game = zigzag.open(64, add_size, zigzag.Options { checkpoint_interval: 1 }) {
+test "a removal that a cancel cuts short is made by the last save" {
+  hangs_at_first = StuckFiles { error: :interrupted, delay: 1h, until: Clock.monotonic() + 1s }
+  options = zigzag.Options { checkpoint_interval: 1 }
+  with Storage = hangs_at_first, Game = zigzag.open(64, add_size, options) {
     Game.tick([1])
-    expect tasks.limit_waits(1ms * each(0..20), zigzag.keep_saving) fails zigzag.NotStopped {
-      durable_tick: 2,
+    expect tasks.limit_waits(1m, zigzag.keep_saving) fails zigzag.NotStopped {
+      durable_tick: 1,
       disk_error: none,
     }
 
