@@ -6,6 +6,10 @@
   missing tick function can replay those inputs. To drop them would break rule 3, and to play them under
   another release would break rule 9. So for now that save is refused with `NeedsRules`, and left as it
   was. Should a game be able to ask for the last checkpoint instead, and lose the later ticks?
+- Does rule 14 cover a game that crashes or meets a disk error 23 times in each of two intervals in a row?
+  Copying its last log can then need a third interval's room, so a disk of the advised size is full for a
+  moment. A checkpoint takes the inputs' place at once, and no tick is lost. For now, that many failures
+  count as saving not keeping up. If they shouldn't, the advice or the limit of 24 logs has to change.
 
 ## Rules that must always hold
 1. My script reads back what it last wrote, whether or not a save is under way.

@@ -3,6 +3,8 @@
 import ./session { Game }
 import ./simulated_disk { DiskControl, SimulatedDisk }
 import ./storage { Storage }
+import ./test_disk { SlowSync }
+import ./test_game { add_size, run_until_power_cut, saved_tick_and_sum, tick_durably }
 import ./test_releases { save }
 import ./zigzag { World }
 
@@ -92,4 +94,25 @@ test "a few changed words make a small checkpoint, however thinly the others are
   before = appended_bytes()
   play_and_save(area_world_size, write_area, Area { first_block: 2, blocks: 5, words: 1 }.input())
   expect appended_bytes() - before == logged_input_size + 5 * 24
+}
+
+fn crash_at(last_tick: Size) {
+  with Game = zigzag.open(640, add_size, zigzag.Options { blocks_per_write: 1 }) {
+    run_until_power_cut(() => {
+      while Game.status().tick < last_tick { tick_durably(100) }
+    })
+  }
+}
+
+// The second interval's copy of the last log doesn't fit, so a checkpoint has to take its place.
+test "the advised room saves every tick, even if crashes fill the root with logs twice in a row" {
+  DiskControl.set_capacity(3 * 5200 + 2 * 600 * 101)
+  with Storage = SlowSync { time: 10ms } {
+    for start in [0, 620] {
+      for ticks in 1..=23 { crash_at(start + ticks) }
+      crash_at(start + 620)
+    }
+  }
+
+  expect saved_tick_and_sum(640) == (1240, 124_000)
 }
