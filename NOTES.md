@@ -1,11 +1,6 @@
 # Notes
 
 ## Open questions
-- What should become of a retired release's save that has inputs after its last checkpoint, as a crash
-  usually leaves it? The ticket says that a retired release's save is upgraded as usual, but only the
-  missing tick function can replay those inputs. To drop them would break rule 3, and to play them under
-  another release would break rule 9. So for now that save is refused with `NeedsRules`, and left as it
-  was. Should a game be able to ask for the last checkpoint instead, and lose the later ticks?
 - Does rule 14 cover a game that crashes or meets a disk error 23 times in each of two intervals in a row?
   Copying its last log can then need a third interval's room, so a disk of the advised size is full for a
   moment. A checkpoint takes the inputs' place at once, and no tick is lost. For now, that many failures

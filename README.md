@@ -87,6 +87,15 @@ demo/main.stet is a garden that survives a power cut:
 
     stet build demo/main.stet -o tmp/demo && tmp/demo
 
+### Limits
+
+- A retired release's save that has inputs to replay is refused. There's no option to drop those ticks.
+- Saving doesn't check the files that it builds on, so damage during play may only be found by the next
+  opening.
+- A disk smaller than advised can fill for good. If the log fills it first, a checkpoint has nowhere to go.
+- A list of releases is trusted wherever the save can't check it. A changed tick function, a dropped fix-up
+  or release 0's variables in the wrong order give a wrong world, with no warning.
+
 ### Patching a game
 
 List your releases, oldest first, and an older save is upgraded as it's opened. The last is played.
@@ -267,10 +276,14 @@ power and recovers. These are the medians of seven runs on a shared four-core ma
 | 1 ms | 0.27 ms | 1.4 ms | 11 ms | 129 ms | 362 MB |
 | Nothing | 0.23 ms | 0.8 ms | 18 ms | 134 ms | 361 MB |
 
-When that machine is busy, ticks take up to twice as long.
+When that machine is busy, ticks take up to twice as long. The table's checkpoint is one of changes. This
+world is still filling up, so three of its later checkpoints are full images, which take up to about three
+times that.
 
 bench/main.stet plays the worst case, which is scattered writes. At 16 million words, a tick of 10,000
-takes 0.2 to 0.3 ms. Beginning a checkpoint pauses for 0.05 ms, where a plain copy takes 10 ms.
+takes 0.2 to 0.3 ms. Beginning a checkpoint pauses for 0.05 ms, where a plain copy takes 10 ms. That
+pause is two to three times as long if it has to measure 2,048 scattered blocks, which is the most that it
+does to choose between changes and a full image.
 
 A word takes just over 17 bytes of memory. `open` has the system map all of it, using every core, so
 that the first ticks don't have to.

@@ -31,12 +31,12 @@ The save is lost in these ways too:
 
 A later full image hides the bug, as when every tick writes every word and the game is then stopped.
 
-### Known gaps, for the owner to decide
+### Known gaps (settled)
 
-Each was tried, and does what README.md or NOTES.md says or allows.
+The owner has kept each as it is, and README.md gives it as a limit.
 - **A player who crashed can't open a patch that retires their release.** It's refused with `NeedsRules`,
   though the ticket says that such a save is upgraded as usual. Nothing is lost, but they need the older
-  game. This is the open question in NOTES.md.
+  game.
 - **Damage during play isn't noticed.** A full image was removed under a running game. Its next
   `keep_saving` succeeded, and then `open` refused the save. The whole world was still in memory at the
   stop. Should the last save check the files that it builds on?
@@ -102,7 +102,7 @@ tries again".
 one" and exit code 101. Under a time limit, it failed with "the game wasn't stopped", though it had been.
 Calling `Game.stop()` again first avoids this, but a user is only told to do that after a cancel.
 
-### Gaps, for the owner to decide
+### Gaps
 
 - **Fixed: one stop too many silently loses the whole next run.** Play a tick, stop and save, as in README.md's
   first example. Call `Game.stop()` again, and then run the same game that way for 100 ticks, 16 ms apart.
