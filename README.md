@@ -334,9 +334,9 @@ checkpoint begins, and a *batch* is a part of that checkpoint that's copied out 
   been written.
 - The root never lists changes without a full image, or logs with a gap in their ticks. Listing
   a checkpoint loses no tick, and listing changes drops no older checkpoint.
-- `open` and the saver remove a file only if the last root was written, and doesn't list it. No step of
-  the saver removes the file of the checkpoint that it's still writing. They only cut a log back to its
-  listed size.
+- `open` and the saver remove a file only if the last root was written, and doesn't list it. They only
+  cut a log back to its listed size.
+- No step of the saver removes the file of a checkpoint that an earlier step left for it to go on with.
 - `open` starts a new world only on a disk with no root and no files. It changes nothing in the save
   until all of it has been recovered, and the game begins with that world.
 - The saver never lets the list of logs grow past 24, whatever fails.
