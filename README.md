@@ -93,6 +93,10 @@ demo/main.stet is a garden that survives a power cut:
 - Saving doesn't check the files that it builds on, so damage during play may only be found by the next
   opening.
 - A disk smaller than advised can fill for good. If the log fills it first, a checkpoint has nowhere to go.
+- The advised room is enough while saving keeps up. A save has at most 24 logs, and a crash or a disk
+  error can begin a new one. After that, the last log is copied to a new file, which needs room for both.
+  So 23 failures in each of two intervals in a row count as not keeping up, and can fill the disk for a
+  moment. A checkpoint then takes the inputs' place at once, and no tick is lost.
 - A list of releases is trusted wherever the save can't check it. A changed tick function, a dropped fix-up
   or release 0's variables in the wrong order give a wrong world, with no warning.
 
