@@ -61,6 +61,11 @@ test "a range of words is refused if it runs out of the world, or backward" {
     is not none
 }
 
+test "an empty range of words is accepted, even outside the world" {
+  at = each(-5, 1000)
+  with Game = zigzag.open(2, rules) { expect Game.words(at, at).is_empty() }
+}
+
 const poison = "poison"
 
 // It panics after it has changed the world.

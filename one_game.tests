@@ -7,6 +7,7 @@ import ./disk
 import ./session { Game }
 import ./simulated_disk { DiskControl, SimulatedDisk }
 import ./storage { DiskError, Owner, Storage }
+import ./test_disk { all_bytes }
 import ./test_game { add_size, run, saved_tick_and_sum }
 import ./zigzag
 
@@ -124,10 +125,6 @@ test "of several opens at the same moment, exactly one succeeds" {
   }))
 
   expect were_opened.count(was_opened => was_opened) == 1
-}
-
-fn all_bytes() -> (List<u8>?, List<(Size, Storage.read)>) {
-  (disk.read_root(), disk.list().map(file => (file, Storage.read(file, 0, 1 << 20))))
 }
 
 // Plays a tick and takes one step of its checkpoint. Returns the disk's error, if there was one.

@@ -90,6 +90,14 @@ test "resuming a stopped game while it's being saved panics" {
   expect message is some(text) and text.contains("keep_saving is under way")
 }
 
+test "a second call of keep_saving panics while the first is under way" {
+  message = panic_of(() => with Game = zigzag.open(1, add_size) {
+    cores.each(2, _ => zigzag.keep_saving())
+  })
+
+  expect message == "only one call of zigzag.keep_saving may be under way"
+}
+
 test "a tick that races two other threads' stops is either saved or a panic" {
   simulate(only: [], () => {
     message = panic_of(() => with Game = zigzag.open(1, add_size) {

@@ -2,6 +2,7 @@
 // back.
 
 import tasks
+import ./disk
 import ./storage { Owner, Storage }
 
 // Returns the owner that has the disk's lock. If none has, a new one takes it.
@@ -16,6 +17,11 @@ pub fn count_changes() -> Int {
     + Storage.append.calls.size
     + Storage.truncate.calls.size
     + Storage.remove.calls.size
+}
+
+// Returns the root, and each file with its number.
+pub fn all_bytes() -> (List<u8>?, List<(Size, Storage.read)>) {
+  (disk.read_root(), disk.list().map(file => (file, Storage.read(file, 0, 1 << 20))))
 }
 
 pub data SlowSync { time: Duration }

@@ -153,6 +153,19 @@ test "a float is saved like any other word" {
   with Game = open(1, fall) { expect Game.get_float(0) == -0.25 }
 }
 
+const odd_nan = 0x7ff0000000000001
+const standard_nan = 0x7ff8000000000000
+
+fn copy_nan(edit state: World, _input: [u8]) {
+  state.set(0, odd_nan)
+  state.set_float(1, state.get_float(0))
+}
+
+test "a NaN keeps its bits as a word, and becomes the standard one as a float" {
+  with Game = open(2, copy_nan) { run(() => Game.tick([])) }
+  with Game = open(2, copy_nan) { expect Game.words(0, 2) == [odd_nan, standard_nan] }
+}
+
 fn undo_and_redo(edit state: World, input: [u8]) {
   before = copy state
   for word in 0..state.size { state.set(word, -1) }
