@@ -7,19 +7,13 @@ import ./disk { Damaged }
 import ./manifest
 import ./session { Game }
 import ./simulated_disk { DiskControl, Fault, SimulatedDisk }
-import ./storage { DiskError, Owner, Storage }
-import ./test_disk { holder }
+import ./storage { DiskError, Storage }
+import ./test_disk { FewCalls, SlowSync, holder }
 import ./test_game { model, rules, run, word_count }
+import ./test_saving { small_steps }
 import ./zigzag
 
 with Storage, DiskControl = SimulatedDisk.new()
-
-// With these, a checkpoint takes several steps, and ticks fall between them.
-const small_steps = zigzag.Options {
-  checkpoint_interval: 2,
-  blocks_per_copy: 1,
-  blocks_per_write: 2,
-}
 
 // What the player knows, which outlasts a crash.
 type History { inputs: List<List<u8>> = [], durable_tick: Size = 0 }
@@ -128,9 +122,12 @@ test "a fault at any call of the disk loses no durable tick" {
   }
 }
 
-type FewCalls = Int where 0 <= it < 40
-
-data Life { steps: List<Step>, fault: (FewCalls, Fault)?, capacity: u16?, ends_in_power_cut: Bool }
+data Life {
+  steps: List<Step>,
+  fault: (FewCalls<40>, Fault)?,
+  capacity: u16?,
+  ends_in_power_cut: Bool,
+}
 
 test "through any run of crashes, the world is the model's at a tick no older than the durable one" (
   seed: u8,
@@ -315,19 +312,8 @@ test "threads that tick and read at the same time only ever see whole ticks" {
   history.check_ending()
 }
 
-type SlowSync {}
-
-SlowSync is Storage {
-  forward lock, unlock, read_root, write_root, list, read, append, truncate, remove
-
-  fn sync(self, file: Size, owner: Owner) -> Storage.sync {
-    _ = tasks.sleep(1h)
-    Storage.sync(file, owner)
-  }
-}
-
 test "ticks go on while the disk takes an hour to sync" {
-  with Storage = SlowSync {}, Game = zigzag.open(word_count, rules, small_steps) {
+  with Storage = SlowSync { time: 1h }, Game = zigzag.open(word_count, rules, small_steps) {
     run(() => {
       start = Clock.monotonic()
       for input in race_inputs {

@@ -6,6 +6,7 @@ import ./storage { Storage }
 import ./test_disk { SlowSync }
 import ./test_game { add_size, run_until_power_cut, saved_tick_and_sum, tick_durably }
 import ./test_releases { save }
+import ./test_saving { block_by_block }
 import ./zigzag { World }
 
 with Storage, DiskControl = SimulatedDisk.new()
@@ -97,7 +98,7 @@ test "a few changed words make a small checkpoint, however thinly the others are
 }
 
 fn crash_at(last_tick: Size) {
-  with Game = zigzag.open(640, add_size, zigzag.Options { blocks_per_write: 1 }) {
+  with Game = zigzag.open(640, add_size, block_by_block) {
     run_until_power_cut(() => {
       while Game.status().tick < last_tick { tick_durably(100) }
     })

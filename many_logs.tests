@@ -10,11 +10,10 @@ import ./simulated_disk { DiskControl, SimulatedDisk }
 import ./storage { Storage }
 import ./test_disk { SlowSync }
 import ./test_game { add_size, fill, run, run_until_power_cut, saved_fill_tick, tick_durably }
+import ./test_saving { block_by_block }
 import ./zigzag
 
 with Storage, DiskControl = SimulatedDisk.new()
-
-const block_by_block = zigzag.Options { blocks_per_write: 1 }
 
 fn tick_during_checkpoint() {
   expect Game.begin_checkpoint()

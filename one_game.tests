@@ -6,29 +6,17 @@ import tasks
 import ./disk
 import ./session { Game }
 import ./simulated_disk { DiskControl, SimulatedDisk }
-import ./storage { DiskError, Owner, Storage }
-import ./test_disk { all_bytes }
+import ./storage { DiskError, Storage }
+import ./test_disk { SlowSync, all_bytes }
 import ./test_game { add_size, run, saved_tick_and_sum }
+import ./test_saving { block_by_block }
 import ./zigzag
 
 with Storage, DiskControl = SimulatedDisk.new()
 
-const block_by_block = zigzag.Options { blocks_per_copy: 1, blocks_per_write: 1 }
-
-type SlowSync {}
-
-SlowSync is Storage {
-  forward lock, unlock, read_root, write_root, list, read, append, truncate, remove
-
-  fn sync(self, file: Size, owner: Owner) -> Storage.sync {
-    _ = tasks.sleep(20ms)
-    Storage.sync(file, owner)
-  }
-}
-
 test "a second open during a checkpoint is refused, and the save is unharmed" {
   sim.set_max_delay(0ms)
-  with Storage = SlowSync {}, Game = zigzag.open(4096, add_size, block_by_block) {
+  with Storage = SlowSync { time: 20ms }, Game = zigzag.open(4096, add_size, block_by_block) {
     run(() => {
       Game.tick([1])
       expect Game.begin_checkpoint()
@@ -85,7 +73,7 @@ test "an open that fails at any call holds nothing" {
 
 test "a game from before a restart is told that it has lost the disk, even in the middle of a call" {
   sim.set_max_delay(0ms)
-  with Storage = SlowSync {}, Game = zigzag.open(4096, add_size, block_by_block) {
+  with Storage = SlowSync { time: 20ms }, Game = zigzag.open(4096, add_size, block_by_block) {
     expect run(() => {
       Game.tick([1])
       expect Game.begin_checkpoint()
@@ -103,7 +91,7 @@ test "a game that plays on through a restart, at any moment, doesn't list what t
   sim.set_max_delay(0ms)
   with Storage, DiskControl = SimulatedDisk.new(each(0..4)) {
     delay = 10ms * each(0..10)
-    with Storage = SlowSync {}, Game = zigzag.open(192, add_size, block_by_block) {
+    with Storage = SlowSync { time: 20ms }, Game = zigzag.open(192, add_size, block_by_block) {
       run(() => {
         Game.tick([1])
         expect Game.begin_checkpoint()

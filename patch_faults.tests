@@ -6,10 +6,11 @@ import ./manifest
 import ./session { Game }
 import ./simulated_disk { DiskControl, Fault, SimulatedDisk }
 import ./storage { DiskError, Storage }
-import ./test_disk { holder }
+import ./test_disk { FewCalls, holder }
 import ./test_releases {
   Opened, crashed_words, first, make_crashed_save, opened, save, second, third, variable,
 }
+import ./test_saving { block_by_block }
 import ./zigzag { Options, Release, TooNew, World, open_releases }
 
 with Storage, DiskControl = SimulatedDisk.new()
@@ -95,10 +96,9 @@ fn counting_release(number: Size) -> Release {
   Release { number, variables: [variable("all", 50, 4)], rules: add_numbers, fix_up: add_one }
 }
 
-type FewCalls = Int where 0 <= it < 24
 type Number = Int where 1 <= it <= 4
 
-data Attempt { last: Number, calls: FewCalls, fault: Fault, ends_in_power_cut: Bool }
+data Attempt { last: Number, calls: FewCalls<24>, fault: Fault, ends_in_power_cut: Bool }
 
 test "through any run of failed upgrades and older games, each fix-up takes effect once" (
   seed: u8,
@@ -116,12 +116,7 @@ test "through any run of failed upgrades and older games, each fix-up takes effe
       DiskControl.fail_after(attempt.calls, attempt.fault)
 
       // The image takes four writes.
-      has_opened = try_opening(releases[..attempt.last], Options {
-        blocks_per_write: 1,
-      }) catch TooNew(_) {
-        false
-      }
-
+      has_opened = try_opening(releases[..attempt.last], block_by_block) catch TooNew(_) { false }
       if has_opened {
         expect attempt.last >= reached
         reached = attempt.last

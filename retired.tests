@@ -3,7 +3,7 @@
 import ./session { Game, Session }
 import ./simulated_disk { DiskControl, Fault, SimulatedDisk }
 import ./storage { DiskError, Storage }
-import ./test_disk { count_changes }
+import ./test_disk { FewCalls, count_changes }
 import ./test_releases {
   Opened, crashed_words, first, make_crashed_save, numbered_rules, opened, retired, second,
   second_words, third, variable,
@@ -126,10 +126,9 @@ test "a crashed save passes through a retired release, and needs no earlier one'
 }
 
 type Step = tick(u8) | checkpoint | save | stop
-type FewCalls = Int where 0 <= it < 24
 
 // Plays release 1 until a power cut. A seed always leaves the same disk.
-fn play_first(steps: [Step], fault: (FewCalls, Fault)?) {
+fn play_first(steps: [Step], fault: (FewCalls<24>, Fault)?) {
   with Game = open_releases([first()]) {
     if fault is some((calls, kind)) { DiskControl.fail_after(calls, kind) }
     var saver = Game.take_saver()
@@ -154,7 +153,7 @@ fn play_first(steps: [Step], fault: (FewCalls, Fault)?) {
 test "however a game ended, retiring releases gives the same world, or keeps the save for later" (
   seed: u8,
   steps: List<Step>,
-  fault: (FewCalls, Fault)?,
+  fault: (FewCalls<24>, Fault)?,
   retires_second: Bool,
 ) {
   releases = [first(), second(), third()]

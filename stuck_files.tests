@@ -9,11 +9,10 @@ import ./simulated_disk { DiskControl, SimulatedDisk }
 import ./storage { DiskError, Owner, Storage }
 import ./test_game { add_size, fill, run, saved_fill_tick, saved_tick_and_sum, tick_durably }
 import ./test_releases { save, variable }
+import ./test_saving { block_by_block }
 import ./zigzag
 
 with Storage, DiskControl = SimulatedDisk.new()
-
-const block_by_block = zigzag.Options { blocks_per_write: 1 }
 
 // Fails to remove the file `only`, or if that's none, every file.
 type StuckFiles {

@@ -24,6 +24,10 @@ pub fn all_bytes() -> (List<u8>?, List<(Size, Storage.read)>) {
   (disk.read_root(), disk.list().map(file => (file, Storage.read(file, 0, 1 << 20))))
 }
 
+// How many calls get through before a generated fault. A limit near the number that the test makes
+// keeps most faults from coming too late.
+pub type FewCalls<limit> = Int where 0 <= it < limit
+
 pub data SlowSync { time: Duration }
 
 pub SlowSync is Storage {

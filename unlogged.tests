@@ -12,6 +12,7 @@ import ./test_game {
   add_size, model, rules, run, run_until_power_cut, saved_tick_and_sum, tick, tick_durably,
   word_count,
 }
+import ./test_saving { small_steps }
 import ./zigzag
 
 with Storage, DiskControl = SimulatedDisk.new()
@@ -177,12 +178,6 @@ test "no input follows a bad log that an earlier checkpoint has only partly repl
 
 const image_size = 5 * max_record_size
 
-const small_steps = zigzag.Options {
-  checkpoint_interval: 4,
-  blocks_per_copy: 1,
-  blocks_per_write: 2,
-}
-
 type Event = small_tick(u8) | large_tick(u8) | pause(u8) | leave_room(u8) | error(u8)
 
 fn Event.input(self) -> List<u8>? {
@@ -213,7 +208,8 @@ test "whatever went before, the last tick is saved once there's room for the wor
 ) {
   inputs = events.filter_map(event => event.input())
   DiskControl.set_capacity(image_size)
-  with Game = zigzag.open(word_count, rules, small_steps) {
+  options = zigzag.Options { ..small_steps, checkpoint_interval: 4 }
+  with Game = zigzag.open(word_count, rules, options) {
     run(() => {
       for event in events { event.happen() }
       DiskControl.fail_after(Size.largest(), :error)
