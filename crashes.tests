@@ -10,7 +10,7 @@ import ./simulated_disk { DiskControl, Fault, SimulatedDisk }
 import ./storage { DiskError, Storage }
 import ./test_disk { FewCalls, SlowSync, holder }
 import ./test_game { model, rules, run, word_count }
-import ./test_saving { small_steps }
+import ./test_saving { save_step, small_steps }
 import ./zigzag
 
 with Storage, DiskControl = SimulatedDisk.new()
@@ -41,7 +41,6 @@ fn History.live(edit self, steps: [Step]) {
   game = zigzag.open(word_count, rules, small_steps) catch DiskError(_) { return }
   with Game = take game {
     @check_recovery()
-    var saver = Game.take_saver()
     for step in steps {
       match step {
         :tick(byte) | :tick_and_save(byte) => @tick([byte])
@@ -53,7 +52,7 @@ fn History.live(edit self, steps: [Step]) {
       }
 
       if step is :save | :tick_and_save(_) {
-        saver.step() catch _ {}
+        save_step() catch _ {}
       }
 
       expect Game.status().durable_tick >= @durable_tick
@@ -184,9 +183,8 @@ test "a log that has moved leaves no file behind" {
   var history = History {}
   history.fill_root_with_logs()
   with Game = zigzag.open(word_count, rules) {
-    var saver = Game.take_saver()
     Game.tick([1])
-    saver.step()
+    save_step()
     expect disk.list().size == manifest.max_logs
   }
 }
@@ -212,9 +210,8 @@ test "a tick that was recovered from an unsynced root isn't lost by a later powe
     var history = History {}
     with Game = zigzag.open(word_count, rules) {
       history.tick([1])
-      var saver = Game.take_saver()
       DiskControl.fail_after(2, :error)  // The append and the sync get through.
-      expect saver.step() fails :broken
+      expect save_step() fails :broken
     }
 
     history.live([])

@@ -5,22 +5,13 @@ import ./simulated_disk { DiskControl, SimulatedDisk }
 import ./storage { Storage }
 import ./test_disk { SlowSync }
 import ./test_game { add_size, run_until_power_cut, saved_tick_and_sum, tick_durably }
-import ./test_releases { save }
-import ./test_saving { block_by_block }
+import ./test_saving { block_by_block, play_and_stop, save, stop_and_save }
 import ./zigzag { World }
 
 with Storage, DiskControl = SimulatedDisk.new()
 
 const word_count = 1_000_000
 const used_words = 6400
-
-fn play_and_save(size: Size, take rules: zigzag.Rules, input: [u8]) {
-  with Game = zigzag.open(size, rules) {
-    Game.tick(input)
-    Game.stop()
-    zigzag.keep_saving()
-  }
-}
 
 fn appended_bytes() -> Int { Storage.append.calls.sum(call => call.args.bytes.size) }
 
@@ -33,9 +24,9 @@ fn fill_used(edit world: World, _input: [u8]) {
 }
 
 test "one changed word of a mostly empty world makes a small checkpoint" {
-  play_and_save(word_count, fill_used, [1])
+  play_and_stop(zigzag.open(word_count, fill_used), [1])
   before = appended_bytes()
-  play_and_save(word_count, fill_used, [1])
+  play_and_stop(zigzag.open(word_count, fill_used), [1])
   expect appended_bytes() - before < 1000
 }
 
@@ -83,17 +74,17 @@ test "wherever a game writes, the room that's advised for its words so far is en
         }
       }
 
-      Game.stop()
-      expect zigzag.keep_saving() succeeds
+      expect stop_and_save() succeeds
     }
   }
 }
 
 test "a few changed words make a small checkpoint, however thinly the others are spread" {
   used = Area { first_block: 0, blocks: each(10, 100), words: each(1, 2, 8, 63, 64) }
-  play_and_save(area_world_size, write_area, used.input())
+  play_and_stop(zigzag.open(area_world_size, write_area), used.input())
   before = appended_bytes()
-  play_and_save(area_world_size, write_area, Area { first_block: 2, blocks: 5, words: 1 }.input())
+  changed = Area { first_block: 2, blocks: 5, words: 1 }
+  play_and_stop(zigzag.open(area_world_size, write_area), changed.input())
   expect appended_bytes() - before == logged_input_size + 5 * 24
 }
 

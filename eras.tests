@@ -2,11 +2,11 @@
 
 import ./manifest { Manifest }
 import ./recovery
-import ./saver { Saver }
 import ./session { Game }
 import ./simulated_disk { DiskControl, SimulatedDisk }
 import ./storage { Storage }
 import ./tags { era_count }
+import ./test_saving { save }
 import ./zigzag { World }
 
 with Storage, DiskControl = SimulatedDisk.new()
@@ -39,11 +39,11 @@ fn Model.play(edit self) {
 }
 
 // Plays one tick before a checkpoint begins, and one before it's copied out.
-fn Model.play_era(edit self, edit saver: Saver) -> Manifest {
+fn Model.play_era(edit self) -> Manifest {
   @play()
   expect Game.begin_checkpoint()
   @play()
-  while saver.has_work() { saver.step() }
+  save()
   saved = manifest.load() else panic("open writes a root")
   expect saved.checkpoint_tick() == @tick - 1
   saved
@@ -52,9 +52,9 @@ fn Model.play_era(edit self, edit saver: Saver) -> Manifest {
 test "every checkpoint recovers while the eras' numbers go round twice" {
   set_time_limit(120s)
   with Game = zigzag.open(word_count, rules) {
-    var model = Model {}, saver = Game.take_saver()
+    var model = Model {}
     for era in 1..=2 * era_count + 2 {
-      saved = model.play_era(edit saver)
+      saved = model.play_era()
       expect recovery.recover(saved, rules).words(0, word_count) == model.words
 
       // A full image here would hide a changed word that was missed.
@@ -68,9 +68,8 @@ test "a power cut as the eras' numbers go round loses nothing, and its changes c
   for eras in [era_count + each(-1, 0, 1), 1, 0] {
     with Game = zigzag.open(word_count, rules) {
       expect Game.status().tick == model.tick and Game.words(0, word_count) == model.words
-      var saver = Game.take_saver()
       for era in 1..=eras {
-        saved = model.play_era(edit saver)
+        saved = model.play_era()
         if era == eras { expect saved.chain.last()?.kind == :changes }
       }
     }

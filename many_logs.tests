@@ -4,13 +4,12 @@ import sim
 import tasks
 import ./manifest
 import ./recovery
-import ./saver { Saver }
 import ./session { Game }
 import ./simulated_disk { DiskControl, SimulatedDisk }
 import ./storage { Storage }
 import ./test_disk { SlowSync }
 import ./test_game { add_size, fill, run, run_until_power_cut, saved_fill_tick, tick_durably }
-import ./test_saving { block_by_block }
+import ./test_saving { block_by_block, save_step }
 import ./zigzag
 
 with Storage, DiskControl = SimulatedDisk.new()
@@ -56,9 +55,9 @@ test "a checkpoint that's played through is whole, after 24 power cuts" {
 
 type Event = tick | step | checkpoint | failing_step(u8) | many_errors
 
-fn Saver.step_with_error(edit self, after_calls: Size) {
+fn step_with_error(after_calls: Size) {
   DiskControl.fail_after(after_calls, :error)
-  @step() catch :broken {}
+  save_step() catch :broken {}
   DiskControl.fail_after(Size.largest(), :error)
 }
 
@@ -71,17 +70,16 @@ fn check_save() {
 
 fn play_until_power_cut(events: [Event]) {
   with Game = zigzag.open(192, add_size, block_by_block) {
-    var saver = Game.take_saver()
     for event in events {
       match event {
         :tick => Game.tick([1])
-        :step => saver.step()
-        :checkpoint => if Game.begin_checkpoint() { saver.step() }
-        :failing_step(calls) => saver.step_with_error(calls % 12)
+        :step => save_step()
+        :checkpoint => if Game.begin_checkpoint() { save_step() }
+        :failing_step(calls) => step_with_error(calls % 12)
         :many_errors => for _ in 0..manifest.max_logs {
           Game.tick([1])
-          saver.step_with_error(0)
-          saver.step()
+          step_with_error(0)
+          save_step()
         }
       }
 

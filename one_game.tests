@@ -9,7 +9,7 @@ import ./simulated_disk { DiskControl, SimulatedDisk }
 import ./storage { DiskError, Storage }
 import ./test_disk { SlowSync, all_bytes }
 import ./test_game { add_size, run, saved_tick_and_sum }
-import ./test_saving { block_by_block }
+import ./test_saving { block_by_block, save_step }
 import ./zigzag
 
 with Storage, DiskControl = SimulatedDisk.new()
@@ -119,9 +119,7 @@ test "of several opens at the same moment, exactly one succeeds" {
 fn tick_and_save() -> DiskError? {
   Game.tick([1])
   _ = Game.begin_checkpoint()
-  var saver = Game.take_saver()
-  saver.step() catch _ {}
-  Game.park_saver(saver)
+  save_step() catch _ {}
   Game.status().disk_error
 }
 

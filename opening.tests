@@ -1,12 +1,13 @@
 // What `open` and `open_releases` share, and which refusal comes first.
 
 import ./disk
-import ./session { Game, Session }
+import ./session { Game }
 import ./simulated_disk { DiskControl, SimulatedDisk }
 import ./storage { Owner, Storage }
 import ./test_disk { all_bytes, holder }
-import ./test_game { add_size, run, run_until_power_cut, tick, tick_durably }
+import ./test_game { add_size, run_until_power_cut, tick_durably }
 import ./test_releases { Opened, opened, retired, variable }
+import ./test_saving { play_and_stop }
 import ./zigzag { Release, open_releases }
 
 with Storage, DiskControl = SimulatedDisk.new()
@@ -31,20 +32,12 @@ fn crash_before_checkpoint(input_size: Size) {
   }
 }
 
-fn play_one_tick(take game: Session) {
-  with Game = take game {
-    tick(4)
-    Game.stop()
-    zigzag.keep_saving()
-  }
-}
-
 test "a plain opening and a list of just release 0 save the same bytes, and open each other's" {
-  play_one_tick(zigzag.open(1, add_size))
+  play_and_stop(zigzag.open(1, add_size), "four")
   plain_bytes = all_bytes()
   expect opened([gold_release(0)]) == Opened { tick: 1, words: [4], upgraded_from: none }
   with Storage, DiskControl = SimulatedDisk.new() {
-    play_one_tick(open_releases([gold_release(0)]))
+    play_and_stop(open_releases([gold_release(0)]), "four")
     expect all_bytes() == plain_bytes
     game = zigzag.open(1, add_size)
     expect game.status().tick == 1 and game.get(0) == 4 and game.upgraded_from() is none
@@ -52,7 +45,7 @@ test "a plain opening and a list of just release 0 save the same bytes, and open
 }
 
 test "a save of another release is refused as that, whatever its size" {
-  play_one_tick(open_releases([gold_release(1)]))
+  play_and_stop(open_releases([gold_release(1)]), "four")
   expect plain_refusal(2) == "the save is from release 1, which is newer than this game"
   expect refusal([gold_release(2)]) == "the save is from release 1, which is too old for this game"
   renamed = Release { ..gold_release(1), variables: [variable("mana")] }

@@ -8,9 +8,9 @@ import ./simulated_disk { DiskControl, Fault, SimulatedDisk }
 import ./storage { DiskError, Storage }
 import ./test_disk { FewCalls, holder }
 import ./test_releases {
-  Opened, crashed_words, first, make_crashed_save, opened, save, second, third, variable,
+  Opened, crashed_words, first, make_crashed_save, opened, second, third, variable,
 }
-import ./test_saving { block_by_block }
+import ./test_saving { block_by_block, save }
 import ./zigzag { Options, Release, TooNew, World, open_releases }
 
 with Storage, DiskControl = SimulatedDisk.new()

@@ -8,9 +8,10 @@ import ./simulated_disk { DiskControl, SimulatedDisk }
 import ./storage { DiskError, Storage }
 import ./test_disk { count_changes }
 import ./test_releases {
-  Opened, crashed_words, first, make_crashed_save, numbered_rules, opened, play_and_crash, save,
-  second, second_words, third, variable,
+  Opened, crashed_words, first, make_crashed_save, numbered_rules, opened, play_and_crash, second,
+  second_words, third, variable,
 }
+import ./test_saving { save }
 import ./zigzag { BadReleases, Release, TooNew, TooOld, WrongSize, WrongVariables, open_releases }
 
 with Storage, DiskControl = SimulatedDisk.new()

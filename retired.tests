@@ -1,6 +1,6 @@
 // Opening a disk with releases that have no tick function.
 
-import ./session { Game, Session }
+import ./session { Game }
 import ./simulated_disk { DiskControl, Fault, SimulatedDisk }
 import ./storage { DiskError, Storage }
 import ./test_disk { FewCalls, count_changes }
@@ -8,27 +8,17 @@ import ./test_releases {
   Opened, crashed_words, first, make_crashed_save, numbered_rules, opened, retired, second,
   second_words, third, variable,
 }
+import ./test_saving { play_and_stop, save_step, stop_and_save }
 import ./zigzag {
   BadReleases, NeedsRules, NotSaved, Release, World, WrongSize, WrongVariables, open_releases,
 }
 
 with Storage, DiskControl = SimulatedDisk.new()
 
-fn stop_and_save() {
-  Game.stop()
-  zigzag.keep_saving()
-}
-
-fn play_and_stop(take game: Session) {
-  with Game = take game {
-    for _ in 0..3 { Game.tick("four") }
-    stop_and_save()
-  }
-
+fn make_stopped_save() {
+  play_and_stop(open_releases([first()]), "four", ticks: 3)
   DiskControl.restart()
 }
-
-fn make_stopped_save() { play_and_stop(open_releases([first()])) }
 
 test "a retired release's save is upgraded, and played on under the last release" {
   make_stopped_save()
@@ -92,7 +82,8 @@ test "a retired release's variables are checked against its save, before its inp
 }
 
 test "release 0 may be retired, and its size is still checked" {
-  play_and_stop(zigzag.open(6, numbered_rules))
+  play_and_stop(zigzag.open(6, numbered_rules), "four", ticks: 3)
+  DiskControl.restart()
   too_large = Release { number: 0, variables: [variable("all", 7)] }
   expect opened([too_large, retired(first()), second()]) fails WrongSize { saved: 6, wanted: 7 }
   expect opened([Release { number: 0, variables: first().variables }, retired(first()), second()])
@@ -131,17 +122,14 @@ type Step = tick(u8) | checkpoint | save | stop
 fn play_first(steps: [Step], fault: (FewCalls<24>, Fault)?) {
   with Game = open_releases([first()]) {
     if fault is some((calls, kind)) { DiskControl.fail_after(calls, kind) }
-    var saver = Game.take_saver()
     for step in steps {
       match step {
         :tick(size) => Game.tick(List.filled(Size(size), u8(0)))
         :checkpoint => _ = Game.begin_checkpoint()
-        :save => saver.step() catch _ {}
+        :save => save_step() catch _ {}
         :stop => {
-          Game.park_saver(saver)
           stop_and_save() catch NotSaved(_) {}
           Game.resume()
-          saver = Game.take_saver()
         }
       }
     }

@@ -7,26 +7,19 @@ import ./simulated_disk { DiskControl, SimulatedDisk }
 import ./storage { Storage }
 import ./test_disk { SlowSync }
 import ./test_game { add_size, panic_of, run, saved_tick_and_sum }
+import ./test_saving { stop_and_save }
 import ./zigzag
 
 with Storage, DiskControl = SimulatedDisk.new()
 
 fn stop_and_fail_to_save() {
-  Game.tick([1])
-  Game.stop()
   DiskControl.fail_after(0, :error)
-  expect zigzag.keep_saving() fails zigzag.NotSaved { cause: :broken, durable_tick: 0 }
-}
-
-fn save_and_stop_again() {
-  Game.tick([1])
-  Game.stop()
-  zigzag.keep_saving()
-  Game.stop()
+  expect stop_and_save() fails zigzag.NotSaved { cause: :broken, durable_tick: 0 }
 }
 
 test "a last save that failed is tried again, with no second stop" {
   with Game = zigzag.open(1, add_size) {
+    Game.tick([1])
     stop_and_fail_to_save()
     for _ in 0..2 {
       expect tasks.limit_waits(1h, zigzag.keep_saving) succeeds
@@ -39,7 +32,9 @@ test "a last save that failed is tried again, with no second stop" {
 
 test "a tick after one stop too many panics, and isn't saved" {
   message = panic_of(() => with Game = zigzag.open(1, add_size) {
-    save_and_stop_again()
+    Game.tick([1])
+    stop_and_save()
+    Game.stop()
     Game.tick([1])
   })
 
@@ -49,7 +44,14 @@ test "a tick after one stop too many panics, and isn't saved" {
 
 test "a resumed game is saved until its next stop, after a failed save or a stop too many" {
   with Game = zigzag.open(1, add_size) {
-    if each(true, false) { stop_and_fail_to_save() } else { save_and_stop_again() }
+    Game.tick([1])
+    if each(true, false) {
+      stop_and_fail_to_save()
+    } else {
+      stop_and_save()
+      Game.stop()
+    }
+
     Game.resume()
     run(() => {
       for _ in 0..100 {

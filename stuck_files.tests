@@ -8,8 +8,8 @@ import ./session { Game }
 import ./simulated_disk { DiskControl, SimulatedDisk }
 import ./storage { DiskError, Owner, Storage }
 import ./test_game { add_size, fill, run, saved_fill_tick, saved_tick_and_sum, tick_durably }
-import ./test_releases { save, variable }
-import ./test_saving { block_by_block }
+import ./test_releases { variable }
+import ./test_saving { block_by_block, save, save_step }
 import ./zigzag
 
 with Storage, DiskControl = SimulatedDisk.new()
@@ -63,11 +63,10 @@ test "one old file that can't be removed stops nothing, and goes once it can" {
 
 test "an unfinished checkpoint that can't be removed never becomes part of the save" {
   with Game = zigzag.open(192, fill, block_by_block) {
-    var saver = Game.take_saver()
     Game.tick([1])
-    saver.step()
+    save_step()
     expect Game.begin_checkpoint()
-    saver.step()
+    save_step()
   }
 
   DiskControl.restart()
@@ -111,8 +110,7 @@ fn Life.live(self, release: Size, saved_tick: Size) {
       :crash => {}
       :crash_in_checkpoint => {
         _ = Game.begin_checkpoint()
-        var saver = Game.take_saver()
-        saver.step()
+        save_step()
       }
     }
 

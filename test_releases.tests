@@ -4,6 +4,7 @@ import ./layout { Variable }
 import ./release { Release }
 import ./session { Game, Session }
 import ./simulated_disk { DiskControl }
+import ./test_saving { save }
 import ./world { World }
 import ./zigzag
 
@@ -54,13 +55,6 @@ pub fn third() -> Release {
 }
 
 pub fn retired(take release: Release) -> Release { Release { ..release, rules: none } }
-
-// Waits until the ticks so far are durable, and any checkpoint that has begun is complete.
-pub fn save() {
-  var saver = Game.take_saver()
-  while saver.has_work() { saver.step() }
-  Game.park_saver(saver)
-}
 
 pub const crashed_words: List<Int> = [12, 15, 3, 6, 9, 12]
 

@@ -12,7 +12,7 @@ import ./test_game {
   add_size, model, rules, run, run_until_power_cut, saved_tick_and_sum, tick, tick_durably,
   word_count,
 }
-import ./test_saving { small_steps }
+import ./test_saving { save_step, small_steps }
 import ./zigzag
 
 with Storage, DiskControl = SimulatedDisk.new()
@@ -152,21 +152,20 @@ test "a log that only ever gives errors has gone bad too" {
 test "no input follows a bad log that an earlier checkpoint has only partly replaced" {
   fill_root_with_logs()
   with Game = zigzag.open(64, add_size) {
-    var saver = Game.take_saver()
     expect Game.begin_checkpoint()
     tick(1)
     DiskControl.set_capacity(200)
-    expect saver.step() fails :full
+    expect save_step() fails :full
     tick(1)
     DiskControl.set_capacity(0)
-    expect saver.step() fails :full
-    expect saver.step() fails :full
+    expect save_step() fails :full
+    expect save_step() fails :full
     expect Game.status().durable_tick == 25
 
     disk.remove(last_log(), holder())
     DiskControl.set_capacity(none)
     for _ in 0..4 {
-      saver.step() catch :broken {}
+      save_step() catch :broken {}
     }
 
     expect Game.status().durable_tick == 26

@@ -3,6 +3,7 @@ import ./simulated_disk { DiskControl, SimulatedDisk }
 import ./storage { Storage }
 import ./test_disk { holder }
 import ./test_game { model, rules, run, word_count }
+import ./test_saving { stop_and_save }
 
 with Storage, DiskControl = SimulatedDisk.new()
 
@@ -93,8 +94,7 @@ test "a stop and one more call save the ticks after a cancel, and the next run s
       }))
     })
 
-    Game.stop()
-    keep_saving()
+    stop_and_save()
     expect Game.status().checkpoint_tick == 1
     Game.resume()
     run(() => {
