@@ -6,7 +6,10 @@ import ./session { Game }
 import ./simulated_disk { DiskControl, SimulatedDisk }
 import ./storage { Storage }
 import ./test_disk { SlowSync }
-import ./test_game { add_size, run, saved_tick_and_sum }
+import ./test_game {
+  Quit, add_size, model, no_replay, rules, run, saved_tick_and_sum, word_count, words_after_restart,
+}
+import ./test_saving { stop_and_save }
 import ./zigzag
 
 with Storage, DiskControl = SimulatedDisk.new()
@@ -154,4 +157,58 @@ test "a disk that hangs ends the call five seconds after the cancel, and both tr
 
     expect Clock.monotonic() - start == 6s
   }
+}
+
+test "a run that fails or is canceled still saves" {
+  simulate(only: [], () => with Game = zigzag.open(word_count, rules) {
+    expect run(() => {
+      Game.tick([1])
+      if Game.status().tick == 1 { fail Quit {} }
+    }) fails Quit {}
+
+    expect Game.status().checkpoint_tick == 1
+    _ = tasks.within(1s, () => run(() => {
+      _ = tasks.sleep(1h)
+      Game.tick([2])
+    }))
+  })
+
+  expect words_after_restart(no_replay) == model([[1], [2]])
+}
+
+test "a stop and one more call save the ticks after a cancel, and the next run saves as usual" {
+  with Game = zigzag.open(word_count, rules) {
+    simulate(only: [], () => {
+      _ = tasks.within(1s, () => run(() => {
+        _ = tasks.sleep(1h)
+        Game.tick([1])
+      }))
+    })
+
+    stop_and_save()
+    expect Game.status().checkpoint_tick == 1
+    Game.resume()
+    run(() => {
+      _ = tasks.sleep(1m)
+      Game.tick([2])
+    })
+  }
+
+  expect words_after_restart(no_replay) == model([[1], [2]])
+}
+
+test "a cancel in the middle of any call of the disk loses nothing" {
+  with Game = zigzag.open(word_count, rules, zigzag.Options {
+    checkpoint_interval: 1,
+    blocks_per_write: 2,
+  }) {
+    Game.tick([1, 70, 130, 200, 255])
+    Game.tick([200])
+    expect tasks.within(1ms * each(0..60), zigzag.keep_saving) fails zigzag.NotStopped {
+      durable_tick: 2,
+      disk_error: none,
+    }
+  }
+
+  expect words_after_restart(no_replay) == model([[1, 70, 130, 200, 255], [200]])
 }

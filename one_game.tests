@@ -8,7 +8,7 @@ import ./session { Game }
 import ./simulated_disk { DiskControl, SimulatedDisk }
 import ./storage { DiskError, Storage }
 import ./test_disk { SlowSync, all_bytes }
-import ./test_game { add_size, run, saved_tick_and_sum }
+import ./test_game { Quit, add_size, run, saved_tick_and_sum }
 import ./test_saving { block_by_block, save_step }
 import ./zigzag
 
@@ -36,7 +36,6 @@ test "a game that's gone, or an open that failed, leaves the disk free" {
   expect saved_tick_and_sum() == (1, 1)
 }
 
-data Quit {}
 type Ending = returns | gives_up | is_canceled | panics
 
 test "the disk is free once its game is gone, however it ended and even if the disk was failing" {

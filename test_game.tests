@@ -36,6 +36,13 @@ pub fn model(inputs: [List<u8>]) -> List<Int> {
   words
 }
 
+pub fn words_after_restart(take replay_rules: zigzag.Rules) -> List<Int> {
+  DiskControl.restart()
+  with Game = zigzag.open(word_count, replay_rules) { Game.words(0, word_count) }
+}
+
+pub fn no_replay(edit _world: World, _input: [u8]) { panic("there should be nothing to replay") }
+
 // A plainer game, whose every tick changes the whole world.
 pub fn add_size(edit world: World, input: [u8]) {
   for word in 0..world.size { world.set(word, world.get(word) + input.size) }
@@ -67,6 +74,9 @@ pub fn saved_fill_tick(size: Size) -> Int {
     Game.status().tick
   }
 }
+
+// A failure of the game's own.
+pub data Quit {}
 
 // Plays on one thread while another saves, as a program would.
 pub fn run<E: Copy>(play: concurrent fn() fails E) {

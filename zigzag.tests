@@ -1,18 +1,9 @@
-import sim
 import ./simulated_disk { DiskControl, SimulatedDisk }
 import ./storage { Storage }
 import ./test_disk { holder }
-import ./test_game { model, rules, run, word_count }
-import ./test_saving { stop_and_save }
+import ./test_game { model, no_replay, rules, run, word_count, words_after_restart }
 
 with Storage, DiskControl = SimulatedDisk.new()
-
-fn words_after_restart(take replay_rules: Rules) -> List<Int> {
-  DiskControl.restart()
-  with Game = open(word_count, replay_rules) { Game.words(0, word_count) }
-}
-
-fn no_replay(edit _world: World, _input: [u8]) { panic("there should be nothing to replay") }
 
 test "a run that ends leaves a checkpoint of its last tick, and nothing to replay" {
   with Game = open(word_count, rules) {
@@ -26,25 +17,6 @@ test "a run that ends leaves a checkpoint of its last tick, and nothing to repla
   }
 
   expect words_after_restart(no_replay) == model([[1], [200]])
-}
-
-data Quit {}
-
-test "a run that fails or is canceled still saves" {
-  simulate(only: [], () => with Game = open(word_count, rules) {
-    expect run(() => {
-      Game.tick([1])
-      if Game.status().tick == 1 { fail Quit {} }
-    }) fails Quit {}
-
-    expect Game.status().checkpoint_tick == 1
-    _ = tasks.within(1s, () => run(() => {
-      _ = tasks.sleep(1h)
-      Game.tick([2])
-    }))
-  })
-
-  expect words_after_restart(no_replay) == model([[1], [2]])
 }
 
 test "play goes on when the disk has lost power, and recovery replays what was durable" {
@@ -83,27 +55,6 @@ test "a checkpoint that a paused game begins is saved, with no more ticks" {
       expect Game.status().checkpoint_tick == 1
     })
   }
-}
-
-test "a stop and one more call save the ticks after a cancel, and the next run saves as usual" {
-  with Game = open(word_count, rules) {
-    simulate(only: [], () => {
-      _ = tasks.within(1s, () => run(() => {
-        _ = tasks.sleep(1h)
-        Game.tick([1])
-      }))
-    })
-
-    stop_and_save()
-    expect Game.status().checkpoint_tick == 1
-    Game.resume()
-    run(() => {
-      _ = tasks.sleep(1m)
-      Game.tick([2])
-    })
-  }
-
-  expect words_after_restart(no_replay) == model([[1], [2]])
 }
 
 test "a second run saves what the first couldn't" {
@@ -182,19 +133,6 @@ test "a tick function may copy the world, and put the copy back" {
   }
 
   expect words_after_restart(no_replay) == model(inputs)
-}
-
-test "a cancel in the middle of any call of the disk loses nothing" {
-  with Game = open(word_count, rules, Options { checkpoint_interval: 1, blocks_per_write: 2 }) {
-    Game.tick([1, 70, 130, 200, 255])
-    Game.tick([200])
-    expect tasks.within(1ms * each(0..60), keep_saving) fails NotStopped {
-      durable_tick: 2,
-      disk_error: none,
-    }
-  }
-
-  expect words_after_restart(no_replay) == model([[1, 70, 130, 200, 255], [200]])
 }
 
 // The package's first version wrote this disk. It has a full image, changes and a log.
