@@ -31,9 +31,6 @@ internal unique type Saver {
   did_last_read_fail: Bool = false,
   // The file of a log that has gone bad. No input may follow it, unless it reads back after all.
   bad_log: Size? = none,
-  // The inputs couldn't be logged, so they wait until a checkpoint is complete or has failed. To
-  // try them again before that would cost the checkpoint its progress.
-  is_replacing_inputs: Bool = false,
   // The checkpoint that's being written.
   draft: Checkpoint? = none,
   batch: Batch,
@@ -53,9 +50,18 @@ internal unique type Saver {
   }
 
 // After a failure, the root is uncertain and there may be abandoned files. Once those are dealt
-// with, the saver is `retrying` until it has also saved the inputs and the checkpoint that it has
-// in hand.
-type Health = healthy | failed | retrying
+// with, the saver is `catching_up` until it has saved the inputs and the checkpoint that it has in
+// hand.
+type Health = healthy | failed(Remedy) | catching_up(Remedy)
+
+// What's to be done with the inputs that are waiting. If they're to be replaced, they wait until a
+// checkpoint is complete or has failed. To try them again before that would cost the checkpoint its
+// progress.
+type Remedy = log_inputs | replace_inputs
+
+// The waiting inputs don't fit, or the log that they have to follow has gone bad. The next step
+// turns to a checkpoint in their place, so it's worth taking at once.
+internal data CannotLog { cause: DiskError }
 
 // Takes over a disk. The root that was read may not be durable yet, if the last run ended while
 // writing it, so it's written again.
@@ -83,7 +89,7 @@ internal fn Saver.has_work(self) -> Bool {
 // Logs the inputs that are waiting, and then writes part of a checkpoint if one is under way. A
 // failure loses nothing. If the inputs can't be logged, the next steps save a checkpoint in their
 // place, and if that fails too, the inputs get another turn.
-internal fn Saver.step(edit self) fails DiskError {
+internal fn Saver.step(edit self) fails DiskError | CannotLog {
   claim never uses Storage.remove except [Sweeper.save_and_sweep]
   claim never uses Game.collect_records except [Saver.write_checkpoint_part]
   claim never uses Game.take_work except [Saver.collect_work]
@@ -125,19 +131,16 @@ internal fn Saver.step(edit self) fails DiskError {
   claim Game.take_work called or @keeps_inputs(old self, [])
   claim every Game.take_work returned work { @keeps_inputs(old self, work.inputs.list) }
 
-  @save_work() catch error {
-    // A new sweeper tries every file, even those that wouldn't go before.
-    if error is :full { @sweeper = Sweeper.new() }
-    @restart_draft()
-    @health = :failed
-    Game.report_error(error)
-    fail error
+  @save_work() catch failure {
+    match failure {
+      DiskError(error) => @note_failure(error, :log_inputs)
+      CannotLog { cause } => @note_failure(cause, :replace_inputs)
+    }
+
+    fail failure
   }
 
-  if @health is :retrying and @draft is none and @unlogged.count == 0 {
-    @health = :healthy
-    Game.report_error(none)
-  }
+  @note_success()
 }
 
 spec fn Saver.keeps_inputs(self, before: Saver, taken: [List<u8>]) -> Bool {
@@ -171,8 +174,8 @@ fn Saver.run(edit self, finishes_steps: Bool) {
     if not tasks.may_wait() or Game.is_stopped() { return }
 
     // The step has put its failure in the game's status.
-    (if finishes_steps { as_cleanup(() => @step()) } else { @step() }) catch _ {
-      if @is_replacing_inputs { continue }
+    (if finishes_steps { as_cleanup(() => @step()) } else { @step() }) catch failure {
+      if failure is CannotLog(_) { continue }
       _ = work_added.wait_until(@options.retry_delay, () => Game.is_stopped())
     }
   }
@@ -187,8 +190,11 @@ internal fn Saver.finish(edit self, was_stopped: Bool) fails DiskError {
     if was_stopped { last_tick = status.tick }
     if status.checkpoint_tick >= last_tick { return }
     if status.durable_tick >= last_tick { _ = Game.begin_checkpoint() }
-    @step() catch error {
-      if @is_replacing_inputs { continue }
+    @step() catch failure {
+      error = match failure {
+        CannotLog(_) => continue
+        DiskError(error) => error
+      }
 
       // A draft may have had the room or the turn that the last inputs need.
       if error is not :full or not may_retry { fail error }
@@ -197,26 +203,44 @@ internal fn Saver.finish(edit self, was_stopped: Bool) fails DiskError {
   }
 }
 
-fn Saver.save_work(edit self) fails DiskError {
-  // If anything below fails, the inputs have the next turn.
-  skips_log = replace(edit @is_replacing_inputs, false)
-  if @health is :failed {
+fn Saver.save_work(edit self) fails DiskError | CannotLog {
+  if @health is :failed(remedy) {
     @save_and_sweep()
     report(@manifest)
-    @health = :retrying
+    @health = :catching_up(remedy)
   }
 
-  if skips_log { _ = Game.begin_checkpoint() }
-  @collect_work()
-  if not skips_log {
+  if @health is :catching_up(:replace_inputs) {
+    _ = Game.begin_checkpoint()
+    @collect_work()
+  } else {
+    @collect_work()
     @write_inputs() catch error {
-      @is_replacing_inputs = @calls_for_checkpoint(error)
+      if @calls_for_checkpoint(error) { fail CannotLog { cause: error } }
       fail error
     }
   }
 
   @write_checkpoint_part()
-  @is_replacing_inputs = skips_log and @draft is not none
+}
+
+fn Saver.note_failure(edit self, error: DiskError, remedy: Remedy) {
+  // A new sweeper tries every file, even those that wouldn't go before.
+  if error is :full { @sweeper = Sweeper.new() }
+  @restart_draft()
+  @health = :failed(remedy)
+  Game.report_error(error)
+}
+
+fn Saver.note_success(edit self) {
+  if @health is :healthy or @draft is not none { return }
+  if @unlogged.count > 0 {
+    // These came after the checkpoint that replaced the others.
+    @health = :catching_up(:log_inputs)
+  } else {
+    @health = :healthy
+    Game.report_error(none)
+  }
 }
 
 // Whether this failure to log shows that the inputs can't be logged. It doesn't if a draft had

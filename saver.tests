@@ -95,7 +95,7 @@ test "if the disk has room for the inputs, a stop loses none, however far a chec
       for tick in 1..=ticks {
         Game.tick(input)
         if tick <= steps {
-          saver.step() catch :full {}
+          (saver.step() catch :full {}) catch CannotLog { cause: :full } {}
         }
       }
 
@@ -110,7 +110,7 @@ test "inputs wait until the checkpoint in their place is complete, and later one
   var saver = new_saver()
   DiskControl.set_capacity(6 * records.max_record_size)
   Game.tick(List.filled(10_000, u8(1)))
-  expect saver.step() fails :full
+  expect saver.step() fails CannotLog { cause: :full }
   for waiting in 1..=2 {
     saver.step()
     expect saver.unlogged.count == waiting and Game.status().durable_tick == 0
@@ -132,7 +132,7 @@ test "what a failed append left in a log is freed, by a retry or by the next run
   log = saver.manifest.logs[0].file
   expect Storage.append(log.number, List.filled(200, u8(0)), holder()) is :failed(:full)
   if each(true, false) {
-    saver.health = :failed
+    saver.health = :failed(:log_inputs)
     saver.step()
   } else {
     saver = Saver.start(saver.manifest, small_writes, holder())

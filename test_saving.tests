@@ -1,7 +1,7 @@
 // Lets a test set the pace of saving, or take the saver's steps itself, with no second thread.
 
 import ./options { Options }
-import ./saver { Saver }
+import ./saver { CannotLog, Saver }
 import ./session { Game, Session }
 import ./storage { DiskError }
 import ./zigzag
@@ -22,12 +22,19 @@ pub fn save() {
   })
 }
 
-// The game gets its saver back even if the work fails.
-fn with_saver(work: fn(edit Saver) fails DiskError) {
-  var saver = Game.take_saver(), failure: DiskError? = none
-  work(edit saver) catch error { failure = error }
+// The game gets its saver back even if the work fails. That failure is passed on as the disk's
+// error, which is all that a game is told.
+fn with_saver(work: fn(edit Saver) fails DiskError | CannotLog) fails DiskError {
+  var saver = Game.take_saver(), disk_error: DiskError? = none
+  work(edit saver) catch failure {
+    disk_error = match failure {
+      DiskError(error) => error
+      CannotLog { cause } => cause
+    }
+  }
+
   Game.park_saver(saver)
-  if failure is some(error) { fail error }
+  if disk_error is some(error) { fail error }
 }
 
 pub fn stop_and_save() {
