@@ -151,6 +151,15 @@ test "a tick isn't called durable if its append, its sync or the root's write fa
   expect Game.status().durable_tick == 1 and Game.status().disk_error is none
 }
 
+test "a failure skips a file number, even with no checkpoint under way" {
+  var saver = new_saver()
+  Game.tick([1])
+  DiskControl.fail_after(0, :error)
+  expect saver.step() fails :broken
+  saver.step()
+  expect Storage.append.calls.map(call => call.args.file) == [1, 3]
+}
+
 test "the logs stay short when play never pauses for a checkpoint" {
   var saver = new_saver()
   for tick in 1..=50 {

@@ -149,6 +149,41 @@ test "a log that only ever gives errors has gone bad too" {
   expect saved_tick_and_sum() == (25, 25)
 }
 
+// Returns whether the saver took the log for a bad one, and so saved a checkpoint in its place.
+fn is_replaced_after_one_failed_read() -> Bool {
+  while manifest.load()?.logs.size != manifest.max_logs {
+    tick(1)
+    DiskControl.fail_after(0, :error)
+    expect save_step() fails :broken
+    save_step()
+  }
+
+  tick(1)
+  DiskControl.fail_after(0, :error)
+  Storage.read.answer_next(:failed(:broken))
+  for _ in 0..2 { expect save_step() fails :broken }
+  save_step()
+  expect Game.status().durable_tick == Game.status().tick
+  Game.status().checkpoint_tick == Game.status().tick
+}
+
+test "one failed read doesn't make a log bad, if the read before it worked" {
+  with Game = zigzag.open(64, add_size) {
+    for _ in 0..2 { expect not is_replaced_after_one_failed_read() }
+  }
+}
+
+test "two failed reads in a row make a log bad, even if the first was of another log" {
+  fill_root_with_logs()
+  with Game = zigzag.open(64, add_size) {
+    disk.remove(last_log(), holder())
+    tick(1)
+    expect save_step() fails :broken
+    save_step()
+    expect is_replaced_after_one_failed_read()
+  }
+}
+
 test "no input follows a bad log that an earlier checkpoint has only partly replaced" {
   fill_root_with_logs()
   with Game = zigzag.open(64, add_size) {
