@@ -6,8 +6,9 @@
 import tasks
 import ./checkpoint
 import ./copier { Batch }
-import ./disk { Damaged, SavedFile }
+import ./disk { SavedFile }
 import ./input_log { Inputs }
+import ./last_log { LastLog }
 import ./manifest { Checkpoint, InputLog, Manifest, max_logs }
 import ./options { Options }
 import ./session { Game }
@@ -27,10 +28,7 @@ internal unique type Saver {
   next_file_number: Size,
   sweeper: Sweeper,
   unlogged: Inputs = Inputs.new(),
-  may_extend_last_log: Bool = false,
-  did_last_read_fail: Bool = false,
-  // The file of a log that has gone bad. No input may follow it, unless it reads back after all.
-  bad_log: Size? = none,
+  last_log: LastLog = LastLog.new(),
   // The checkpoint that's being written.
   draft: Checkpoint? = none,
   batch: Batch,
@@ -246,11 +244,7 @@ fn Saver.note_success(edit self) {
 // Whether this failure to log shows that the inputs can't be logged. It doesn't if a draft had
 // taken room, since they may fit once that's given up.
 fn Saver.calls_for_checkpoint(self, error: DiskError) -> Bool {
-  @is_last_log_bad() or (error is :full and (@draft?.file.size else 0) == 0)
-}
-
-fn Saver.is_last_log_bad(self) -> Bool {
-  @manifest.logs.last() is some(log) and @bad_log == log.file.number
+  @last_log.condition is :bad or (error is :full and (@draft?.file.size else 0) == 0)
 }
 
 fn Saver.collect_work(edit self) {
@@ -277,7 +271,7 @@ fn Saver.collect_work(edit self) {
   @draft = Checkpoint { kind: freeze.kind, tick: freeze.tick, file }
 
   // The logs so far have no tick after this checkpoint's. Keeping it so lets it replace them all.
-  @may_extend_last_log = false
+  @last_log.close()
 }
 
 fn Saver.write_inputs(edit self) fails DiskError {
@@ -304,10 +298,10 @@ fn Saver.write_inputs(edit self) fails DiskError {
   }
 
   claim before input_log.append(log, _) {
-    old @may_extend_last_log or log.file.number >= old @next_file_number
+    (old @last_log).condition is :open or log.file.number >= old @next_file_number
   }
 
-  claim if input_log.append failed _ { not @may_extend_last_log }
+  claim if input_log.append failed _ { @last_log.condition is not :open }
 
   // Even after a failure, they're either all listed or all still waiting.
   claim if @unlogged.count == 0 {
@@ -317,37 +311,34 @@ fn Saver.write_inputs(edit self) fails DiskError {
   }
 
   if @unlogged.count == 0 { return }
-  is_moving_log =
-    not @may_extend_last_log and (@manifest.logs.size >= max_logs or @is_last_log_bad())
-  log = if is_moving_log { @copy_last_log() } else { @log_to_extend() }
+  destination = @last_log.destination(@manifest.logs.size)
+  log = match destination {
+    :same_file => @last_listed_log()
+    :new_log => @new_log()
+    :copy_of_log => @copy_last_log()
+  }
 
   // A failed append leaves the file's end unknown.
-  @may_extend_last_log = false
+  @last_log.close()
   @manifest.record_log(input_log.append(log, @unlogged, @owner))
   @unlogged = Inputs.new()
-  @may_extend_last_log = true
-  if is_moving_log { @save_and_sweep() } else { @manifest.save(@owner) }
+  @last_log.note_appended()
+  if destination is :copy_of_log { @save_and_sweep() } else { @manifest.save(@owner) }
   report(@manifest)
 }
 
-fn Saver.log_to_extend(edit self) -> InputLog {
-  if @may_extend_last_log and @manifest.logs.last() is some(log) { return log }
+fn Saver.last_listed_log(self) -> InputLog {
+  @manifest.logs.last() else panic("there's a log to go on with")
+}
+
+fn Saver.new_log(edit self) -> InputLog {
   tick = @manifest.last_tick()
   InputLog { after_tick: tick, last_tick: tick, file: @new_file() }
 }
 
-// When the root has no room for another log, the last one goes on in a new file.
 fn Saver.copy_last_log(edit self) -> InputLog fails DiskError {
-  log = @manifest.logs.last() else panic("there's a log to move")
-  logged = log.file.read_whole() catch failure {
-    // One error may be a passing one.
-    if failure is Damaged(_) or @did_last_read_fail { @bad_log = log.file.number }
-    @did_last_read_fail = true
-    fail if failure is DiskError(error) { error } else { DiskError.broken }
-  }
-
-  @did_last_read_fail = false
-  @bad_log = none
+  log = @last_listed_log()
+  logged = @last_log.read(log.file)
   var file = @new_file()
   file.add_unsynced(logged, @owner)
   InputLog { ..log, file }
@@ -402,6 +393,7 @@ fn Saver.write_checkpoint_part(edit self) fails DiskError {
   last_listed = @manifest.last_tick()
   @manifest.record_checkpoint(draft)
   @draft = none
+  if @manifest.logs.is_empty() { @last_log.note_replaced() }
   @unlogged.drop_first(@manifest.last_tick() - last_listed)
   @save_and_sweep()
   report(@manifest)
