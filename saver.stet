@@ -1,9 +1,8 @@
-// Moves inputs and checkpoints from the game to the disk.
+// Moves inputs and checkpoints from the game to the disk, a step at a time.
 //
 // Everything is saved in the same order: sync the bytes, write a root that lists them, and only
 // then tell the game or remove a file. So wherever a crash falls, the root describes a whole save.
 
-import tasks
 import ./checkpoint
 import ./copier { Batch }
 import ./disk { SavedFile }
@@ -16,12 +15,9 @@ import ./storage { DiskError, Owner, Storage }
 import ./sweeper { Sweeper }
 import ./world { World }
 
-// How long a game has to stop, once its saver is canceled.
-const stop_grace = 1s
-
 // Two savers would append to the same files, so there's no copying one, or the game that holds it.
 internal unique type Saver {
-  options: Options,
+  internal readonly options: Options,
   owner: Owner,
   // This lists only what's synced, so it's always safe to write as the root.
   manifest: Manifest,
@@ -145,60 +141,6 @@ spec fn Saver.keeps_inputs(self, before: Saver, taken: [List<u8>]) -> Bool {
   waiting = before.unlogged.list + taken
   listed = @manifest.last_tick() - before.manifest.last_tick()
   0 <= listed <= waiting.size and @unlogged.list == waiting[listed..]
-}
-
-// Saves until the game has stopped, or until `stop_grace` after this task is canceled. Returns
-// whether the stop came in time. There may be work still to do.
-internal fn Saver.run_until_stopped(edit self) -> Bool {
-  @run(finishes_steps: false)
-  if Game.is_stopped() { return true }
-
-  // A step that's cut short loses its progress, and the last save has little time to make that up.
-  // So a step may run past the limit, and another task watches for the stop.
-  (_, was_stopped) = as_cleanup(
-    () => tasks.all(
-      () => tasks.limit_waits(stop_grace, () => @run(finishes_steps: true)),
-      () => Game.on_work().wait_until(stop_grace, () => Game.is_stopped()),
-    )
-  )
-
-  was_stopped
-}
-
-// Takes steps until the game has stopped or this task is canceled.
-fn Saver.run(edit self, finishes_steps: Bool) {
-  work_added = Game.on_work()
-  while work_added.wait_until(forever, () => @has_work() or Game.is_stopped()) {
-    if not tasks.may_wait() or Game.is_stopped() { return }
-
-    // The step has put its failure in the game's status.
-    (if finishes_steps { as_cleanup(() => @step()) } else { @step() }) catch failure {
-      if failure is CannotLog(_) { continue }
-      _ = work_added.wait_until(@options.retry_delay, () => Game.is_stopped())
-    }
-  }
-}
-
-// Saves all that's waiting, and then a checkpoint of the last tick. A game that hasn't stopped may
-// never run out of ticks, so its last is the one that it has played by now.
-internal fn Saver.finish(edit self, was_stopped: Bool) fails DiskError {
-  var last_tick = Game.status().tick, may_retry = true
-  loop {
-    status = Game.status()
-    if was_stopped { last_tick = status.tick }
-    if status.checkpoint_tick >= last_tick { return }
-    if status.durable_tick >= last_tick { _ = Game.begin_checkpoint() }
-    @step() catch failure {
-      error = match failure {
-        CannotLog(_) => continue
-        DiskError(error) => error
-      }
-
-      // A draft may have had the room or the turn that the last inputs need.
-      if error is not :full or not may_retry { fail error }
-      may_retry = false
-    }
-  }
 }
 
 fn Saver.save_work(edit self) fails DiskError | CannotLog {

@@ -1,5 +1,6 @@
 import ./manifest { Kind }
 import ./records
+import ./saver_loop
 import ./simulated_disk { DiskControl, SimulatedDisk }
 import ./test_disk { holder }
 import ./test_game { word_count }
@@ -80,7 +81,7 @@ test "the last save logs an input whose room an unfinished checkpoint has taken"
   saver.step()
   DiskControl.set_capacity(DiskControl.used_bytes())
   Game.tick([1])
-  expect saver.finish(was_stopped: true) fails :full
+  expect saver_loop.finish(edit saver, was_stopped: true) fails :full
   expect Game.status().durable_tick == 3
 }
 
@@ -99,7 +100,7 @@ test "if the disk has room for the inputs, a stop loses none, however far a chec
         }
       }
 
-      saver.finish(was_stopped: true) catch :full {}
+      saver_loop.finish(edit saver, was_stopped: true) catch :full {}
       finished_size = saver.manifest.chain.sum(checkpoint => checkpoint.file.size)
       expect Game.status().durable_tick == ticks or finished_size > spare
     }

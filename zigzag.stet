@@ -24,6 +24,7 @@ import ./options
 import ./recovery
 import ./release
 import ./saver { Saver }
+import ./saver_loop
 import ./session { Game, Session }
 import ./storage { DiskError }
 import ./upgrade
@@ -383,10 +384,13 @@ pub fn keep_saving() fails NotSaved | NotStopped uses Game, storage.Storage, tas
   claim never uses Game.restart_records except [Saver.step]
   claim never uses storage.Storage.append except [Saver.step]
 
+  // It goes on with the game's own saver, so what every step keeps true stays true.
+  claim never uses Saver.start
+
   var saver = Game.take_saver()
-  was_stopped = saver.run_until_stopped()
+  was_stopped = saver_loop.run_until_stopped(edit saver)
   var disk_error: DiskError? = none
-  as_cleanup(() => saver.finish(was_stopped)) catch error { disk_error = error }
+  as_cleanup(() => saver_loop.finish(edit saver, was_stopped)) catch error { disk_error = error }
   durable_tick = Game.status().durable_tick
   Game.park_saver(saver)
   if not was_stopped { fail NotStopped { durable_tick, disk_error } }
