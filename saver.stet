@@ -13,7 +13,6 @@ import ./options { Options }
 import ./session { Game }
 import ./storage { DiskError, Owner, Storage }
 import ./sweeper { Sweeper }
-import ./world { World }
 
 // Two savers would append to the same files, so there's no copying one, or the game that holds it.
 internal unique type Saver {
@@ -69,9 +68,7 @@ internal fn Saver.start(take manifest: Manifest, options: Options, owner: Owner)
     last Manifest.save(root) returned _ and root.lists_log_file(number, size)
   }
 
-  var sweeper = Sweeper.new()
-  sweeper.save_and_sweep(manifest, owner)
-  next_file_number = sweeper.unused_file_number(manifest)
+  (sweeper, next_file_number) = Sweeper.start(manifest, owner)
   batch = Batch.new(manifest.word_count, options)
   Saver { options, owner, manifest, next_file_number, sweeper, batch }
 }
@@ -165,8 +162,7 @@ fn Saver.save_work(edit self) fails DiskError | CannotLog {
 }
 
 fn Saver.note_failure(edit self, error: DiskError, remedy: Remedy) {
-  // A new sweeper tries every file, even those that wouldn't go before.
-  if error is :full { @sweeper = Sweeper.new() }
+  if error is :full { @sweeper.retry_every_file() }
   @restart_draft()
   @health = :failed(remedy)
   Game.report_error(error)
@@ -344,6 +340,8 @@ fn Saver.write_checkpoint_part(edit self) fails DiskError {
 // A failed call leaves a file's end unknown. The draft goes even if it was the log that failed,
 // since it may be what filled the disk.
 fn Saver.restart_draft(edit self) {
+  // With no draft, this number is just skipped. No save needs the gap to be safe, but the numbers
+  // are in the root and in messages, so closing it would change both.
   file = @new_file()
   edit draft = @draft else return
   draft.file = file
@@ -357,25 +355,6 @@ fn Saver.save_and_sweep(edit self) fails DiskError {
 fn Saver.new_file(edit self) -> SavedFile {
   @next_file_number += 1
   SavedFile { number: @next_file_number - 1 }
-}
-
-// Writes a full image of a world beside a save, which stays the disk's until a root lists the
-// image.
-internal fn write_beside(
-  saved: Manifest,
-  edit world: World,
-  options: Options,
-  owner: Owner,
-) -> SavedFile fails DiskError {
-  // A file that a crash left behind may have the image's number, or its room.
-  var sweeper = Sweeper.new()
-  sweeper.save_and_sweep(saved, owner)
-  number = sweeper.unused_file_number(saved)
-  checkpoint.write_full(edit world, number, options, owner) catch error {
-    // If this fails too, the next opening frees the room.
-    disk.remove(number, owner) catch _ {}
-    fail error
-  }
 }
 
 fn report(saved: Manifest) {

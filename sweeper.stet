@@ -10,7 +10,18 @@ pub type Sweeper {
   failures: Map<Size, Int> = Map(),
 }
 
-pub fn Sweeper.new() -> Sweeper { Sweeper {} }
+// Makes `manifest` the root, and sweeps away what earlier runs left. Returns the sweeper, and a
+// number above those of all the files that remain. A new file with one of their numbers would begin
+// with their bytes.
+pub fn Sweeper.start(manifest: Manifest, owner: Owner) -> (Sweeper, Size) fails DiskError {
+  var sweeper = Sweeper {}
+  sweeper.save_and_sweep(manifest, owner)
+  last_stuck = sweeper.failures.keys().max() else 0
+  (sweeper, max(manifest.unused_file_number(), last_stuck + 1))
+}
+
+// Has the next sweep try every file, even those that wouldn't go before.
+pub fn Sweeper.retry_every_file(edit self) { @failures.clear() }
 
 // Makes `manifest` the root, and then frees the bytes that neither it nor a draft needs.
 pub fn Sweeper.save_and_sweep(
@@ -45,12 +56,6 @@ pub fn Sweeper.save_and_sweep(
     // to be needed, that failure brings another sweep.
     log.file.trim(owner) catch :broken {}
   }
-}
-
-// Returns a number above those of all the files that a sweep for `manifest` has left. A new file
-// with one of their numbers would begin with their bytes.
-pub fn Sweeper.unused_file_number(self, manifest: Manifest) -> Size {
-  max(manifest.unused_file_number(), (@failures.keys().max() else 0) + 1)
 }
 
 // Only fails if the game has lost the disk, or this task is canceled.

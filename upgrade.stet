@@ -1,7 +1,14 @@
-// Carries a world from one release to the next, in memory.
+// Carries a world from one release to the next in memory, and writes the result beside the old
+// save.
 
+import ./checkpoint
+import ./disk { SavedFile }
 import ./layout { Layout, Table }
+import ./manifest { Manifest }
+import ./options { Options }
 import ./release { FixUp, Release }
+import ./storage { DiskError, Owner }
+import ./sweeper { Sweeper }
 import ./world { World }
 
 // Returns the world of `release`, given that of the release before it.
@@ -120,4 +127,17 @@ spec fn value_at(world: World, variable: Table?, row: Int, column: Int) -> Int {
 spec fn is_blank(world: World, placed: Table) -> Bool {
   placed.end() <= world.size
     and every word in placed.first..placed.end() { world.latest(word) == 0 }
+}
+
+// Writes a full image of a world beside a save, which stays the disk's until a root lists the
+// image.
+pub fn write_beside(saved: Manifest, edit world: World, options: Options, owner: Owner) -> SavedFile
+    fails DiskError {
+  // A file that a crash left behind may have the image's number, or its room.
+  (_, number) = Sweeper.start(saved, owner)
+  checkpoint.write_full(edit world, number, options, owner) catch error {
+    // If this fails too, the next opening frees the room.
+    disk.remove(number, owner) catch _ {}
+    fail error
+  }
 }

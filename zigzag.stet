@@ -280,7 +280,7 @@ pub fn open_releases(releases: [Release], options: Options = Options {}) -> Sess
     state = upgrade.to_release(state, later)
   }
 
-  image = saver.write_beside(saved, edit state, options, lock.owner)
+  image = upgrade.write_beside(saved, edit state, options, lock.owner)
   upgraded = saved.upgraded(state.size, played.mark(), image)
   start_game(state, rules, upgraded, options, lock, upgraded_from: saved.release())
 }
