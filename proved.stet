@@ -5,7 +5,7 @@ import ./manifest { Kind }
 import ./options { Options }
 import ./record_format { covers }
 import ./records
-import ./session { Session }
+import ./session { Origin, Session }
 import ./world { Rules, Snapshot, World }
 
 pub data Write { word: Size, value: Int }
@@ -74,7 +74,7 @@ pub fn play_during_checkpoint(take world: World, options: Options, inputs: [List
     result.world.is_original and result.world.snapshot.words == world.all_latest()
   }
 
-  var game = session.new(world, scripted_rules, 0, 0, options)
+  var game = session.new(world, scripted_rules, options)
   _ = game.begin_checkpoint()
   for input in inputs {
     invariant is_scripted(game) and game.is_saving_checkpoint()
@@ -131,7 +131,7 @@ fn save(
     covers(file, snapshot, kind, 0, snapshot.blocks())
   }
 
-  var game = session.new(world, scripted_rules, 0, room_for_changes, options)
+  var game = session.new(world, scripted_rules, options, Origin { room_for_changes })
   _ = game.begin_checkpoint()
   kind = game.take_work().freeze?.kind else panic("a checkpoint has begun")
   var file = List<u8>(), batch = Batch {}

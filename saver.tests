@@ -18,9 +18,7 @@ fn full_world() -> World {
   world
 }
 
-fn new_game() -> session.Session {
-  session.new(full_world(), test_game.rules, 0, 0, small_writes)
-}
+fn new_game() -> session.Session { session.new(full_world(), test_game.rules, small_writes) }
 
 fn new_saver() -> Saver {
   Saver.start(Manifest.new(word_count), small_writes, holder())

@@ -40,7 +40,7 @@ pub port type Session {
   internal readonly world: World,
   internal readonly rules: Rules,
   options: Options,
-  old_release: Size?,
+  upgraded_from: Size?,
   work: Work = Work {},
   internal readonly copier: Copier,
   room_for_changes: Int,
@@ -110,23 +110,29 @@ pub port type Session {
 
   claim every method { identical(@rules, old @rules) }
 
+// What a game takes over from its opening. The defaults are for one with no disk or checkpoint.
+internal data Origin {
+  checkpoint_tick: Size = 0,
+  room_for_changes: Int = 0,
+  lock: Lock? = none,
+  upgraded_from: Size? = none,
+}
+
 // Takes over a world whose tick is durable.
 internal fn new(
   take world: World,
   take rules: Rules,
-  checkpoint_tick: Size,
-  room_for_changes: Int,
   options: Options,
-  take lock: Lock? = none,
-  old_release: Size? = none,
+  take origin: Origin = Origin {},
 ) -> Session {
+  Origin { checkpoint_tick, room_for_changes, lock, upgraded_from } = take origin
   durable_tick = world.tick
   copier = Copier.new(world.size, options)
   Session {
     world,
     rules,
     options,
-    old_release,
+    upgraded_from,
     copier,
     room_for_changes,
     frozen_tick: checkpoint_tick,
@@ -240,7 +246,7 @@ pub fn Session.status(self) -> Status {
 }
 
 // Returns the release that the save was from, if opening this game upgraded it.
-pub fn Session.upgraded_from(self) -> Size? { @old_release }
+pub fn Session.upgraded_from(self) -> Size? { @upgraded_from }
 
 internal spec fn Session.is_saving_checkpoint(self) -> Bool { @frozen_tick != @checkpoint_tick }
 

@@ -2,7 +2,7 @@ import ./records
 import ./test_game { model, word_count }
 
 fn new_session() -> Session {
-  new(World.new(word_count), test_game.rules, 0, 0, Options { checkpoint_interval: 2 })
+  new(World.new(word_count), test_game.rules, Options { checkpoint_interval: 2 })
 }
 
 fn frozen_words() -> List<Int> {

@@ -249,8 +249,14 @@ fn start_game(
   upgraded_from: Size? = none,
 ) -> Session fails DiskError {
   owner = lock.owner
-  room = checkpoint.room_for_changes(root.chain)
-  var game = session.new(state, rules, root.checkpoint_tick(), room, options, lock, upgraded_from)
+  origin = session.Origin {
+    checkpoint_tick: root.checkpoint_tick(),
+    room_for_changes: checkpoint.room_for_changes(root.chain),
+    lock,
+    upgraded_from,
+  }
+
+  var game = session.new(state, rules, options, origin)
   game.park_saver(Saver.start(root, options, owner))
   game
 }
