@@ -21,6 +21,7 @@ import ./input_log
 import ./layout
 import ./lock { Lock }
 import ./manifest { Manifest }
+import ./opening { Opening, check_size, find_release, recover_under }
 import ./options
 import ./recovery
 import ./release
@@ -87,14 +88,10 @@ pub fn open(word_count: Size, take rules: Rules, options: Options = Options {}) 
       and storage.Storage.unlock never called
   }
 
-  lock = Lock.acquire()
-  saved = manifest.load() else Manifest.new(word_count)
-  if saved.release() > 0 { fail TooNew { saved: saved.release() } }
-  if saved.word_count != word_count {
-    fail WrongSize { saved: saved.word_count, wanted: word_count }
-  }
-
-  start_game(recovery.recover(saved, rules), rules, saved, options, lock)
+  save = Opening.begin(played: 0, new_root: () => Manifest.new(word_count))
+  check_size(save.root, word_count)
+  state = recovery.recover(save.root, rules)
+  save.start_game(state, rules, options)
 }
 
 // Like `open`, for a game that lists its releases, oldest first. The last is the one that's played.
@@ -201,11 +198,10 @@ pub fn open_releases(releases: [Release], options: Options = Options {}) -> Sess
 
   rules = release.check_list(releases)
   played = releases[releases.size - 1]
-  lock = Lock.acquire()
-  saved = manifest.load() else Manifest.new(played.layout().size, played.mark())
-  at = find_release(saved, releases)
-  var state = recover_under(saved, releases[at])
-  if at == releases.size - 1 { return start_game(state, rules, saved, options, lock) }
+  var save = Opening.begin(played.number, () => Manifest.new(played.layout().size, played.mark()))
+  at = find_release(save.root, releases)
+  var state = recover_under(save.root, releases[at])
+  if at == releases.size - 1 { return save.start_game(state, rules, options) }
 
   for done, later in releases[at + 1..] {
     invariant done == 0 or (last upgrade.to_release returned made and identical(state, made))
@@ -213,52 +209,8 @@ pub fn open_releases(releases: [Release], options: Options = Options {}) -> Sess
     state = upgrade.to_release(state, later)
   }
 
-  image = upgrade.write_beside(saved, edit state, options, lock.owner)
-  upgraded = saved.upgraded(state.size, played.mark(), image)
-  start_game(state, rules, upgraded, options, lock, upgraded_from: saved.release())
-}
-
-// Returns the position of the release that made a save.
-fn find_release(saved: Manifest, releases: [Release]) -> Size
-    fails TooNew | TooOld | WrongVariables | WrongSize {
-  at = saved.release() - releases[0].number
-  if at < 0 { fail TooOld { saved: saved.release() } }
-  listed = releases.get(at) else fail TooNew { saved: saved.release() }
-  if saved.mark != listed.mark() { fail WrongVariables { release: listed.number } }
-  wanted = listed.layout().size
-  if saved.word_count != wanted { fail WrongSize { saved: saved.word_count, wanted } }
-  at
-}
-
-fn recover_under(saved: Manifest, listed: Release) -> World fails DiskError | Damaged | NeedsRules {
-  // To go on from the checkpoint would lose durable ticks.
-  if listed.rules is none and not saved.logs.is_empty() {
-    fail NeedsRules { release: listed.number }
-  }
-
-  recovery.recover(saved, listed.rules, listed.layout())
-}
-
-// Writes `root`, removes the files that it doesn't list, and begins a game at its last tick.
-fn start_game(
-  take state: World,
-  take rules: Rules,
-  take root: Manifest,
-  options: Options,
-  take lock: Lock,
-  upgraded_from: Size? = none,
-) -> Session fails DiskError {
-  owner = lock.owner
-  origin = session.Origin {
-    checkpoint_tick: root.checkpoint_tick(),
-    room_for_changes: checkpoint.room_for_changes(root.chain),
-    lock,
-    upgraded_from,
-  }
-
-  var game = session.new(state, rules, options, origin)
-  game.park_saver(Saver.start(root, options, owner))
-  game
+  save.write_upgraded(edit state, played, options)
+  save.start_game(state, rules, options)
 }
 
 // Saves the game as it's played, and retries whenever the disk fails. Call it on one thread of its
