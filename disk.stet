@@ -25,14 +25,10 @@ pub fn SavedFile.add(edit self, bytes: [u8], owner: Owner) fails DiskError {
   claim if succeeds { Storage.sync(@number) returned :done } else { self == old self }
   claim if succeeds { self == (old self).followed_by(bytes) }
 
-  append(@number, bytes, owner)
-  match Storage.sync(@number, owner) {
-    :done => {}
-    :failed(error) => fail error
-    :timed_out | :canceled | :malformed => fail :interrupted
-  }
-
-  @count(bytes)
+  var longer = self
+  longer.add_unsynced(bytes, owner)
+  check_done(Storage.sync(@number, owner), :done, error => :failed(error))
+  self = longer
 }
 
 // Appends bytes that the next `add` will sync. The root mustn't list the file until then.
@@ -41,34 +37,18 @@ pub fn SavedFile.add_unsynced(edit self, bytes: [u8], owner: Owner) fails DiskEr
     Storage.append(@number, bytes) returned :done and self == (old self).followed_by(bytes)
   }
 
-  append(@number, bytes, owner)
-  @count(bytes)
+  check_done(Storage.append(@number, bytes, owner), :done, error => :failed(error))
+  @size += bytes.size
+  @checksum = crc.crc32c(@checksum, bytes)
 }
 
 // Frees whatever a failed append left after the durable part.
 pub fn SavedFile.trim(self, owner: Owner) fails DiskError {
-  match Storage.truncate(@number, @size, owner) {
-    :done => {}
-    :failed(error) => fail error
-    :timed_out | :canceled | :malformed => fail :interrupted
-  }
+  check_done(Storage.truncate(@number, @size, owner), :done, error => :failed(error))
 }
 
 pub spec fn SavedFile.followed_by(self, bytes: [u8]) -> SavedFile {
   SavedFile { ..self, size: @size + bytes.size, checksum: crc.crc32c(@checksum, bytes) }
-}
-
-fn append(number: Size, bytes: [u8], owner: Owner) fails DiskError {
-  match Storage.append(number, bytes, owner) {
-    :done => {}
-    :failed(error) => fail error
-    :timed_out | :canceled | :malformed => fail :interrupted
-  }
-}
-
-fn SavedFile.count(edit self, bytes: [u8]) {
-  @size += bytes.size
-  @checksum = crc.crc32c(@checksum, bytes)
 }
 
 pub fn SavedFile.read_whole(self) -> List<u8> fails DiskError | Damaged {
@@ -129,11 +109,8 @@ pub fn write_root(contents: [u8], owner: Owner) fails DiskError {
     root.size >= checksum_size and root[checksum_size..] == contents
   }
 
-  match Storage.write_root(concat([crc.crc32c(0, contents).le_bytes(), contents]), owner) {
-    :done => {}
-    :failed(error) => fail error
-    :timed_out | :canceled | :malformed => fail :interrupted
-  }
+  checked = concat([crc.crc32c(0, contents).le_bytes(), contents])
+  check_done(Storage.write_root(checked, owner), :done, error => :failed(error))
 }
 
 // Returns none if the disk has no root.
@@ -159,9 +136,14 @@ pub fn list() -> List<Size> fails DiskError {
 }
 
 pub fn remove(number: Size, owner: Owner) fails DiskError {
-  match Storage.remove(number, owner) {
-    :done => {}
-    :failed(error) => fail error
-    :timed_out | :canceled | :malformed => fail :interrupted
-  }
+  check_done(Storage.remove(number, owner), :done, error => :failed(error))
+}
+
+// Fails unless a call that changes the disk is done. One that gave no error either, as when it
+// timed out, was interrupted. Each call's answers are of a type of their own, so the caller passes
+// in that type's two cases.
+fn check_done<Answer: Equal>(answer: Answer, done: Answer, failed: fn(DiskError) -> Answer)
+    fails DiskError {
+  if answer == done { return }
+  fail DiskError.all.first_where(error => answer == failed(error)) else :interrupted
 }

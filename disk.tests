@@ -41,6 +41,22 @@ test "a root reads back, unless it has changed" {
   expect read_root() fails Damaged.root
 }
 
+test "a call that fails gives the disk's own error, and leaves the file's size as it was" {
+  var file = SavedFile { number: 4 }
+  error = each(DiskError.all)
+  Storage.append.answer_next(:failed(error))
+  expect file.add([1], holder()) fails error
+  Storage.sync.answer_next(:failed(error))
+  expect file.add([1], holder()) fails error
+  expect file == SavedFile { number: 4 }
+  Storage.truncate.answer_next(:failed(error))
+  expect file.trim(holder()) fails error
+  Storage.write_root.answer_next(:failed(error))
+  expect write_root([1], holder()) fails error
+  Storage.remove.answer_next(:failed(error))
+  expect remove(4, holder()) fails error
+}
+
 test "a call that gets no proper answer is never taken for a success or a missing file" {
   var file = SavedFile { number: 4 }
   Storage.append.answer_next(each(:timed_out, :canceled, :malformed))
