@@ -284,7 +284,7 @@ When that machine is busy, ticks take up to twice as long. The table's checkpoin
 world is still filling up, so three of its later checkpoints are full images, which take up to about three
 times that.
 
-bench/main.stet plays the worst case, which is scattered writes. At 16 million words, a tick of 10,000
+bench/scattered_writes.stet plays the worst case, which is scattered writes. At 16 million words, a tick of 10,000
 takes 0.2 to 0.3 ms. Beginning a checkpoint pauses for 0.05 ms, where a plain copy takes 10 ms. That
 pause is two to three times as long if it has to measure 2,048 scattered blocks, which is the most that it
 does to choose between changes and a full image.

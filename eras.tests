@@ -11,7 +11,7 @@ import ./zigzag { World }
 
 with Storage, DiskControl = SimulatedDisk.new()
 
-// These stripes have their stamps retired just before the numbers go round, and just after.
+// These stripes' stamps expire just before the numbers go round, and just after.
 const stripes = [0, 1, 61, 62, 63]
 const stripe_words = 4096
 const word_count = 64 * stripe_words - 100

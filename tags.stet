@@ -9,7 +9,7 @@
 pub const blank: u8 = 0
 
 // The stamp of a word that was written too long ago for its era to matter.
-pub const retired: u8 = 2
+pub const expired: u8 = 2
 
 // An era's number leaves room for the read bit. The numbers go round, and are used again.
 pub type Era = u8 where it >= first_era and it % 2 == 0
@@ -33,17 +33,17 @@ pub inline fn read_bit(tag: u8) -> u8 { tag & 1 }
 // Names the copy that the write bit doesn't.
 pub inline fn frozen_bit(tag: u8, era: Era) -> u8 { read_bit(tag) ^ u8(stamp(tag) == era) }
 
-// Retires the stamps of all eras but one, so that their numbers can be used again.
-pub simd fn retire(edit tags: [u8], kept: Era) {
-  claim every at, tag in tags { tag == after_retiring((old tags)[at], kept) }
+// Expires the stamps of all eras but one, so that their numbers can be used again.
+pub simd fn expire(edit tags: [u8], kept: Era) {
+  claim every at, tag in tags { tag == after_expiry((old tags)[at], kept) }
 
   for edit tag in tags {
-    tag = if stamp(tag) == blank or stamp(tag) == kept { tag } else { retired | read_bit(tag) }
+    tag = if stamp(tag) == blank or stamp(tag) == kept { tag } else { expired | read_bit(tag) }
   }
 }
 
-pub spec fn after_retiring(tag: u8, kept: Era) -> Int {
-  if tag < retired or tag / 2 == kept / 2 { tag } else { retired + tag % 2 }
+pub spec fn after_expiry(tag: u8, kept: Era) -> Int {
+  if tag < expired or tag / 2 == kept / 2 { tag } else { expired + tag % 2 }
 }
 
 // How many eras ago a word was written, if its stamp is an era's.

@@ -11,14 +11,14 @@ import ./manifest { Kind }
 import ./memory { mapped_list }
 import ./place_masks { each_place, places_below }
 import ./tags {
-  Era, after_retiring, age, blank, era_count, first_era, frozen_bit, read_bit, retired, stamp,
+  Era, after_expiry, age, blank, era_count, first_era, frozen_bit, read_bit, expired, stamp,
 }
 
 // Changes are found and saved by the block.
 pub const block_words = 64
 
-// The tags are dealt into shares, a stripe at a time, and each freeze retires the old stamps of one
-// share. So every stamp is retired before its era's number comes round again.
+// The tags are dealt into shares, a stripe at a time, and each freeze expires the old stamps of one
+// share. So every stamp has expired before its era's number comes round again.
 const shares = era_count / 2
 const stripe_words = 4096
 
@@ -72,8 +72,10 @@ pub type World {
   history: List<u8>,
   // A world that's new or has just been loaded counts as frozen as it stands.
   internal readonly snapshot: ProofOnly<Snapshot>,
-  // False once a tick function has put some other World in this one's place. A game has no way to
-  // get another, but the prover doesn't know that, so claims about ticks have it as a condition.
+  // False once a tick function has put a World with another snapshot, tick or size in this one's
+  // place. It can copy the one that it's given and put that back, which leaves this true, but it
+  // can't keep a copy for a later tick. The prover doesn't know that, so claims about ticks have
+  // this as a condition.
   internal readonly is_original: ProofOnly<Bool> = proof_only(true),
 }
   where size <= copies.size
@@ -82,7 +84,7 @@ pub type World {
     and history.size == is_written.size
   // No stamp is more than an era older than the last freeze that retired its share's.
   claim every word, tag in @tags {
-    tag < first_era or age(tag, @era) <= eras_since_retiring(word, @era) + 1
+    tag < first_era or age(tag, @era) <= eras_since_expiry(word, @era) + 1
   }
 
   claim every word, tag in @tags { tag / 2 != @era / 2 or @is_written[word / block_words] }
@@ -232,16 +234,16 @@ internal fn World.freeze(edit self) -> Size {
 
   @snapshot = proof_only(Snapshot { words: @all_latest(), earlier: @snapshot.words })
 
-  retire_share(edit @tags, @era)
+  expire_share(edit @tags, @era)
   @era = tags.next_era(@era)
   update_history(edit @history, edit @is_written)
 }
 
-fn retire_share(edit word_tags: [u8], era: Era) {
+fn expire_share(edit word_tags: [u8], era: Era) {
   claim every word, tag in word_tags {
     tag
       == if share_of(word) == Int(era / 2) % shares {
-        after_retiring((old word_tags)[word], era)
+        after_expiry((old word_tags)[word], era)
       } else {
         (old word_tags)[word]
       }
@@ -249,7 +251,7 @@ fn retire_share(edit word_tags: [u8], era: Era) {
 
   for stripe in 0..word_tags.size.ceil_div(stripe_words) {
     if stripe % shares == Int(era / 2) % shares {
-      tags.retire(edit word_tags.chunk_up_to(stripe, stripe_words), era)
+      tags.expire(edit word_tags.chunk_up_to(stripe, stripe_words), era)
     }
   }
 }
@@ -347,7 +349,7 @@ inline fn restore_block(
   require copies.size == block_words and block_tags.size == block_words
   claim every at in 0..block_words {
     if has_bit(places, at) {
-      copies[at][0] == saved_word(places_below(places, at)) and block_tags[at] == retired
+      copies[at][0] == saved_word(places_below(places, at)) and block_tags[at] == expired
     } else {
       copies[at] == (old copies)[at] and block_tags[at] == (old block_tags)[at]
     }
@@ -356,14 +358,14 @@ inline fn restore_block(
   each_place(places, (order, place) => {
     invariant every at in 0..block_words {
       if at < place and has_bit(places, at) {
-        copies[at][0] == saved_word(places_below(places, at)) and block_tags[at] == retired
+        copies[at][0] == saved_word(places_below(places, at)) and block_tags[at] == expired
       } else {
         copies[at] == (old copies)[at] and block_tags[at] == (old block_tags)[at]
       }
     }
 
     copies[place][0] = saved_word(order)
-    block_tags[place] = retired
+    block_tags[place] = expired
   })
 }
 
@@ -400,7 +402,7 @@ spec fn frozen_copy(copies: [Int; 2], tag: u8, era: Era) -> Int {
 // Whether a checkpoint of the last freeze would include a word, if its block were copied out now.
 internal spec fn World.is_saved(self, word: Int, kind: Kind) -> Bool {
   match kind {
-    :full => @history[word / 64] >= used and @tags[word] >= retired
+    :full => @history[word / 64] >= used and @tags[word] >= expired
     :changes =>
       @history[word / 64] >= changed and @tags[word] >= first_era and age(@tags[word], @era) <= 1
   }
@@ -408,6 +410,6 @@ internal spec fn World.is_saved(self, word: Int, kind: Kind) -> Bool {
 
 spec fn share_of(word: Int) -> Int { word / stripe_words % shares }
 
-spec fn eras_since_retiring(word: Int, era: Era) -> Int {
+spec fn eras_since_expiry(word: Int, era: Era) -> Int {
   (Int(era / 2) - 1 - share_of(word)).floor_mod(shares)
 }

@@ -1,4 +1,5 @@
-// Times ticks with and without saving, and sets them beside the pause of copying the whole world.
+// Times ticks of scattered writes with and without saving, and sets them beside the pause of
+// copying the whole world.
 
 import cores
 import tasks

@@ -1,7 +1,7 @@
 #!/bin/sh
 # README.md's examples of a patch and of a retired release run, and print what their comments say.
 
-mkdir -p tmp && folder=$(mktemp -d tmp/readme_patch_XXXXXX) || exit 1
+mkdir -p tmp && folder=$(mktemp -d tmp/readme_examples_XXXXXX) || exit 1
 trap 'rm -r "$folder"' EXIT
 
 for heading in "Patching a game" "Retiring a release"; do
