@@ -25,7 +25,9 @@ spec fn split_input(bytes: [u8]) -> ([u8], [u8])? {
   if start > 0 and end <= bytes.size { (bytes[start..end], bytes[end..]) } else { none }
 }
 
-// A file that several appends have made is the log of all their inputs.
+// A file that several appends have made is the log of all their inputs. No proof calls this,
+// but it's what links `input_log.append`'s claim about one append to `log_reads_back`, which is
+// about a whole file.
 pub proof fn logs_join(earlier: [List<u8>], later: [List<u8>]) {
   claim log_of(earlier) + log_of(later) == log_of(earlier + later)
 }
