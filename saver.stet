@@ -29,6 +29,9 @@ internal unique type Saver {
   batch: Batch,
   health: Health = :healthy,
 }
+  // Only a log that's listed can be open or bad.
+  claim @last_log.condition is :closed or not @manifest.logs.is_empty()
+
   claim every method { @owner == old @owner }
 
   // Inputs are only ever added to a save of the release that the game was opened with.
