@@ -82,7 +82,7 @@ pub type World {
     and tags.size == copies.size
     and copies.size == is_written.size * block_words
     and history.size == is_written.size
-  // No stamp is more than an era older than the last freeze that retired its share's.
+  // No stamp is more than an era older than the last freeze that expired its share's.
   claim every word, tag in @tags {
     tag < first_era or age(tag, @era) <= eras_since_expiry(word, @era) + 1
   }
