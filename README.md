@@ -1,16 +1,19 @@
 # zigzag
 
-A checkpoint package that captures a game world exactly as it stood at one tick, using two copies of
-each word and no long pause.
+This package saves a game's world while it's being played, so that you write no save code and no frame
+waits for the disk. After a crash, you get the world back exactly as it stood at the last saved tick.
 
-You keep the game's variables in a world of 64-bit words, and change them in a tick function. A
-background thread logs each tick's input and saves checkpoints while play goes on. After a crash,
-`open` loads the last complete checkpoint and replays the logged inputs through your tick function.
+You keep the game's variables in a *world* of numbered 64-bit *words*, each of which holds an integer or a
+float. You change them in a *tick function*, which plays one step of the game from that step's input. A
+second thread logs each input, and from time to time saves a *checkpoint*, which is the world at the end of
+one tick. A tick is *durable* once a crash can no longer lose it.
 
-## Using it
+The package comes with a simulated disk, which lives in memory. To save to a real one, see "Providing a disk".
 
-Run `stet add path/to/this/folder games/zigzag`, and make sure that its entry in package.stet has
-`may use tasks` below it.
+## Saving and recovering a game
+
+Run `stet add path/to/this/folder games/zigzag`. Then add the line `may use tasks`, indented, below the
+package's entry in your package.stet. This program plays two ticks, restarts the disk and gets its score back.
 
 ```stet
 import cores
@@ -27,6 +30,7 @@ fn rules(edit world: World, input: [u8]) { world.set(score, world.get(score) + i
 fn main() {
   with Storage, DiskControl = SimulatedDisk.new() {
     with Game = zigzag.open(word_count, rules) {
+      // One thread saves while the other plays.
       cores.each(2, core => {
         if core == 1 { return zigzag.keep_saving() }
         for keys in ["up", "left"] { Game.tick(keys) }
@@ -40,10 +44,29 @@ fn main() {
 }
 ```
 
+Every game does these four things:
+
+1. **Open the disk** with `zigzag.open`. On an empty disk, that starts a world of zeros. Otherwise it recovers
+   the save, by loading the last complete checkpoint and replaying the later inputs through your tick function.
+   The call is the same after a crash as after a normal exit.
+2. **Run `zigzag.keep_saving()`** on one thread of its own. A second call while it's under way panics.
+3. **Play each tick** with `Game.tick(input)`. The same world and input must always give the same result. So the
+   tick function can't use a port, and the time or a random seed has to be in the input or in a word.
+4. **Call `Game.stop()`** after the last tick. `keep_saving` then saves a checkpoint of that tick, and returns.
+
+A save needs the tick function and the number of words that it was made with. To change either, see "Patching
+a game".
+
+demo/main.stet is a garden that survives a power cut in the middle of play:
+
+    stet build demo/main.stet -o tmp/demo && tmp/demo
+
+### The calls
+
 | Call | What it does |
 |-|-|
 | `zigzag.open(word_count, rules, options)` | Recovers the disk's world, or starts one of zeros. options.stet lists the options. |
-| `zigzag.open_releases(releases, options)` | The same, for a game that gets patched. See "Patching a game". |
+| `zigzag.open_releases(releases, options)` | Does the same for a game that gets patched. |
 | `zigzag.keep_saving()` | Saves until the game is stopped, and then checkpoints the last tick. |
 | `zigzag.wait_until_durable(tick, timeout)` | Waits until a crash can't lose that tick. |
 | `Game.tick(input)` | Plays one tick. It never waits for the disk. |
@@ -51,58 +74,56 @@ fn main() {
 | `Game.get(word)`, `get_float(word)`, `words(from, to)` | Read the world between ticks. |
 | `Game.begin_checkpoint()` | Begins a checkpoint now. Otherwise there's one every 600 ticks. |
 | `Game.status()` | Gives the last tick played, durable and checkpointed, and any disk error. |
-| `world.get`, `set`, `get_float`, `set_float`, `tick`, `size` | What the tick function uses. |
+| `world.get`, `set`, `get_float`, `set_float`, `tick`, `size` | Read and change the world in the tick function. |
 
-- The tick function can't use a port, so put the time or a random seed in the input or in a word. A
-  panic in it ends the program before that input is logged, so recovery doesn't meet it again.
+### The tick function
+
+- A panic in the tick function ends the program before that input is logged, so recovery doesn't meet it again.
 - The tick function may copy its `World`, as for an undo. But one that compares copies, such as by
   binding them into stored functions, isn't deterministic. It sees when checkpoints fell, so its replay
   can differ.
-- Give the disk room for two full images, one more for changes, and the inputs of about two
-  intervals between checkpoints. A full image takes 8 bytes for each word that was ever written, and up
-  to 16 for each block of 64 that has one, so the empty part of a world needs no room.
-- An unneeded file that can't be removed isn't a disk error, and stops nothing. It's tried again later,
-  and takes up room until it goes.
-- Replay needs the same tick function. To change it, or your variables, list your releases as below.
-- If ticks run back to back, the saver gets few turns and the log can fall some tens of ticks behind.
-  To limit that, call `wait_until_durable` on a recent tick.
-- **A stopped game stays stopped, so one that plays on after a stop now has to call `Game.resume()`.** Until
-  then, a tick panics, another stop changes nothing, and every `keep_saving` makes the last save and
-  returns. So if that save fails, just call it again.
+
+### Stopping and resuming
+
+- A stopped game stays stopped until you call `Game.resume()`. Until then, a tick panics, another stop changes
+  nothing, and every `keep_saving` makes the last save and returns.
+- If the last save fails, `keep_saving` fails with `NotSaved`, which has the last durable tick. The world is
+  still in memory, so you can call `keep_saving` again.
 - Resume after one `keep_saving` has returned, and before you start the thread of the next. Resuming a
   stopped game while one is under way panics. It does nothing to a game that isn't stopped, such as a
   newly opened one.
-- After a cancel, `keep_saving` goes on saving until `Game.stop()`, for up to 1 s. If there's no stop by
-  then, it checkpoints the last tick played, and fails with `NotStopped`, which has the durable tick.
+
+### Canceling
+
+- If its task is canceled, `keep_saving` goes on saving until `Game.stop()`, for up to 1 s. If there's no stop by
+  then, it checkpoints the last tick played, and fails with `NotStopped`, which has the last durable tick.
   The cancel itself doesn't stop the game.
 - If your stop may be later than that second, wait for your game's thread to end, and then call
   `Game.stop()` and `keep_saving()` once more, outside the canceled task. Otherwise the late ticks
   aren't saved. That's safe even if the thread did stop the game. To play on afterward, resume it.
+
+### The disk
+
 - A game has its disk to itself until it's dropped, as it is when its `with` ends, or the disk
-  restarts. Until then, another `open` fails with `DiskError.in_use` and changes nothing. Provide
+  restarts. Until then, another opening fails with `DiskError.in_use` and changes nothing. Provide
   `Storage` outside the `with Game`, and keep the game inside that, since that's the disk it frees.
-- `DiskControl` fills the simulated disk, fails its calls and cuts its power.
+- A checkpoint is either a *full image* of the world, or the changes since the checkpoint before it. Give the
+  disk room for two full images, one more for changes, and the inputs of about two intervals between
+  checkpoints. A full image takes 8 bytes for each word that was ever written, and up to 16 for each block of
+  64 words that has one, so the empty part of a world needs no room.
+- If the disk is full or fails, play goes on, `Game.status()` has the error, and the saver keeps trying. A
+  checkpoint that doesn't fit doesn't stop inputs from being logged.
+- An unneeded file that can't be removed isn't a disk error, and stops nothing. It's tried again later,
+  and takes up room until it goes.
+- An opening fails with `Damaged` if saved bytes are missing or have changed, and with `WrongSize` if the save
+  has another number of words.
+- In your tests, `DiskControl` can fill the simulated disk, fail its calls and cut its power.
 
-demo/main.stet is a garden that survives a power cut:
+## Patching a game
 
-    stet build demo/main.stet -o tmp/demo && tmp/demo
-
-### Limits
-
-- A retired release's save that has inputs to replay is refused. There's no option to drop those ticks.
-- Saving doesn't check the files that it builds on, so damage during play may only be found by the next
-  opening.
-- A disk smaller than advised can fill for good. If the log fills it first, a checkpoint has nowhere to go.
-- The advised room is enough while saving keeps up. A save has at most 24 logs, and a crash or a disk
-  error can begin a new one. After that, the last log is copied to a new file, which needs room for both.
-  So 23 failures in each of two intervals in a row count as not keeping up, and can fill the disk for a
-  moment. A checkpoint then takes the inputs' place at once, and no tick is lost.
-- A list of releases is trusted wherever the save can't check it. A changed tick function, a dropped fix-up
-  or release 0's variables in the wrong order give a wrong world, with no warning.
-
-### Patching a game
-
-List your releases, oldest first, and an older save is upgraded as it's opened. The last is played.
+A *release* is one version of your game, with its number, its named variables and its tick function. List your
+releases, oldest first, and an older save is upgraded as it's opened. The last is played. A release may also
+have a *fix-up*, which is a function that adjusts the world as it's upgraded to that release.
 
 ```stet
 import games/zigzag { Release, Variable, World }
@@ -175,7 +196,7 @@ fn main() {
   removed. If the disk is full or a fix-up panics, the older game can still open the save. After any other
   disk error or a crash, the save is wholly the old release's or wholly the last one's.
 - An empty disk starts at the last release, all zeros, with no fix-up.
-- A plain `open` saves as release 0, as earlier versions did. To carry such a save on, list a release 0
+- A plain `open` saves as release 0. To carry such a save on, list a release 0
   that names its words. Only its size is checked, so begin a new game at release 1.
 
 A save that's refused is left as it was:
@@ -223,7 +244,7 @@ fn main() {
 }
 ```
 
-- Keep its number, its variables and any fix-up. They're checked and used as before.
+- Keep its number, its variables and any fix-up. They're checked and used like any other release's.
 - **A retired release's save is refused if it has inputs after its last checkpoint,** as it usually does
   after a crash. Those ticks are durable, and only the deleted function can replay them. A save has none
   if it was last played until a stop, and `keep_saving` succeeded.
@@ -231,18 +252,45 @@ fn main() {
   stop it, or list the tick function again in a later version. Only the save's own release needs one.
 - A `Release`'s `rules` is optional, so code that reads that field has to unwrap it to call it.
 
-### Providing a disk
+## Providing a disk
 
-To save anywhere else, provide the port in storage.stet, and keep 4 KB for its root. A provider that
-was written for an earlier version has to add these:
+To save anywhere but the simulated disk, provide the port `Storage`. storage.stet gives each call's exact
+terms, and simulated_disk.stet is a whole provider. A disk holds one world, and has three parts.
 
+**Numbered files** hold the checkpoints and the logs.
+- `append` adds to a file, and creates it if it's missing. `sync` makes the file and its bytes survive a power
+  cut. `read` returns part of a file, `list` returns the files' numbers, and `remove` deletes one.
+- `truncate(file, size, owner)` frees the end of a file, even on a full disk. It mustn't put the first
+  `size` bytes at risk, and succeeds with no change if the file is missing or no longer than that.
+
+**The root** lists the files that recovery needs.
+- `write_root` replaces it durably and in one step, so that a power cut leaves the old root or the new one.
+  `read_root` returns it.
+- Writing the root has to work even on a full disk, so keep 4 KB for it.
+
+**A lock** keeps the disk for one game.
 - `lock(owner)` gives the disk to that owner, or fails with `in_use` if another has it. It can't wait.
   The lock mustn't outlast the process or a restart, so use one like the system's lock on a file.
 - `unlock(owner)` frees it, if that owner has it. It can't wait or fail, even on a failing disk.
-- Each call that changes the disk takes an `owner` too. If that one has lost the disk to another, change
+- Each call that changes the disk names its `owner`. If that one has lost the disk to another, change
   nothing and fail with `taken_over`. The test and the change have to be one step.
-- `truncate(file, size, owner)` frees the end of a file, even on a full disk. It mustn't put the first
-  `size` bytes at risk, and succeeds with no change if the file is missing or no longer than that.
+
+A call that fails may have taken effect, but it mustn't do so after it has returned.
+
+## Limits
+
+- If ticks run back to back, the saver gets few turns and the log can fall some tens of ticks behind.
+  To limit that, call `wait_until_durable` on a recent tick.
+- A disk smaller than advised can fill for good. If the log fills it first, a checkpoint has nowhere to go.
+- The advised room is enough while saving keeps up. A save has at most 24 logs, and a crash or a disk
+  error can begin a new one. Once there are 24, the last is copied to a new file instead, which needs room for
+  both. So 23 failures in each of two intervals in a row count as not keeping up, and can fill the disk for a
+  moment. A checkpoint then takes the inputs' place at once, and no tick is lost.
+- Saving doesn't check the files that it builds on, so damage during play may only be found by the next
+  opening.
+- A list of releases is trusted wherever the save can't check it. A changed tick function, a dropped fix-up
+  or release 0's variables in the wrong order give a wrong world, with no warning.
+- A retired release's save that has inputs to replay is refused. There's no option to drop those ticks.
 
 ## How it works
 
