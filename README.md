@@ -349,7 +349,20 @@ In bench/sweep.stet, a tick that changes all of 10,000 rows of 16 takes 0.14 ms 
 
 ## What's proved
 
-The steps of saving and loading are proved one by one. **That a save will open again is only tested.**
+A proof covers every case, where a test covers only those that it tries. In short, these things are proved:
+
+- Your script reads back what it last wrote, whether or not a checkpoint is being saved.
+- A finished checkpoint has your world exactly as it stood at the end of one tick, whatever later ticks
+  `set` while it's being copied out.
+- A tick is only called durable once the disk has said that it's saved, and a file is only removed once the
+  save no longer lists it.
+- Recovery plays each logged input after the last checkpoint once, in order, under the release that the save names.
+- An upgrade keeps each value that both releases have a place for, until your fix-up runs.
+
+Those are steps of saving and loading, and they're proved one by one. **That a save will open again, with
+the world of the last durable tick, is only tested.** Keeping the tick function the same is up to you.
+
+### The proofs in detail
 
 Below, the *root* is the disk's list of the files that recovery needs. A *freeze* is the moment that a
 checkpoint begins, and a *batch* is a part of that checkpoint that's copied out in one go.
@@ -447,10 +460,11 @@ checkpoint begins, and a *batch* is a part of that checkpoint that's copied out 
   program and leaves nothing of that tick on the disk.
 - That the simulated disk refuses a second game, and one that has lost the disk in a restart, and that
   the disk is free once a game is gone or an `open` has failed.
-- That a save from the package's first version opens, and that release 0's root still has that format.
+- That a save from the package's first version opens, and that release 0's root has that version's format.
 - That an upgrade is whole or absent after a fault at each disk call, a cancel or a run of failed tries,
   and that the old files do go. That the root's release reads back, which error a refusal gets, and that
   other variables give another hash.
+- That a plain `open` and a list of just release 0 save the same bytes, and open each other's saves.
 - That a retired release's save does open after a stop, and gives the same world as with none retired.
 - When a checkpoint falls due, the choice between a full image and changes, and that files do get
   removed once they're not needed.
