@@ -320,32 +320,32 @@ then lists that image and the new release in place of all the rest.
 
 ## Speed
 
+These are the medians of seven runs on a shared four-core machine. Times there vary with its load, and one
+run's usual tick can be over half as long again as another's.
+
 bench/entities.stet plays 3,500 ticks of 160,000 writes each in a world of 16 million words, cuts the
-power and recovers. These are the medians of seven runs on a shared four-core machine:
+power and recovers. Play goes on while its five checkpoints are saved. The world is still filling up, so
+the slowest of them are full images.
 
 | Between ticks | Usual tick | Longest tick | A checkpoint | Recovery, with 500 ticks to replay | Peak memory, with the simulated disk |
 |-|-|-|-|-|-|
-| 1 ms | 0.27 ms | 1.4 ms | 11 ms | 129 ms | 362 MB |
-| Nothing | 0.23 ms | 0.8 ms | 18 ms | 134 ms | 361 MB |
+| 1 ms | 1.06 ms | 6.9 ms | 28 to 69 ms | 404 ms | 358 MB |
+| Nothing | 0.68 ms | 2.1 ms | 40 to 116 ms | 373 ms | 361 MB |
 
-When that machine is busy, ticks take up to twice as long. The table's checkpoint is one of changes. This
-world is still filling up, so three of its later checkpoints are full images, which take up to about three
-times that.
-
-bench/scattered_writes.stet plays the worst case, which is scattered writes. At 16 million words, a tick of 10,000
-takes 0.2 to 0.3 ms. Beginning a checkpoint pauses for 0.05 ms, where a plain copy takes 10 ms. That
-pause is two to three times as long if it has to measure 2,048 scattered blocks, which is the most that it
-does to choose between changes and a full image.
+bench/scattered_writes.stet plays the worst case, where writes fall all over the world. At 16 million words,
+a tick of 10,000 writes takes about 0.5 ms. Beginning a checkpoint pauses for 0.15 ms, where a plain copy
+takes 20 ms. That pause is longer if it has to measure blocks to choose between changes and a full image,
+which it does for at most 2,048 of them.
 
 A word takes just over 17 bytes of memory. `open` has the system map all of it, using every core, so
 that the first ticks don't have to.
 
 test/large_upgrade.stet grows a full table of 1,000,000 rows from 16 columns to 18. That opening takes
-0.27 s, and memory peaks at 717 MB, counting the simulated disk. Two releases' worlds are in memory at a
+0.25 s, and memory peaks at 717 MB, counting the simulated disk. Two releases' worlds are in memory at a
 time, and each release on the way takes one pass over the words.
 
-In bench/sweep.stet, a tick that changes all of 10,000 rows of 16 takes 0.14 ms by row and column, and
-0.12 ms by word number. At 1,000,000 rows, both take about 20 ms.
+In bench/sweep.stet, a tick that changes all of 10,000 rows of 16 takes 0.24 ms by row and column, and
+0.22 ms by word number. At 1,000,000 rows, both take about 29 ms.
 
 ## What's proved
 
