@@ -37,9 +37,11 @@ pub fn check_size(saved: Manifest, wanted: Size) fails WrongSize {
   if saved.word_count != wanted { fail WrongSize { saved: saved.word_count, wanted } }
 }
 
-// Returns the position of the release that made a save. `Opening.begin` has refused any that's
-// after the last.
+// Returns the position of the release that made a save.
 pub fn find_release(saved: Manifest, releases: [Release]) -> Size fails TooOld | WrongVariables {
+  // `Opening.begin` has refused a save that's later than the last release.
+  proved require releases.first() is some(first) and saved.release() < first.number + releases.size
+
   at = saved.release() - releases[0].number
   if at < 0 { fail TooOld { saved: saved.release() } }
   if saved.mark != releases[at].mark() { fail WrongVariables { release: saved.release() } }
