@@ -38,7 +38,7 @@
   has gone bad. It's bad if it's missing or changed, or if this read and the one before it both failed.
 
 ### A full or failing disk
-- While nothing at all can be saved, inputs wait in memory with no limit, and the saver keeps retrying.
+- While nothing at all can be saved, inputs wait in memory with no limit.
 - The waiting inputs are logged all together or not at all. Those that fit are always logged, with no room
   kept for a checkpoint. They only count as not fitting once an unfinished checkpoint has given up its room.
 - Every file that couldn't be removed is tried again at each opening, and whenever the disk is full.

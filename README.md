@@ -352,8 +352,8 @@ In bench/sweep.stet, a tick that changes all of 10,000 rows of 16 takes 0.24 ms 
 A proof covers every case, where a test covers only those that it tries. In short, these things are proved:
 
 - Your script reads back what it last wrote, whether or not a checkpoint is being saved.
-- A finished checkpoint has your world exactly as it stood at the end of one tick, whatever later ticks
-  `set` while it's being copied out.
+- The words that are copied out for a checkpoint are exactly as they stood at the end of one tick, whatever
+  later ticks `set` meanwhile.
 - A tick is only called durable once the disk has said that it's saved, and a file is only removed once the
   save no longer lists it.
 - Recovery plays each logged input after the last checkpoint once, in order, under the release that the save names.
